@@ -1,0 +1,27 @@
+# Notes
+
+## Open questions about the spec
+- **What do the results look like?** SPEC.md gives no format. We read CSV, since JUnit XML has no
+  standard place for a revision or an attempt. We also require a start time, which SPEC.md doesn't
+  list, because recovery can't be judged without knowing what came last.
+- **What is "nearly everything"?** We take 90% of the tests that passed or failed, and at least 5
+  failures, so that a retry of one or two tests doesn't look like a dead machine. The price is that
+  a dead machine goes unnoticed in a suite of under 5 tests. Options change both numbers.
+- **Who pays for a rerun with several causes?** We charge flaky tests only if they alone made the
+  build red, since fixing them wouldn't have saved any other rerun.
+- **Is a test that always passes on one platform and always fails on another flaky?** By SPEC.md it
+  is, since the revision is the same. Put the platform in the test's name to keep them apart.
+
+## Rules that must always hold
+1. A test is called flaky if, and only if, it both passed and failed on one revision, outside the
+   runs set aside.
+2. A run in which a machine failed nearly everything is set aside, and no other run is.
+3. Each rerun's time is charged once: no minute is counted twice, and none goes missing.
+4. A skipped test counts as neither a pass nor a failure.
+5. Flaky tests aren't charged for a rerun that a real breakage or a failing machine would have
+   caused anyway.
+6. Every flaky test is in exactly one group, and the group that wasted the most comes first.
+7. A group isn't said to have recovered until each of its tests has kept passing since it last
+   failed.
+
+## Other rules
