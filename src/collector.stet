@@ -1,0 +1,90 @@
+// Gathers results that arrive in any order, and arranges them as a History.
+import ./history { Attempt, AttemptNumber, History, Micros, Outcome, Result, Revision, Run, TestId }
+
+// One result, with the names that say where it belongs.
+pub data Row {
+  revision: Str,
+  build: Str,
+  attempt: AttemptNumber,
+  machine: Str,
+  test_name: Str,
+  outcome: Outcome,
+  duration: Micros,
+  started: Moment,
+}
+
+pub table Refusal | message: Str {
+  conflict        | "this test already has a different result for this revision, attempt and machine. If these are separate builds, name them in a \"build\" column"
+  too_long        | "the durations add up to more than can be counted"
+}
+
+// Each run's results, by machine.
+type Runs = Map<Text, Map<TestId, Result>>
+
+// Each attempt's runs, by build and attempt number.
+type Attempts = Map<(Text, AttemptNumber), Runs>
+
+pub type Collector {
+  test_names: Map<Text, ()> = Map(),  // Until `finish`, a test's id is its position here.
+  revisions: Map<Text, Attempts> = Map(),
+  total_duration: Micros = 0,  // Since this fits in an Int, so does every later sum of durations.
+  pub readonly result_count: Int = 0,
+  pub readonly repeat_count: Int = 0,
+}
+
+pub fn Collector.new() -> Collector { Collector {} }
+
+// An exact repeat, as from two exports that overlap, is only counted in `repeat_count`.
+pub fn Collector.add(edit self, row: Row) {
+  test_id = @test_names.position_or_insert(row.test_name, ())
+  added = Result { test_id, outcome: row.outcome, duration: row.duration, started: row.started }
+
+  edit attempts = @revisions.get_or_insert(row.revision, Map())
+  edit runs = attempts.get_or_insert((copy row.build, row.attempt), Map())
+  edit results = runs.get_or_insert(row.machine, Map())
+  if results.get(test_id) is some(known) {
+    if known != added { fail Refusal.conflict }
+    @repeat_count += 1
+    return
+  }
+
+  @total_duration = @total_duration.checked_add(row.duration) else fail Refusal.too_long
+  results[test_id] = added
+  @result_count += 1
+}
+
+pub fn Collector.finish(take self) -> History {
+  test_names = @test_names.keys().sorted()
+  var sorted_ids = List.filled(test_names.size, TestId(0))
+  for test_id, name in test_names {
+    sorted_ids[@test_names.position(name) else panic("the name is one of the keys")] = test_id
+  }
+
+  var revisions = List<Revision>()
+  for (name, attempts) in take (take @revisions).into_list() {
+    revisions.push(Revision { name, attempts: sorted_attempts(attempts, sorted_ids) })
+  }
+
+  revisions.sort_by(revision => revision.name[..])
+  History { test_names, revisions }
+}
+
+fn sorted_attempts(attempts: Attempts, sorted_ids: [TestId]) -> List<Attempt> {
+  var sorted = attempts.map((key, runs) => {
+    Attempt { build: key.0, number: key.1, runs: sorted_runs(runs, sorted_ids) }
+  })
+
+  sorted.sort_by(attempt => (attempt.build[..], attempt.number))
+  sorted
+}
+
+fn sorted_runs(runs: Runs, sorted_ids: [TestId]) -> List<Run> {
+  var sorted = runs.map((machine, by_test) => {
+    var results = by_test.map((test_id, found) => Result { ..found, test_id: sorted_ids[test_id] })
+    results.sort_by_int(found => found.test_id)
+    Run { machine, results }
+  })
+
+  sorted.sort_by(run => run.machine[..])
+  sorted
+}

@@ -1,0 +1,58 @@
+fn row(revision: Str, attempt: AttemptNumber, machine: Str, test_name: Str) -> Row {
+  Row {
+    revision,
+    build: "",
+    attempt,
+    machine,
+    test_name,
+    outcome: :passed,
+    duration: 5,
+    started: Moment.epoch(),
+  }
+}
+
+fn collected(rows: [Row]) -> History {
+  var collector = Collector.new()
+  for next in rows { collector.add(next) }
+  collector.finish()
+}
+
+fn pass_of(test_id: TestId) -> Result {
+  Result { test_id, outcome: :passed, duration: 5, started: Moment.epoch() }
+}
+
+test "rows are arranged the same way in either order" {
+  rows = [
+    row("r2", 1, "m", "b"),
+    row("r1", 2, "n", "b"),
+    row("r1", 2, "m", "b"),
+    row("r1", 2, "m", "a"),
+    row("r1", 1, "m", "a"),
+  ]
+  history = collected(rows)
+  expect history == collected(rows.reversed())
+  expect history.test_names == ["a", "b"]
+  expect history.revisions.map(revision => revision.name) == ["r1", "r2"]
+  expect history.revisions[0].attempts.map(attempt => attempt.number) == [1, 2]
+  expect history.revisions[0].attempts[1].runs == [
+    Run { machine: "m", results: [pass_of(0), pass_of(1)] },
+    Run { machine: "n", results: [pass_of(1)] },
+  ]
+}
+
+test "an exact repeat counts once, and a different result in the same run is refused" {
+  first = row("r", 1, "m", "a")
+  var collector = Collector.new()
+  collector.add(first)
+  collector.add(first)
+  expect (collector.result_count, collector.repeat_count) == (1, 1)
+  expect collector.add(Row { ..first, outcome: :failed }) fails :conflict
+
+  collector.add(Row { ..first, outcome: :failed, build: "nightly" })
+  expect collector.finish().revisions[0].attempts.size == 2
+}
+
+test "durations that can't be added up are refused" {
+  endless = Row { ..row("r", 1, "m", "a"), duration: Int.max_value() }
+  expect collected([endless, row("r", 1, "m", "b")]) fails :too_long
+}

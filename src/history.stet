@@ -1,0 +1,23 @@
+// The test results, arranged by revision, attempt and machine.
+
+// A position in `History.test_names`.
+pub type TestId = Size
+
+// Time is counted in whole microseconds, so that it can be shared out and added up exactly.
+pub type Micros = Int where 0 <= it
+
+pub type AttemptNumber = Int where 1 <= it
+pub type Outcome = passed | failed | skipped
+
+pub data Result { test_id: TestId, outcome: Outcome, duration: Micros, started: Moment }
+
+// What one machine did in one attempt.
+pub data Run { machine: Text, results: List<Result> }
+
+// One try at a build. It has several runs if the tests were spread over several machines.
+pub data Attempt { build: Text, number: AttemptNumber, runs: List<Run> }
+
+pub data Revision { name: Text, attempts: List<Attempt> }
+
+// Everything is sorted by name, so that a report doesn't depend on the order of files or rows.
+pub data History { test_names: List<Text>, revisions: List<Revision> }
