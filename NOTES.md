@@ -25,3 +25,11 @@
    failed.
 
 ## Other rules
+- Header names and outcomes are read in any case, and spaces around a cell are dropped.
+- Revisions, machines, builds and tests are matched by their exact names, so a short hash and a
+  long one are two revisions.
+- Durations are rounded to the microsecond. A skipped test's may be blank, and any that it has
+  counts as build time.
+- A result that's repeated exactly counts once. Two different results for one test in one run are
+  refused.
+- Links to folders aren't followed, and count as ignored files.

@@ -1,0 +1,44 @@
+// These tests run the real main on a simulated machine.
+import server/scenarios { CommandResult, run_command, write_file }
+
+const header = "revision,machine,attempt,test,outcome,duration,started\n"
+const one_pass = "r1,m1,1,login,pass,60,2026-11-02T12:00:00Z\n"
+
+fn with_tool(scene: fn()) {
+  scenarios.run(main, autostart: false, files: [("in/notes.txt", "hello")], scene)
+}
+
+test "every .csv file below the folder is read, and the report says what was ignored"
+    with scenarios {
+  with_tool(() => {
+    write_file("in/a.csv", header + one_pass)
+    write_file("in/november/b.CSV", header + one_pass + one_pass.replace("r1", "r2"))
+    expect run_command("in").stdout.lines().first_items(3) == [
+      "Read 2 results of 1 test on 2 revisions, from 2 files.",
+      "Ignored 1 file not named *.csv.",
+      "Ignored 1 exact repeat of a result.",
+    ]
+  })
+}
+
+test "bad results exit with 1, and print no report" with scenarios {
+  with_tool(() => {
+    expect run_command("in") == CommandResult {
+      exit_code: 1,
+      stderr: "flaky: the folder has no .csv file with test results in it\n",
+    }
+
+    write_file("in/a.csv", header + one_pass + "r1,m1")
+    expect run_command("in")
+      == CommandResult { exit_code: 1, stderr: "flaky: a.csv:3: expected 7 cells, but found 2\n" }
+  })
+}
+
+test "a wrong command line or a folder that can't be read exits with 2" with scenarios {
+  with_tool(() => {
+    expect run_command("x")
+      == CommandResult { exit_code: 2, stderr: "flaky: \"x\": no such file or folder\n" }
+    expect run_command("").exit_code == 2
+    expect run_command("--help").stdout.contains("usage")
+  })
+}
