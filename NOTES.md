@@ -33,3 +33,5 @@
 - A result that's repeated exactly counts once. Two different results for one test in one run are
   refused.
 - Links to folders aren't followed, and count as ignored files.
+- Two flaky tests are grouped if they flaked together in more than half of the attempts in which
+  either did, even if that's just once. A test that's linked to any member joins the group.

@@ -1,0 +1,107 @@
+// Groups the flaky tests that tend to fail together.
+import graph { UnionFind }
+import ./evidence { Evidence, Threshold }
+import ./history { History, TestId }
+
+// A position among all of the history's attempts.
+type AttemptId = Size
+
+// The attempts in which a test flaked, in ascending order.
+type Pattern = List<AttemptId>
+
+// Each group is in order of name, and so are the groups, by their first tests.
+pub fn group(flaky: Set<TestId>, history: History, threshold: Threshold) -> List<List<TestId>> {
+  // Each flaky test is in exactly one group, and no other test is in any.
+  claim every test_id: TestId {
+    flaky.has(test_id) == result.any(tests => tests.has(test_id))
+  }
+
+  claim are_disjoint(result)
+
+  split_by_label(flaky.keys().sorted(), group_labels(failure_patterns(history, threshold)))
+}
+
+pub spec fn are_disjoint(groups: [List<TestId>]) -> Bool {
+  every i in 0..groups.size {
+    every j in 0..i {
+      every test_id in groups[i] { not groups[j].has(test_id) }
+    }
+  }
+}
+
+fn split_by_label(members: [TestId], labels: [Size]) -> List<List<TestId>> {
+  claim every test_id: TestId {
+    members.has(test_id) == result.any(tests => tests.has(test_id))
+  }
+
+  claim are_disjoint(result)
+
+  members.group_by(test_id => labels[test_id]).values()
+}
+
+// Returns each test's pattern. A failure on a revision where the test never passed is left out, or
+// one real breakage would tie unrelated tests together.
+fn failure_patterns(history: History, threshold: Threshold) -> List<Pattern> {
+  var patterns = List.filled(history.test_names.size, Pattern()), attempt_id: AttemptId = 0
+  for revision in history.revisions {
+    evidence = Evidence.of(revision, threshold)
+    for attempt in revision.attempts {
+      for run in attempt.runs {
+        if threshold.sets_aside(run) { continue }
+        for found in run.results {
+          if found.outcome != :failed or evidence.verdict(found.test_id) != :flaky { continue }
+          edit pattern = patterns[found.test_id]
+          if pattern.last() != attempt_id { pattern.push(attempt_id) }
+        }
+      }
+
+      attempt_id += 1
+    }
+  }
+
+  patterns
+}
+
+// Two tests tend to fail together if they did in more than half of the attempts where either
+// failed.
+fn fail_together(first_count: Int, second_count: Int, both_count: Int) -> Bool {
+  2 * both_count > first_count + second_count - both_count
+}
+
+// Gives two patterns the same label if they fail together, directly or through others.
+fn group_labels(patterns: [Pattern]) -> List<Size> {
+  // One outage can give thousands of tests the same pattern, so each is only compared once.
+  var distinct = Map<Pattern, ()>()
+  positions = patterns.map(pattern => distinct.position_or_insert(pattern, ()))
+  labels = link(distinct.keys())
+  positions.map(position => labels[position])
+}
+
+// Compares each pattern with just those earlier ones that share an attempt with it.
+fn link(patterns: [Pattern]) -> List<Size> {
+  var sets = UnionFind.new(), earlier_by_attempt = Map<AttemptId, List<Size>>()
+  var shared_counts = List.filled(patterns.size, 0), overlapping = List<Size>()
+  for at, pattern in patterns {
+    for attempt_id in pattern {
+      edit earlier = earlier_by_attempt.get_or_insert(attempt_id, [])
+      for other in earlier {
+        if shared_counts[other] == 0 { overlapping.push(other) }
+        shared_counts[other] += 1
+      }
+
+      earlier.push(at)
+    }
+
+    for other in overlapping {
+      if fail_together(pattern.size, patterns[other].size, shared_counts[other]) {
+        _ = sets.union(at, other)
+      }
+
+      shared_counts[other] = 0
+    }
+
+    overlapping.clear()
+  }
+
+  sets.labels(patterns.size)
+}
