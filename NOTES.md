@@ -35,3 +35,9 @@
 - Links to folders aren't followed, and count as ignored files.
 - Two flaky tests are grouped if they flaked together in more than half of the attempts in which
   either did, even if that's just once. A test that's linked to any member joins the group.
+- A rerun's cause comes from the attempt just before it, in the same build. If several apply, a
+  breakage comes first, then a machine, then an unclear run. If that attempt is missing, it's
+  unexplained.
+- A run that's set aside is held against its machine only for tests that otherwise just passed on
+  that revision. So a retry of only the failed tests, which fails them all again, is still charged
+  to those tests.

@@ -42,3 +42,22 @@ pub spec fn is_flaky_on(revision: Revision, test_id: TestId, threshold: Threshol
 pub spec fn is_flaky(history: History, test_id: TestId, threshold: Threshold) -> Bool {
   any revision in history.revisions { is_flaky_on(revision, test_id, threshold) }
 }
+
+// This includes the runs that are set aside, since their failures made the build red too.
+pub spec fn failed_in(attempt: Attempt, test_id: TestId) -> Bool {
+  any run in attempt.runs { run_has(run, test_id, :failed) }
+}
+
+pub spec fn run_time(run: Run) -> Int { run.results.sum(found => found.duration) }
+
+pub spec fn rerun_time_of(attempt: Attempt) -> Int {
+  if attempt.number == 1 { 0 } else { attempt.runs.sum(run => run_time(run)) }
+}
+
+pub spec fn rerun_time_on(revision: Revision) -> Int {
+  revision.attempts.sum(attempt => rerun_time_of(attempt))
+}
+
+pub spec fn rerun_time(history: History) -> Int {
+  history.revisions.sum(revision => rerun_time_on(revision))
+}

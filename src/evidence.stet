@@ -75,7 +75,7 @@ fn add_attempt(edit tests: Set<TestId>, outcome: Outcome, attempt: Attempt, thre
   }
 }
 
-fn add_run(edit tests: Set<TestId>, outcome: Outcome, run: Run) {
+pub fn add_run(edit tests: Set<TestId>, outcome: Outcome, run: Run) {
   claim every test_id: TestId {
     tests.has(test_id) == ((old tests).has(test_id) or run_has(run, test_id, outcome))
   }

@@ -1,0 +1,49 @@
+import ./sketches { minute, sketch, usual }
+
+fn causes(lines: [Str]) -> List<Cause> { find(sketch(lines), usual).map(rerun => rerun.cause) }
+
+test "a rerun takes the time of all its results, on all its machines" {
+  expect find(sketch(["r 1 m FPP", "r 2 m P-.", "r 2 n ..P"]), usual)
+    == [Rerun { duration: 3 * minute, cause: :flaky([0]) }]
+}
+
+test "a first attempt is no rerun, even in a second build" {
+  expect causes(["r 1 m F merge", "r 1 m P nightly"]).is_empty()
+}
+
+test "each rerun is blamed on the attempt before it" {
+  expect causes(["r 1 m FFP", "r 2 m PPF", "r 3 m PPP"]) == [:flaky([0, 1]), :flaky([2])]
+}
+
+test "a flaky test isn't blamed beside a real breakage" {
+  expect causes(["r 1 m FF", "r 2 m PF"]) == [:other(:breakage)]
+}
+
+test "a flaky test can be really broken on another revision" {
+  expect causes(["r 1 m F", "r 2 m P", "s 1 m F", "s 2 m F"]) == [:flaky([0]), :other(:breakage)]
+}
+
+test "a flaky test isn't blamed beside a failing machine" {
+  expect causes(["r 1 bad .FFFFF", "r 1 m F", "r 2 m PPPPPP"]) == [:other(:machine)]
+}
+
+test "a rerun that lands on a failing machine is still blamed on what caused it" {
+  expect causes(["r 1 m FPPPP", "r 2 bad FFFFF", "r 3 m PPPPP"]) == [:flaky([0]), :other(:machine)]
+}
+
+test "a retry of just the failed tests isn't blamed on its machine if they fail again" {
+  five: Cause = :flaky([0, 1, 2, 3, 4])
+  expect causes(["r 1 m FFFFFPP", "r 2 m FFFFF", "r 3 m PPPPP"]) == [five, five]
+}
+
+test "no machine is blamed for a revision that fails everywhere" {
+  expect causes(["r 1 m FFFFF", "r 2 n FFFFF"]) == [:other(:unclear)]
+}
+
+test "a rerun is unexplained after a green attempt, a skip, a gap or another build's failure" {
+  unexplained: List<Cause> = [:other(:unexplained)]
+  expect causes(["r 1 m P-", "r 2 m FP"]) == unexplained
+  expect causes(["r 2 m P"]) == unexplained
+  expect causes(["r 1 m F", "r 3 m P"]) == unexplained
+  expect causes(["r 1 m F merge", "r 2 m P nightly"]) == unexplained
+}
