@@ -41,3 +41,5 @@
 - A run that's set aside is held against its machine only for tests that otherwise just passed on
   that revision. So a retry of only the failed tests, which fails them all again, is still charged
   to those tests.
+- A rerun that several groups caused is split equally among them, whatever their sizes. It's in
+  each one's count of reruns, so those counts can add up to more than the total.
