@@ -43,3 +43,4 @@
   to those tests.
 - A rerun that several groups caused is split equally among them, whatever their sizes. It's in
   each one's count of reruns, so those counts can add up to more than the total.
+- Groups that tie are listed by name. A flaky test that caused no rerun is still listed.
