@@ -1,10 +1,11 @@
-// flaky FOLDER
+// flaky [OPTIONS] FOLDER
 //
 // This is the only module that reads files or prints.
 import cli
 import io
 import system
 import ./collector { Collector }
+import ./evidence { AtLeastOne, Percent, Threshold }
 import ./report
 import ./rows
 
@@ -12,7 +13,12 @@ import ./rows
 //
 // Reads every .csv file in FOLDER and below it. The columns are revision, machine, attempt, test,
 // outcome, duration (in seconds), started and, optionally, build.
-data Options { folder: cli.File }
+data Options {
+  folder: cli.File,
+  top: AtLeastOne = 20,            // show at most N entries in each list
+  aside_percent: Percent = 90,     // set a run aside if it fails at least N percent of its tests
+  aside_failures: AtLeastOne = 5,  // but only if it fails at least N tests
+}
 
 Options is cli.Cli { folder as "FOLDER" }
 
@@ -49,7 +55,8 @@ fn read_folder(folder: Path, edit collector: Collector) -> report.Sources {
 fn report_for(options: Options) -> Text {
   var collector = Collector.new()
   sources = read_folder(options.folder.path(), edit collector)
-  report.render(sources, collector.finish())
+  threshold = Threshold { percent: options.aside_percent, failures: options.aside_failures }
+  report.render(sources, collector.finish(), threshold, options.top)
 }
 
 fn main() -> u8 {

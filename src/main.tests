@@ -42,3 +42,20 @@ test "a wrong command line or a folder that can't be read exits with 2" with sce
     expect run_command("--help").stdout.contains("usage")
   })
 }
+
+test "options say when a run is set aside" with scenarios {
+  with_tool(() => {
+    results = [
+      "r1,m1,1,login,fail,60,2026-11-02T12:00:00Z",
+      "r1,m1,1,search,pass,60,2026-11-02T12:01:00Z",
+      "r1,m2,2,login,pass,60,2026-11-02T12:05:00Z",
+    ]
+    write_file("in/a.csv", header + results.join("\n"))
+    expect run_command("in --aside-percent 50").stdout.contains("1. 1.0 minutes in 1 rerun")
+    expect run_command("in --aside-failures 1").stdout.contains("1. 1.0 minutes in 1 rerun")
+    expect run_command("in --aside-percent 50 --aside-failures 1").stdout.contains("No flaky tests")
+    expect run_command(
+      "in {each("--aside-percent 101", "--aside-failures 0", "--top 0")}"
+    ).exit_code == 2
+  })
+}

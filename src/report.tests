@@ -1,0 +1,69 @@
+import ./sketches { sketch, usual }
+
+const one_file = Sources { file_count: 1, ignored_count: 0, result_count: 1, repeat_count: 0 }
+
+// The report's sections, after the overview.
+fn sections_of(history: History, top: AtLeastOne = 20) -> List<Text> {
+  render(one_file, history, usual, top)
+    .trim_end()
+    .split_text("\n\n")
+    .map(part => copy part)
+    .split_off(1)
+}
+
+const mixed = [
+  "r 1 m FPFPP", "r 2 m PFPPP", "r 3 m PPPPP",
+  "s 1 m PFPPP", "s 2 m PPPPP",
+  "t 1 m PPPFP", "t 2 m PPPFP",
+  "u 1 bad FFFFF", "u 2 m PPPPP",
+  "v 1 bad FFFFF", "v 2 m FFFFF",
+  "w 2 m PPPPP",
+]
+
+test "reruns are totaled by cause" {
+  expect sections_of(sketch(mixed))[0] == """
+    RERUNS
+    Cause                     Reruns  Minutes
+    Flaky tests                    3     15.0
+    Real breakages                 1      5.0
+    Failing machines               1      5.0
+    Machine or code, unclear       1      5.0
+    No failure on record           1      5.0
+    Total                          7     35.0
+    """
+}
+
+test "groups are listed with their costs" {
+  expect sections_of(sketch(mixed))[1] == """
+    FLAKY TESTS: 3 in 2 groups, the most wasteful first
+    1. 10.0 minutes in 2 reruns
+        b
+    2. 5.0 minutes in 1 rerun
+        a
+        c
+    """
+}
+
+test "a list that's cut short says so" {
+  lines = sections_of(sketch(["r 1 m FFFP", "r 2 m PPPF"]), top: 1)[1].lines()
+  expect lines.last_items(2)
+    == ["    ... and 2 more tests (see --top)", "... and 1 more group (see --top)"]
+}
+
+test "a healthy history" {
+  expect sections_of(sketch(["r 1 m PP"]))
+    == ["There were no reruns.", "No flaky tests were found."]
+}
+
+test "a name can't send escapes to the terminal" {
+  var history = sketch(mixed)
+  for edit name in history.test_names { name += "\u{1b}[2J" }
+  for edit revision in history.revisions {
+    revision.name += "\u{1b}[2J"
+    for edit attempt in revision.attempts {
+      for edit run in attempt.runs { run.machine += "\u{1b}[2J" }
+    }
+  }
+
+  expect not render(one_file, history, usual, 20).contains("\u{1b}")
+}
