@@ -44,3 +44,6 @@
 - A rerun that several groups caused is split equally among them, whatever their sizes. It's in
   each one's count of reruns, so those counts can add up to more than the total.
 - Groups that tie are listed by name. A flaky test that caused no rerun is still listed.
+- A test's streak is its passes that started strictly after its last failure of any kind, outside
+  the runs set aside. Its rate of flaking is taken from the start of the results to its last flake.
+  Start times are trusted as they are, and dates are shown in UTC.

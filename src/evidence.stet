@@ -2,7 +2,7 @@
 import ./definitions {
   attempt_shows, failed_nearly_everything, is_flaky, is_flaky_on, revision_shows, run_has,
 }
-import ./history { Attempt, History, Outcome, Revision, Run, TestId }
+import ./history { Attempt, History, Outcome, Result, Revision, Run, TestId }
 
 pub type Percent = Int where 1 <= it <= 100
 pub type AtLeastOne = Int where 1 <= it
@@ -45,6 +45,11 @@ pub fn Evidence.of(revision: Revision, threshold: Threshold) -> Evidence {
 
 pub fn Evidence.verdict(self, test_id: TestId) -> Verdict {
   verdict_for(@passed.has(test_id), @failed.has(test_id))
+}
+
+// A flake is a failure of a test that also passed on this revision.
+pub fn Evidence.is_flake(self, found: Result) -> Bool {
+  found.outcome == :failed and @verdict(found.test_id) == :flaky
 }
 
 table verdict_for(has_passed: Bool, has_failed: Bool) -> Verdict {

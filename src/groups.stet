@@ -49,7 +49,7 @@ fn failure_patterns(history: History, threshold: Threshold) -> List<Pattern> {
       for run in attempt.runs {
         if threshold.sets_aside(run) { continue }
         for found in run.results {
-          if found.outcome != :failed or evidence.verdict(found.test_id) != :flaky { continue }
+          if not evidence.is_flake(found) { continue }
           edit pattern = patterns[found.test_id]
           if pattern.last() != attempt_id { pattern.push(attempt_id) }
         }

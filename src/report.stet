@@ -1,10 +1,12 @@
 // Words the report.
 import printf
+import time
 import unicode
 import ./evidence { AtLeastOne, Threshold }
-import ./history { History, Micros }
+import ./history { History, Micros, TestId }
 import ./ledger { Cost }
 import ./ranking { Group, Ranking }
+import ./recovery { TrackRecord }
 import ./reruns { OtherCause }
 
 const micros_per_minute = 60_000_000
@@ -18,7 +20,7 @@ pub fn render(sources: Sources, history: History, threshold: Threshold, top: AtL
   sections = [
     overview(sources, history),
     rerun_section(ranking),
-    flaky_section(ranking, history, top),
+    flaky_section(ranking, history, threshold, top),
   ]
   sections.join("\n")
 }
@@ -73,27 +75,50 @@ fn rerun_section(ranking: Ranking) -> Text {
   "RERUNS\n" + unicode.format_table(rows, [:left, :right, :right])
 }
 
-fn flaky_section(ranking: Ranking, history: History, top: AtLeastOne) -> Text {
+fn flaky_section(
+  ranking: Ranking,
+  history: History,
+  threshold: Threshold,
+  top: AtLeastOne,
+) -> Text {
   if ranking.groups.is_empty() { return "No flaky tests were found.\n" }
 
-  test_count = ranking.groups.sum(group => group.tests.size)
-  var text = "FLAKY TESTS: {test_count.with_commas()} in {counted(ranking.groups.size, "group")},"
+  flaky = ranking.groups.flat_map(group => group.tests)
+  records = recovery.track_records(flaky, history, threshold)
+  var text = "FLAKY TESTS: {flaky.size.with_commas()} in {counted(ranking.groups.size, "group")},"
   text += " the most wasteful first\n"
   for at, group in ranking.groups.first_items(top) {
-    text += group_entry(at + 1, group, history, top)
+    text += "{at + 1}. {group_heading(group, records)}\n"
+    for test_id in group.tests.first_items(top) {
+      text += test_entry(test_id, records[test_id], history)
+    }
+
+    text += left_out(group.tests.size, top, "test", indent: "    ")
   }
 
   text + left_out(ranking.groups.size, top, "group")
 }
 
-fn group_entry(rank: Int, group: Group, history: History, top: AtLeastOne) -> Text {
-  var text =
-    "{rank}. {minutes(group.cost.time)} minutes in {counted(group.cost.rerun_count, "rerun")}\n"
-  for test_id in group.tests.first_items(top) {
-    text += "    {printf.replace_control_chars(history.test_names[test_id])}\n"
+fn group_heading(group: Group, records: Map<TestId, TrackRecord>) -> Text {
+  note = if recovery.seems_recovered(group.tests, records) {
+    " - seems to have recovered"
+  } else {
+    ""
   }
 
-  text + left_out(group.tests.size, top, "test", indent: "    ")
+  "{minutes(group.cost.time)} minutes in {counted(group.cost.rerun_count, "rerun")}{note}"
+}
+
+fn test_entry(test_id: TestId, record: TrackRecord, history: History) -> Text {
+  revision = history.revisions[record.last_flaky_revision]
+  var text = "    {printf.replace_control_chars(history.test_names[test_id])}\n"
+  text += "      flaked in {record.flake_count.with_commas()} of {counted(record.run_count, "run")},"
+  text += " up to revision {printf.replace_control_chars(revision.name)}\n"
+  text += "      last failed {time.date(record.last_failure)};"
+  text += " passes since: {record.passes_since.with_commas()}"
+  text += " (recovery takes {record.passes_needed().with_commas()})"
+  if record.skips_since > 0 { text += "; skips since: {record.skips_since.with_commas()}" }
+  text + "\n"
 }
 
 fn left_out(count: Int, top: AtLeastOne, noun: Str, indent: Str = "") -> Text {
@@ -105,9 +130,9 @@ fn counted(count: Int, noun: Str) -> Text {
   "{count.with_commas()} {noun}{if count == 1 { "" } else { "s" }}"
 }
 
-fn minutes(time: Micros) -> Text {
+fn minutes(micros: Micros) -> Text {
   tenths =
-    time.mul_div(10, micros_per_minute, :half_up) else panic("the result is less than the time")
+    micros.mul_div(10, micros_per_minute, :half_up) else panic("the result is less than the time")
   "{(tenths / 10).with_commas()}.{tenths % 10}"
 }
 
