@@ -47,3 +47,7 @@
 - A test's streak is its passes that started strictly after its last failure of any kind, outside
   the runs set aside. Its rate of flaking is taken from the start of the results to its last flake.
   Start times are trusted as they are, and dates are shown in UTC.
+- A test that failed once and was never tried again on that revision counts as a breakage. A test
+  can be flaky on one revision and broken on another, and is then in both lists.
+- A revision that fails nearly everything on every machine has all its runs set aside. No machine
+  is at fault for it, and its reruns are unclear.

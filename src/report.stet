@@ -8,6 +8,7 @@ import ./ledger { Cost }
 import ./ranking { Group, Ranking }
 import ./recovery { TrackRecord }
 import ./reruns { OtherCause }
+import ./suspects
 
 const micros_per_minute = 60_000_000
 
@@ -21,6 +22,8 @@ pub fn render(sources: Sources, history: History, threshold: Threshold, top: AtL
     overview(sources, history),
     rerun_section(ranking),
     flaky_section(ranking, history, threshold, top),
+    breakage_section(history, threshold, top),
+    machine_section(history, threshold, top),
   ]
   sections.join("\n")
 }
@@ -119,6 +122,46 @@ fn test_entry(test_id: TestId, record: TrackRecord, history: History) -> Text {
   text += " (recovery takes {record.passes_needed().with_commas()})"
   if record.skips_since > 0 { text += "; skips since: {record.skips_since.with_commas()}" }
   text + "\n"
+}
+
+fn breakage_section(history: History, threshold: Threshold, top: AtLeastOne) -> Text {
+  tests = suspects.broken_tests(history, threshold)
+  if tests.is_empty() { return "No breakages were found.\n" }
+
+  var rows: List<List<Text>> = [["Test", "Revisions", "Failed again", "Last failed", "On revision"]]
+  for broken in tests.first_items(top) {
+    rows.push([
+      history.test_names[broken.test_id],
+      broken.revision_count.with_commas(),
+      broken.repeated_count.with_commas(),
+      "{time.date(broken.last.started)}",
+      history.revisions[broken.last.revision].name,
+    ])
+  }
+
+  "BREAKAGES: failed on a revision and never passed there, the latest first\n"
+    + unicode.format_table(rows, [:left, :right, :right])
+    + left_out(tests.size, top, "test")
+}
+
+fn machine_section(history: History, threshold: Threshold, top: AtLeastOne) -> Text {
+  machines = suspects.suspect_machines(history, threshold)
+  if machines.is_empty() { return "No runs were set aside.\n" }
+
+  var rows: List<List<Text>> = [["Machine", "Runs", "At fault", "Last run", "On revision"]]
+  for machine in machines.first_items(top) {
+    rows.push([
+      machine.name,
+      machine.aside_count.with_commas(),
+      machine.at_fault_count.with_commas(),
+      "{time.date(machine.last.started)}",
+      history.revisions[machine.last.revision].name,
+    ])
+  }
+
+  "RUNS SET ASIDE: failed {threshold.percent}% of their tests or more\n"
+    + unicode.format_table(rows, [:left, :right, :right])
+    + left_out(machines.size, top, "machine")
 }
 
 fn left_out(count: Int, top: AtLeastOne, noun: Str, indent: Str = "") -> Text {

@@ -60,6 +60,21 @@ test "a group that kept passing is noted, and one that was only skipped isn't" {
   expect lines[8].ends_with("passes since: 1 (recovery takes 20); skips since: 20")
 }
 
+test "breakages and runs set aside are listed apart from the flaky tests" {
+  sections = sections_of(sketch(mixed))
+  expect sections[2] == """
+    BREAKAGES: failed on a revision and never passed there, the latest first
+    Test  Revisions  Failed again  Last failed  On revision
+    d             1             1  1970-01-01   t
+    """
+  expect sections[3] == """
+    RUNS SET ASIDE: failed 90% of their tests or more
+    Machine  Runs  At fault  Last run    On revision
+    bad         2         1  1970-01-01  v
+    m           1         0  1970-01-01  v
+    """
+}
+
 test "a list that's cut short says so" {
   lines = sections_of(sketch(["r 1 m FFFP", "r 2 m PPPF"]), top: 1)[1].lines()
   expect lines.last_items(2)
@@ -67,8 +82,12 @@ test "a list that's cut short says so" {
 }
 
 test "a healthy history" {
-  expect sections_of(sketch(["r 1 m PP"]))
-    == ["There were no reruns.", "No flaky tests were found."]
+  expect sections_of(sketch(["r 1 m PP"])) == [
+    "There were no reruns.",
+    "No flaky tests were found.",
+    "No breakages were found.",
+    "No runs were set aside.",
+  ]
 }
 
 test "a name can't send escapes to the terminal" {

@@ -1,0 +1,88 @@
+// Tallies the failures that weren't flakes: real breakages by test, and runs set aside by machine.
+import ./evidence { Evidence, Threshold }
+import ./history { History, Revision, Run, TestId }
+
+// `revision` is a position in the history.
+pub data Occasion { started: Moment, revision: Size }
+
+pub data BrokenTest {
+  test_id: TestId,
+  revision_count: Int = 0,
+  repeated_count: Int = 0,  // The revisions on which it failed more than once.
+  last: Occasion,
+}
+
+pub data SuspectMachine {
+  name: Text,
+  aside_count: Int = 0,
+  at_fault_count: Int = 0,  // The runs set aside that failed a test which otherwise only passed.
+  last: Occasion,
+}
+
+fn later(a: Occasion, b: Occasion) -> Occasion {
+  if b.started > a.started { b } else { a }
+}
+
+// The most recently broken comes first, since it may be broken still.
+pub fn broken_tests(history: History, threshold: Threshold) -> List<BrokenTest> {
+  var by_test = Map<TestId, BrokenTest>()
+  for at, revision in history.revisions {
+    for test_id, times in breakage_times(revision, threshold) {
+      last = Occasion { started: times.max() else panic("a broken test has failed"), revision: at }
+      edit broken = by_test.get_or_insert(test_id, BrokenTest { test_id, last })
+      broken.revision_count += 1
+      if times.size > 1 { broken.repeated_count += 1 }
+      broken.last = later(broken.last, last)
+    }
+  }
+
+  by_test.values().sorted_by(broken => (Moment.epoch() - broken.last.started, broken.test_id))
+}
+
+// Returns when each test that never passed on this revision failed.
+fn breakage_times(revision: Revision, threshold: Threshold) -> Map<TestId, List<Moment>> {
+  evidence = Evidence.of(revision, threshold)
+  var times = Map<TestId, List<Moment>>()
+  for attempt in revision.attempts {
+    for run in attempt.runs {
+      if threshold.sets_aside(run) { continue }
+      for found in run.results {
+        if found.outcome == :failed and evidence.verdict(found.test_id) == :broken {
+          times.get_or_insert(found.test_id, []).push(found.started)
+        }
+      }
+    }
+  }
+
+  times
+}
+
+// The machine that was most often at fault comes first.
+pub fn suspect_machines(history: History, threshold: Threshold) -> List<SuspectMachine> {
+  var by_name = Map<Text, SuspectMachine>()
+  for at, revision in history.revisions {
+    evidence = Evidence.of(revision, threshold)
+    for attempt in revision.attempts {
+      for run in attempt.runs {
+        if not threshold.sets_aside(run) { continue }
+        last = Occasion { started: start_of(run), revision: at }
+        edit machine =
+          by_name.get_or_insert(run.machine, SuspectMachine { name: run.machine, last })
+        machine.aside_count += 1
+        if is_machine_at_fault(run, evidence) { machine.at_fault_count += 1 }
+        machine.last = later(machine.last, last)
+      }
+    }
+  }
+
+  by_name.values()
+    .sorted_by(machine => (-machine.at_fault_count, -machine.aside_count, machine.name[..]))
+}
+
+fn start_of(run: Run) -> Moment {
+  run.results.map(found => found.started).min() else panic("a run has at least one result")
+}
+
+fn is_machine_at_fault(run: Run, evidence: Evidence) -> Bool {
+  run.results.any(found => found.outcome == :failed and evidence.verdict(found.test_id) == :passing)
+}

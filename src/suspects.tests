@@ -1,0 +1,21 @@
+import ./sketches { sketch, usual }
+
+fn occasion(hour: Int, revision: Size) -> Occasion {
+  Occasion { started: Moment.epoch() + 1h * hour, revision }
+}
+
+test "breakages leave out flakes and runs set aside, and the latest comes first" {
+  history = sketch(["s 1 m FFP", "s 2 m FPP", "r 1 m FPP", "t 1 m P-F", "u 1 bad FFFFF"])
+  expect broken_tests(history, usual) == [
+    BrokenTest { test_id: 2, revision_count: 1, repeated_count: 0, last: occasion(3, 2) },
+    BrokenTest { test_id: 0, revision_count: 2, repeated_count: 1, last: occasion(2, 0) },
+  ]
+}
+
+test "a machine is only at fault if the same code passed in another run" {
+  history = sketch(["r 1 n FFFFF", "r 2 m PPPPP", "s 1 m FFFFF", "s 2 n FFFFF", "t 1 o PPPPF"])
+  expect suspect_machines(history, usual) == [
+    SuspectMachine { name: "n", aside_count: 2, at_fault_count: 1, last: occasion(3, 1) },
+    SuspectMachine { name: "m", aside_count: 1, at_fault_count: 0, last: occasion(2, 1) },
+  ]
+}
