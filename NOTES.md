@@ -6,7 +6,8 @@
   list, because recovery can't be judged without knowing what came last.
 - **What is "nearly everything"?** We take 90% of the tests that passed or failed, and at least 5
   failures, so that a retry of one or two tests doesn't look like a dead machine. The price is that
-  a dead machine goes unnoticed in a suite of under 5 tests. Options change both numbers.
+  a dead machine goes unnoticed in a suite of under 5 tests. Options change both numbers. A machine
+  that dies halfway through a run isn't set aside either, and its victims show up as one large group.
 - **Who pays for a rerun with several causes?** We charge flaky tests only if they alone made the
   build red, since fixing them wouldn't have saved any other rerun.
 - **Is a test that always passes on one platform and always fails on another flaky?** By SPEC.md it
@@ -32,7 +33,8 @@
   counts as build time.
 - A result that's repeated exactly counts once. Two different results for one test in one run are
   refused.
-- Links to folders aren't followed, and count as ignored files.
+- Links to folders aren't followed, and count as ignored files. A link named *.csv is read if it
+  stays inside the folder, and refused otherwise.
 - Two flaky tests are grouped if they flaked together in more than half of the attempts in which
   either did, even if that's just once. A test that's linked to any member joins the group.
 - A rerun's cause comes from the attempt just before it, in the same build. If several apply, a
