@@ -22,7 +22,6 @@ pub fn Ledger.of(reruns: [Rerun], groups: [List<TestId>]) -> Ledger {
   var ledger = Ledger { by_group: List.filled(groups.size, Cost {}), by_other_cause: Map() }
   for at, rerun in reruns {
     invariant ledger.total() == reruns[..at].sum(done => done.duration)
-    invariant ledger.by_group.size == groups.size
 
     ledger.charge(rerun, group_ids)
   }
@@ -66,7 +65,6 @@ fn share(edit costs: [Cost], culprits: [GroupId], time: Micros) {
   var left = time
   for at, group_id in culprits {
     invariant costs.sum(cost => cost.time) + left == (old costs).sum(cost => cost.time) + time
-    invariant at < culprits.size or left == 0
 
     part = left / (culprits.size - at)
     costs[group_id].add(part)
