@@ -77,7 +77,7 @@ Files, rows and columns may come in any order, and other columns are ignored.
 - A rerun is charged to flaky tests only if every test that failed in the attempt before it is flaky
   on that revision. If they're in several groups, those share its minutes.
 - A group **seems to have recovered** once each of its tests has passed 20 times since it last
-  failed, and three times as often as it used to run between flakes.
+  failed, and that streak is three times its old average of runs per flake.
 - Under breakages, **Failed again** counts the revisions on which the test failed more than once.
   On the others, nobody checked whether it was a flake.
 - A machine is **at fault** for a run set aside if a test that it failed only passed in the runs
