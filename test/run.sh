@@ -29,3 +29,27 @@ grep -q '^flaky: cut.csv:2: ' err
 mkdir piped
 mkfifo piped/results.csv
 expect_exit 2 piped
+
+# A report that can't be written mustn't look like a success.
+if [ -c /dev/full ]; then
+  code=0
+  "$PROGRAM" "$project/example" > /dev/full 2> err || code=$?
+  [ "$code" = 3 ] || { echo "a full disk: expected exit code 3, but got $code"; exit 1; }
+  grep -q '^flaky: output was lost' err
+fi
+
+# Links to folders are ignored. One named *.csv is read, unless it leaves the folder.
+mkdir linked outside
+cp "$project/example/2026-11.csv" linked/november.txt
+cp "$project/example/2026-12.csv" outside/december.csv
+ln -s november.txt linked/november.csv
+ln -s ../outside linked/more
+expect_exit 0 linked
+grep -q '^Read 100 results .* from 1 file\.$' out
+grep -q '^Ignored 2 files not named' out
+ln -s ../outside/december.csv linked/december.csv
+expect_exit 2 linked
+
+mkdir latin1
+printf 'revision\351\n' > latin1/results.csv
+expect_exit 2 latin1
