@@ -52,3 +52,42 @@ test "a pass that ties with the last failure isn't after it, in any order" {
   later = Sighting { ..pass, started: Moment.epoch() + 1us }
   expect track_record(each([failure, pass, later], [later, pass, failure])).passes_since == 1
 }
+
+// The record of the first test.
+fn record_in(lines: [Text]) -> TrackRecord {
+  track_records([0], sketch(lines.map(line => line[..])), usual)[0]
+}
+
+test "a real breakage isn't a flake, so it doesn't shorten the streak that recovery takes" {
+  past = runs(3, "y", "FF") + runs(6, "z", "PP") + flake
+  record = record_in(past)
+  expect (record.flake_count, record.run_count, record.passes_needed()) == (1, 10, 30)
+  expect not has_recovered(past + runs(28, "a", "PP"))
+}
+
+test "a breakage after the last flake moves only the last failure" {
+  expect record_in(flake + runs(2, "a", "P") + runs(1, "b", "F") + runs(2, "c", "-"))
+    == TrackRecord {
+      flake_count: 1,
+      run_count: 1,
+      last_flaky_revision: 5,
+      last_failure: Moment.epoch() + 4h,
+      passes_since: 0,
+      skips_since: 2,
+    }
+}
+
+test "the passes that recovery takes are rounded up" {
+  // Two flakes in 15 runs call for 22.5 passes.
+  past = runs(13, "z", "P") + ["r 1 m F", "r 2 m F", "r 3 m P"]
+  expect record_in(past).passes_needed() == 23
+  expect not has_recovered(past + runs(21, "a", "P"))
+  expect has_recovered(past + runs(22, "a", "P"))
+}
+
+test "a failure that's dated far in the future keeps a test from recovering" {
+  var history = sketch((flake + runs(50, "s", "PP")).map(line => line[..]))
+  history.revisions[0].attempts[0].runs[0].results[0].started += 24h * 365 * 8000
+  records = track_records([0, 1], history, usual)
+  expect not seems_recovered([0], records) and seems_recovered([1], records)
+}

@@ -19,3 +19,20 @@ test "a machine is only at fault if the same code passed in another run" {
     SuspectMachine { name: "m", aside_count: 1, at_fault_count: 0, last: occasion(2, 1) },
   ]
 }
+
+test "machines are ordered by their runs at fault, then by their runs set aside, then by name" {
+  unclear = ["s 1 d FFFFF", "s 1 c FFFFF", "s 2 c FFFFF", "s 3 c FFFFF", "t 1 b FFFFF"]
+  history = sketch(unclear[..] + ["r 1 e FFFFF", "r 2 m PPPPP"])
+  expect suspect_machines(history, usual).map(machine => machine.name) == ["e", "c", "b", "d"]
+}
+
+test "a run that's set aside is dated by its earliest start" {
+  // The last three lines are parts of one run, whose middle tests started first.
+  history = sketch(["s 1 m P", "r 1 bad ..FF", "r 1 bad FF", "r 1 bad ....F"])
+  expect suspect_machines(history, usual)[0].last == occasion(1, 0)
+}
+
+test "a breakage is dated by its latest failure, whichever attempt that's in" {
+  history = sketch(["r 1 m F", "r 3 m F", "r 2 m F"])
+  expect broken_tests(history, usual)[0].last == occasion(2, 0)
+}
