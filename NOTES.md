@@ -47,8 +47,13 @@
   each one's count of reruns, so those counts can add up to more than the total.
 - Groups that tie are listed by name. A flaky test that caused no rerun is still listed.
 - A test's streak is its passes that started strictly after its last failure of any kind, outside
-  the runs set aside. Its rate of flaking is taken from the start of the results to its last flake.
-  Start times are trusted as they are, and dates are shown in UTC.
+  the runs set aside. Its rate of flaking is taken from the start of the results to its last flake,
+  and a real breakage counts there as a run but not as a flake. The passes that recovery takes are
+  rounded up. Start times are trusted as they are, and dates are shown in UTC.
+- A run that's set aside is dated by its earliest start, and a breakage by its latest failure. If
+  several revisions tie for the latest, the first by name is shown.
+- Machines are listed by their runs at fault, then by their runs set aside, and then by name.
+  Breakages that tie are listed by name.
 - A test that failed once and was never tried again on that revision counts as a breakage. A test
   can be flaky on one revision and broken on another, and is then in both lists.
 - A revision that fails nearly everything on every machine has all its runs set aside. No machine

@@ -1,45 +1,105 @@
 // Compares the whole analysis, from CSV on, with a slow model that works on a flat list of rows.
 // The model is written from SPEC.md and NOTES.md, and calls none of the program's code.
+import arrays
+import random
 import ./collector { Collector }
 import ./evidence { Threshold }
 import ./history { History, Outcome }
 import ./ranking { Ranking }
+import ./report
 import ./rows
 
 // Few values, so that generated runs often share a revision, a build or a machine.
 type Bit = Int where 0 <= it <= 1
 type Number = Int where 1 <= it <= 3
-data DrawnRun { revision: Bit, build: Bit, attempt: Number, machine: Bit, outcomes: [Outcome?; 4] }
+type Day = Int where 1 <= it <= 9
 
-data Line { run: DrawnRun, test_name: Text, outcome: Outcome, seconds: Int }
+data DrawnRun {
+  revision: Bit,
+  build: Bit,
+  attempt: Number,
+  machine: Bit,
+  outcomes: [Outcome?; 4],
+  days: [Day; 4],  // When each test started. They often tie, and needn't follow the attempts.
+}
+
+// Recovery takes a long streak, which drawn runs never reach. A calm day adds this many runs in
+// which nothing fails, each on a revision of its own.
+type RunCount = Int where 0 <= it <= 30
+data CalmDay { day: Day, run_count: RunCount, is_skipped: [Bool; 4] }
+type CalmDays = List<CalmDay> where it.size <= 3
+
+data Run {
+  revision: Int,
+  build: Int,
+  attempt: Int,
+  machine: Int,
+  outcomes: [Outcome?; 4],
+  days: [Day; 4],
+}
+
+data Line { run: Run, test_name: Text, outcome: Outcome, seconds: Int, day: Day }
 
 // Three failures out of four set a run aside, and two out of two don't.
 const strict = Threshold { percent: 75, failures: 3 }
 
-fn is_same_attempt(a: DrawnRun, b: DrawnRun) -> Bool {
+fn is_same_attempt(a: Run, b: Run) -> Bool {
   (a.revision, a.build, a.attempt) == (b.revision, b.build, b.attempt)
 }
 
-fn is_same_run(a: DrawnRun, b: DrawnRun) -> Bool {
-  is_same_attempt(a, b) and a.machine == b.machine
+fn is_same_run(a: Run, b: Run) -> Bool { is_same_attempt(a, b) and a.machine == b.machine }
+
+fn runs_of(drawn: [DrawnRun], calm_days: [CalmDay]) -> List<Run> {
+  var runs = drawn.map(run => {
+    Run {
+      revision: run.revision,
+      build: run.build,
+      attempt: run.attempt,
+      machine: run.machine,
+      outcomes: run.outcomes,
+      days: run.days,
+    }
+  })
+
+  for calm in calm_days {
+    outcomes: [Outcome?; 4] = arrays.map(calm.is_skipped, is_skipped => calm_outcome(is_skipped))
+    for _ in 0..calm.run_count {
+      runs.push(Run {
+        revision: 2 + runs.size,
+        build: 0,
+        attempt: 1,
+        machine: 0,
+        outcomes,
+        days: [calm.day; 4],
+      })
+    }
+  }
+
+  runs
+}
+
+fn calm_outcome(is_skipped: Bool) -> Outcome? {
+  if is_skipped { :skipped } else { :passed }
 }
 
 // The program refuses two results for one test in one run, so only a run's first drawing is used.
 // Every duration is a multiple of 12 seconds, which up to four groups can share evenly.
-fn lines_of(runs: [DrawnRun]) -> List<Line> {
+fn lines_of(drawn_runs: [DrawnRun], calm_days: [CalmDay] = []) -> List<Line> {
+  runs = runs_of(drawn_runs, calm_days)
   var lines = List<Line>()
   for at, run in runs {
     if runs[..at].any(other => is_same_run(run, other)) { continue }
     for number, drawn in run.outcomes {
       outcome = drawn else continue
-      lines.push(Line { run, test_name: "t{number}", outcome, seconds: 12 * (lines.size + 1) })
+      seconds = 12 * (lines.size + 1)
+      lines.push(Line { run, test_name: "t{number}", outcome, seconds, day: run.days[number] })
     }
   }
 
   lines
 }
 
-fn is_kept(run: DrawnRun) -> Bool { run.outcomes.count(outcome => outcome == :failed) < 3 }
+fn is_kept(run: Run) -> Bool { run.outcomes.count(outcome => outcome == :failed) < 3 }
 
 fn shows(lines: [Line], like: Line, outcome: Outcome) -> Bool {
   lines.any(
@@ -58,7 +118,7 @@ fn flakes_of(lines: [Line]) -> List<Line> {
 
 fn attempts_failed(flakes: [Line], name: Str) -> Set<(Int, Int, Int)> {
   own = flakes.filter(line => line.test_name == name)
-  Set.of(own.map(line => (Int(line.run.revision), Int(line.run.build), Int(line.run.attempt))))
+  Set.of(own.map(line => (line.run.revision, line.run.build, line.run.attempt)))
 }
 
 // Returns the name of a test's group, which is its members' names.
@@ -80,7 +140,7 @@ fn group_name(flakes: [Line], name: Str) -> Text {
 }
 
 // Returns who pays for the time of one line of a rerun.
-fn payers(lines: [Line], rerun: DrawnRun) -> List<Text> {
+fn payers(lines: [Line], rerun: Run) -> List<Text> {
   failures = lines.filter(line => {
     line.outcome == :failed
       and line.run.attempt + 1 == rerun.attempt
@@ -109,11 +169,164 @@ fn modeled_charges(lines: [Line]) -> Map<Text, Int> {
   charges
 }
 
+fn date(day: Day) -> Text { "2026-11-0{day}" }
+
+fn minutes(micros: Int) -> Text {
+  tenths = (micros + 3_000_000) / 6_000_000
+  "{(tenths / 10).with_commas()}.{tenths % 10}"
+}
+
+fn counted(count: Int, noun: Str) -> Text { "{count} {noun}{if count == 1 { "" } else { "s" }}" }
+
+// Of the lines that tie, this is the one on the first revision.
+fn latest(lines: [Line]) -> Line {
+  lines.min_by(line => (-line.day, line.run.revision)) else panic("there's a line")
+}
+
+// Returns who pays for each rerun.
+fn payers_by_rerun(lines: [Line]) -> List<List<Text>> {
+  var reruns = List<Run>()
+  for line in lines.filter(line => line.run.attempt > 1) {
+    if not reruns.any(rerun => is_same_attempt(rerun, line.run)) { reruns.push(line.run) }
+  }
+
+  reruns.map(rerun => payers(lines, rerun))
+}
+
+const other_titles = [
+  ("breakage", "Real breakages"),
+  ("machine", "Failing machines"),
+  ("unclear", "Machine or code, unclear"),
+  ("unexplained", "No failure on record"),
+]
+
+fn is_group(payer: Str) -> Bool { payer.starts_with("t") }
+
+fn modeled_reruns(lines: [Line]) -> List<Text> {
+  reruns = payers_by_rerun(lines)
+  if reruns.is_empty() { return ["There were no reruns."] }
+
+  charges = modeled_charges(lines)
+  flaky_time = charges.entry_list().sum(entry => if is_group(entry.key) { entry.value } else { 0 })
+  var section: List<Text> = ["RERUNS", "Cause Reruns Minutes"]
+  section.push("Flaky tests {reruns.count(names => is_group(names[0]))} {minutes(flaky_time)}")
+  for (cause, title) in other_titles {
+    time = charges.get(cause) else continue
+    section.push("{title} {reruns.count(names => names[0] == cause)} {minutes(time)}")
+  }
+
+  seconds = lines.filter(line => line.run.attempt > 1).sum(line => line.seconds)
+  section + ["Total {reruns.size} {minutes(seconds * 1_000_000)}"]
+}
+
+// Returns whether a flaky test has recovered, and its lines in the report.
+fn modeled_test(lines: [Line], name: Str) -> (Bool, List<Text>) {
+  own = lines.filter(line => line.test_name == name and is_kept(line.run))
+  flakes = flakes_of(own)
+  failures = own.filter(line => line.outcome == :failed)
+  last_flake = latest(flakes)
+  run_count = own.count(line => line.outcome != :skipped and line.day <= last_flake.day)
+  since = own.filter(line => failures.all(failure => failure.day < line.day))
+  passes = since.count(line => line.outcome == :passed)
+  skips = if since.size > passes { "; skips since: {since.size - passes}" } else { "" }
+
+  var needed = 20
+  while needed * flakes.size < 3 * run_count { needed += 1 }
+
+  entry: List<Text> = [
+    name,
+    "flaked in {flakes.size} of {counted(run_count, "run")}, up to revision r{last_flake.run.revision}",
+    "last failed {date(latest(failures).day)}; passes since: {passes} (recovery takes {needed}){skips}",
+  ]
+  (passes >= needed, entry)
+}
+
+fn modeled_groups(lines: [Line]) -> List<Text> {
+  charges = modeled_charges(lines)
+  groups =
+    charges.keys().filter(name => is_group(name)).sorted_by(name => (-charges[name], name[..]))
+  if groups.is_empty() { return ["No flaky tests were found."] }
+
+  test_count = Set.of(flakes_of(lines).map(line => line.test_name)).size
+  var section: List<Text> = [
+    "FLAKY TESTS: {test_count} in {counted(groups.size, "group")}, the most wasteful first",
+  ]
+  for at, group in groups {
+    tests = group.split('+').map(name => modeled_test(lines, name))
+    reruns = counted(payers_by_rerun(lines).count(names => names.has(group)), "rerun")
+    note = if tests.all(entry => entry.0) { " - seems to have recovered" } else { "" }
+    section.push("{at + 1}. {minutes(charges[group])} minutes in {reruns}{note}")
+    for (_, entry) in tests { section.extend(entry) }
+  }
+
+  section
+}
+
+fn modeled_breakages(lines: [Line]) -> List<Text> {
+  failures = lines.filter(
+    line => is_kept(line.run) and line.outcome == :failed and not shows(lines, line, :passed)
+  )
+  if failures.is_empty() { return ["No breakages were found."] }
+
+  var section: List<Text> = [
+    "BREAKAGES: failed on a revision and never passed there, the latest first",
+    "Test Revisions Failed again Last failed On revision",
+  ]
+  by_test = failures.group_by(line => line.test_name).values()
+  for own in by_test.sorted_by(own => (-latest(own).day, own[0].test_name[..])) {
+    by_revision = own.group_by(line => line.run.revision).values()
+    again = by_revision.count(same => same.size > 1)
+    last = latest(own)
+    section.push(
+      "{last.test_name} {by_revision.size} {again} {date(last.day)} r{last.run.revision}"
+    )
+  }
+
+  section
+}
+
+fn modeled_machines(lines: [Line]) -> List<Text> {
+  // A run's earliest line stands for the whole run.
+  aside = lines.filter(line => not is_kept(line.run))
+  firsts = aside
+    .group_by(line => (line.run.revision, line.run.build, line.run.attempt, line.run.machine))
+    .values()
+    .filter_map(own => own.min_by(line => line.day))
+  if firsts.is_empty() { return ["No runs were set aside."] }
+
+  victims = aside.filter(line => {
+    line.outcome == :failed and shows(lines, line, :passed) and not shows(lines, line, :failed)
+  })
+
+  var machines = List<(Int, Int, Text)>()
+  for machine, own in firsts.group_by(line => line.run.machine) {
+    at_fault = own.count(first => victims.any(victim => is_same_run(victim.run, first.run)))
+    last = latest(own)
+    machines.push(
+      (
+        -at_fault,
+        -own.size,
+        "m{machine} {own.size} {at_fault} {date(last.day)} r{last.run.revision}",
+      )
+    )
+  }
+
+  heading: List<Text> = [
+    "RUNS SET ASIDE: failed 75% of their tests or more",
+    "Machine Runs At fault Last run On revision",
+  ]
+  heading + machines.sorted().map(machine => machine.2)
+}
+
+fn modeled_report(lines: [Line]) -> List<Text> {
+  modeled_reruns(lines) + modeled_groups(lines) + modeled_breakages(lines) + modeled_machines(lines)
+}
+
 fn read(lines: [Line]) -> History {
   var text = "revision,build,attempt,machine,test,outcome,duration,started\n"
   for line in lines {
     text += "r{line.run.revision},b{line.run.build},{line.run.attempt},m{line.run.machine},"
-    text += "{line.test_name},{line.outcome.name},{line.seconds},2026-11-02T12:00:00Z\n"
+    text += "{line.test_name},{line.outcome.name},{line.seconds},{date(line.day)}T12:00:00Z\n"
   }
 
   var collector = Collector.new()
@@ -133,6 +346,13 @@ fn real_charges(lines: [Line]) -> Map<Text, Int> {
   charges
 }
 
+// The report's lines after the overview, without their padding.
+fn real_report(lines: [Line]) -> List<Text> {
+  sources = report.Sources { file_count: 1, ignored_count: 0, result_count: 1, repeat_count: 0 }
+  text = report.render(sources, read(lines), strict, 20)
+  text.lines().filter(line => line != "").map(line => line.words().list().join(" ")).split_off(1)
+}
+
 test "groups and charges match the model" (runs: List<DrawnRun>) {
   lines = lines_of(runs)
   expect real_charges(lines) == modeled_charges(lines)
@@ -141,4 +361,37 @@ test "groups and charges match the model" (runs: List<DrawnRun>) {
 test "the order of the rows changes nothing" (runs: List<DrawnRun>) {
   lines = lines_of(runs)
   expect read(lines) == read(lines.reversed())
+}
+
+test "the whole report matches the model" (runs: List<DrawnRun>, calm_days: CalmDays) {
+  lines = lines_of(runs, calm_days)
+  expect real_report(lines) == modeled_report(lines)
+}
+
+// Drawn lists are mostly too short for several machines to fail, or for a group to half recover.
+test "the whole report matches the model on busy results" (seed: u64) {
+  var rng = random.new(seed), runs = List<DrawnRun>(), calm_days = List<CalmDay>()
+  weighted: [Outcome?; 6] = [:passed, :passed, :failed, :failed, :skipped, none]
+  for _ in 0..4 + rng.below(20) {
+    var outcomes: [Outcome?; 4] = [none; 4], days: [Day; 4] = [1; 4]
+    for edit outcome in outcomes { outcome = weighted[rng.below(6)] }
+    for edit day in days { day = 1 + rng.below(6) }
+    runs.push(DrawnRun {
+      revision: rng.below(2),
+      build: rng.below(2),
+      attempt: 1 + rng.below(3),
+      machine: rng.below(2),
+      outcomes,
+      days,
+    })
+  }
+
+  for _ in 0..rng.below(3) {
+    var is_skipped = [false; 4]
+    is_skipped[rng.below(4)] = true
+    calm_days.push(CalmDay { day: 1 + rng.below(9), run_count: 15 + rng.below(16), is_skipped })
+  }
+
+  lines = lines_of(runs, calm_days)
+  expect real_report(lines) == modeled_report(lines)
 }

@@ -60,6 +60,13 @@ test "a group that kept passing is noted, and one that was only skipped isn't" {
   expect lines[8].ends_with("passes since: 1 (recovery takes 20); skips since: 20")
 }
 
+test "a test that --top hides still keeps its group from recovering" {
+  later = List.filled_by(20, n => "s{n} 1 m P-")
+  flakes: List<Str> = ["r 1 m FF", "r 2 m PP"]
+  history = sketch(flakes + later.map(line => line[..]))
+  expect sections_of(history, top: 1)[1].lines()[1] == "1. 2.0 minutes in 1 rerun"
+}
+
 test "breakages and runs set aside are listed apart from the flaky tests" {
   sections = sections_of(sketch(mixed))
   expect sections[2] == """
