@@ -17,6 +17,7 @@ pub fn group(flaky: Set<TestId>, history: History, threshold: Threshold) -> List
   }
 
   claim are_disjoint(result)
+  claim every tests in result { is_well_formed(tests) }
 
   split_by_label(flaky.keys().sorted(), group_labels(failure_patterns(history, threshold)))
 }
@@ -29,12 +30,23 @@ pub spec fn are_disjoint(groups: [List<TestId>]) -> Bool {
   }
 }
 
+// A group has at least one test, and lists each of them once, in order of name.
+pub spec fn is_well_formed(tests: [TestId]) -> Bool { tests.size > 0 and is_ascending(tests) }
+
+spec fn is_ascending(tests: [TestId]) -> Bool {
+  every i in 0..tests.size {
+    every j in 0..i { tests[j] < tests[i] }
+  }
+}
+
 fn split_by_label(members: [TestId], labels: [Size]) -> List<List<TestId>> {
+  proved require is_ascending(members)
   claim every test_id: TestId {
     members.has(test_id) == result.any(tests => tests.has(test_id))
   }
 
   claim are_disjoint(result)
+  claim every tests in result { is_well_formed(tests) }
 
   members.group_by(test_id => labels[test_id]).values()
 }

@@ -1,7 +1,7 @@
 // Ranks the groups of flaky tests by the time that they wasted.
 import ./definitions { is_flaky, rerun_time }
 import ./evidence { Threshold, flaky_tests }
-import ./groups
+import ./groups { are_disjoint, is_well_formed }
 import ./history { History, TestId }
 import ./ledger { Cost, Ledger }
 import ./reruns { OtherCause }
@@ -15,6 +15,10 @@ pub fn Ranking.of(history: History, threshold: Threshold) -> Ranking {
   claim every test_id: TestId {
     result.groups.any(group => group.tests.has(test_id)) == is_flaky(history, test_id, threshold)
   }
+
+  // None of them is listed twice, in one group or in two.
+  claim are_disjoint(result.groups.map(group => group.tests))
+  claim every group in result.groups { is_well_formed(group.tests) }
 
   // The charges add up to the time that the reruns took.
   claim result.groups.sum(group => group.cost.time)
@@ -45,6 +49,13 @@ fn ranked(members: [List<TestId>], costs: [Cost]) -> List<Group> {
   require members.size == costs.size
   claim every test_id: TestId {
     result.any(group => group.tests.has(test_id)) == members.any(tests => tests.has(test_id))
+  }
+
+  claim if are_disjoint(members) { are_disjoint(result.map(group => group.tests)) }
+
+  // Each group keeps its own cost.
+  claim every group in result {
+    any at in 0..members.size { group.tests == members[at] and group.cost == costs[at] }
   }
 
   claim result.sum(group => group.cost.time) == costs.sum(cost => cost.time)
