@@ -70,6 +70,11 @@ pub fn Collector.finish(take self) -> History {
 }
 
 fn sorted_attempts(attempts: Attempts, sorted_ids: [TestId]) -> List<Attempt> {
+  // So no results can break a Revision's rule.
+  claim every i in 1..result.size {
+    (result[i - 1].build[..], result[i - 1].number) < (result[i].build[..], result[i].number)
+  }
+
   var sorted = attempts.map((key, runs) => {
     Attempt { build: key.0, number: key.1, runs: sorted_runs(runs, sorted_ids) }
   })

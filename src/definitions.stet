@@ -2,6 +2,7 @@
 // they judge.
 import ./evidence { Threshold }
 import ./history { Attempt, History, Outcome, Revision, Run, TestId }
+import ./reruns { OtherCause }
 
 pub spec fn failed_nearly_everything(run: Run, threshold: Threshold) -> Bool {
   failures = run.results.count(found => found.outcome == :failed)
@@ -60,4 +61,46 @@ pub spec fn rerun_time_on(revision: Revision) -> Int {
 
 pub spec fn rerun_time(history: History) -> Int {
   history.revisions.sum(revision => rerun_time_on(revision))
+}
+
+// Whether `rerun` is the next try at the same build.
+pub spec fn is_retried_by(before: Attempt, rerun: Attempt) -> Bool {
+  before.build == rerun.build and before.number + 1 == rerun.number
+}
+
+// A rerun, where it stands in the history.
+pub spec data Retry { revision: Revision, attempt: Attempt }
+
+pub spec fn retries_among(attempts: [Attempt], revision: Revision) -> [Retry] {
+  attempts.filter(attempt => attempt.number > 1).map(attempt => Retry { revision, attempt })
+}
+
+pub spec fn retries_in(revisions: [Revision]) -> [Retry] {
+  revisions.flat_map(revision => retries_among(revision.attempts, revision))
+}
+
+pub spec fn Retry.time(self) -> Int { @attempt.runs.sum(run => run_time(run)) }
+
+pub spec fn Retry.follows_failure_of(self, test_id: TestId) -> Bool {
+  any before in @revision.attempts {
+    is_retried_by(before, @attempt) and failed_in(before, test_id)
+  }
+}
+
+// Whether a test failed in the attempt before, whose results on this revision were of this kind.
+pub spec fn Retry.follows(self, has_passed: Bool, has_failed: Bool, threshold: Threshold) -> Bool {
+  any test_id: TestId {
+    @follows_failure_of(test_id)
+      and revision_shows(@revision, test_id, :passed, threshold) == has_passed
+      and revision_shows(@revision, test_id, :failed, threshold) == has_failed
+  }
+}
+
+// This is none if flaky tests alone caused the rerun.
+pub spec fn Retry.other_cause(self, threshold: Threshold) -> OtherCause? {
+  if @follows(has_passed: false, has_failed: true, threshold: threshold) { return :breakage }
+  if @follows(has_passed: true, has_failed: false, threshold: threshold) { return :machine }
+  if @follows(has_passed: false, has_failed: false, threshold: threshold) { return :unclear }
+  if @follows(has_passed: true, has_failed: true, threshold: threshold) { return none }
+  :unexplained
 }

@@ -43,6 +43,13 @@ pub fn Evidence.of(revision: Revision, threshold: Threshold) -> Evidence {
   }
 }
 
+pub spec fn Evidence.is_of(self, revision: Revision, threshold: Threshold) -> Bool {
+  every test_id: TestId {
+    @passed.has(test_id) == revision_shows(revision, test_id, :passed, threshold)
+      and @failed.has(test_id) == revision_shows(revision, test_id, :failed, threshold)
+  }
+}
+
 pub fn Evidence.verdict(self, test_id: TestId) -> Verdict {
   verdict_for(@passed.has(test_id), @failed.has(test_id))
 }

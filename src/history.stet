@@ -17,7 +17,13 @@ pub data Run { machine: Text, results: List<Result> }
 // One try at a build. It has several runs if the tests were spread over several machines.
 pub data Attempt { build: Text, number: AttemptNumber, runs: List<Run> }
 
+// Attempts are in order of build and number, with no repeats. That's how a rerun finds the attempt
+// before it.
 pub data Revision { name: Text, attempts: List<Attempt> }
+  where every i in 1..attempts.size {
+    (attempts[i - 1].build[..], attempts[i - 1].number)
+      < (attempts[i].build[..], attempts[i].number)
+  }
 
 // Everything is sorted by name, so that a report doesn't depend on the order of files or rows.
 pub data History { test_names: List<Text>, revisions: List<Revision> }

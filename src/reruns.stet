@@ -1,7 +1,7 @@
 // Finds each rerun, and what made the attempt before it fail.
 import ./definitions {
-  failed_in, is_flaky_on, rerun_time, rerun_time_of, rerun_time_on, revision_shows, run_has,
-  run_time,
+  Retry, retries_among, retries_in, failed_in, is_flaky_on, is_retried_by, rerun_time,
+  rerun_time_of, rerun_time_on, revision_shows, run_has, run_time,
 }
 import ./evidence { Evidence, Threshold, add_run }
 import ./history { Attempt, History, Micros, Revision, TestId }
@@ -17,35 +17,83 @@ pub type Cause = flaky(tests: List<TestId>) | other(OtherCause)
 
 pub data Rerun { duration: Micros, cause: Cause }
 
+// Whether this has the time and the cause that the definitions give.
+pub spec fn Rerun.describes(self, retry: Retry, threshold: Threshold) -> Bool {
+  @duration == retry.time() and @cause.explains(retry, threshold)
+}
+
+pub spec fn Cause.explains(self, retry: Retry, threshold: Threshold) -> Bool {
+  match self {
+    :flaky(tests) => retry.other_cause(threshold) is none
+      and every test_id: TestId { tests.has(test_id) == retry.follows_failure_of(test_id) }
+    :other(cause) => retry.other_cause(threshold) == cause
+  }
+}
+
+pub spec fn describe(reruns: [Rerun], retries: [Retry], threshold: Threshold) -> Bool {
+  reruns.size == retries.size
+    and every i in 0..reruns.size { reruns[i].describes(retries[i], threshold) }
+}
+
 pub fn find(history: History, threshold: Threshold) -> List<Rerun> {
+  claim describe(result, retries_in(history.revisions), threshold)
   claim result.sum(rerun => rerun.duration) == rerun_time(history)
 
   var reruns = List<Rerun>()
-  for revision in history.revisions { reruns.append(find_on(revision, threshold)) }
+  for at, revision in history.revisions {
+    invariant describe(reruns, retries_in(history.revisions[..at]), threshold)
+
+    reruns.append(find_on(revision, threshold))
+  }
+
   reruns
 }
 
 fn find_on(revision: Revision, threshold: Threshold) -> List<Rerun> {
   claim result.sum(rerun => rerun.duration) == rerun_time_on(revision)
+  claim describe(result, retries_among(revision.attempts, revision), threshold)
 
   evidence = Evidence.of(revision, threshold)
   var reruns = List<Rerun>()
   for at, attempt in revision.attempts {
+    invariant describe(reruns, retries_among(revision.attempts[..at], revision), threshold)
+
     if attempt.number == 1 { continue }
-
-    // Attempts are sorted by build and number, so the one before is next to it, if it's there.
-    cause: Cause = if revision.attempts.get(at - 1) is some(before)
-        and before.build == attempt.build
-        and before.number == attempt.number - 1 {
-      cause_of_failure(before, evidence)
-    } else {
-      :other(:unexplained)
-    }
-
-    reruns.push(Rerun { duration: duration_of(attempt), cause })
+    reruns.push(Rerun {
+      duration: duration_of(attempt),
+      cause: cause_of_rerun(revision, at, evidence),
+    })
   }
 
   reruns
+}
+
+fn cause_of_rerun(revision: Revision, at: Size, evidence: Evidence) -> Cause {
+  require at < revision.attempts.size
+  claim every threshold: Threshold {
+    if evidence.is_of(revision, threshold) {
+      result.explains(Retry { revision, attempt: revision.attempts[at] }, threshold)
+    }
+  }
+
+  before = attempt_before(revision, at) else return :other(:unexplained)
+  cause_of_failure(before, evidence)
+}
+
+// Attempts are sorted by build and number, so the one before is next to this one, if it's there.
+fn attempt_before(revision: Revision, at: Size) -> read Attempt? {
+  require at < revision.attempts.size
+  claim if result is some(before) {
+    revision.attempts.has(before) and is_retried_by(before, revision.attempts[at])
+  }
+
+  claim every other in revision.attempts {
+    if is_retried_by(other, revision.attempts[at]) { result is some(before) and before == other }
+  }
+
+  attempt = revision.attempts[at]
+  before = try revision.attempts.get(at - 1)
+  if before.build == attempt.build and before.number == attempt.number - 1 { before } else { none }
 }
 
 fn duration_of(attempt: Attempt) -> Micros {
@@ -78,6 +126,20 @@ fn cause_of_failure(attempt: Attempt, evidence: Evidence) -> Cause {
 
   claim (result == :other(:unexplained))
     == every test_id: TestId { not failed_in(attempt, test_id) }
+
+  // Of the other causes, a breakage comes first, and then a machine.
+  claim (result == :other(:breakage)) == any test_id: TestId {
+    failed_in(attempt, test_id)
+      and evidence.failed.has(test_id)
+      and not evidence.passed.has(test_id)
+  }
+
+  claim (result == :other(:machine))
+    == (result != :other(:breakage) and any test_id: TestId {
+      failed_in(attempt, test_id)
+        and evidence.passed.has(test_id)
+        and not evidence.failed.has(test_id)
+    })
 
   failed = failed_tests(attempt).keys()
   if failed.is_empty() { return :other(:unexplained) }
