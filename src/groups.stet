@@ -33,9 +33,9 @@ pub spec fn are_disjoint(groups: [List<TestId>]) -> Bool {
 // A group has at least one test, and lists each of them once, in order of name.
 pub spec fn is_well_formed(tests: [TestId]) -> Bool { tests.size > 0 and is_ascending(tests) }
 
-spec fn is_ascending(tests: [TestId]) -> Bool {
-  every i in 0..tests.size {
-    every j in 0..i { tests[j] < tests[i] }
+pub spec fn is_ascending(ids: [Size]) -> Bool {
+  every i in 0..ids.size {
+    every j in 0..i { ids[j] < ids[i] }
   }
 }
 
