@@ -104,3 +104,26 @@ pub spec fn Retry.other_cause(self, threshold: Threshold) -> OtherCause? {
   if @follows(has_passed: true, has_failed: true, threshold: threshold) { return none }
   :unexplained
 }
+
+pub spec fn Retry.is_caused_by(self, tests: [TestId], threshold: Threshold) -> Bool {
+  @other_cause(threshold) is none and any test_id in tests { @follows_failure_of(test_id) }
+}
+
+// What one of these groups owes for a rerun, rounded down to a microsecond.
+pub spec fn Retry.share_for(
+  self,
+  tests: [TestId],
+  groups: [List<TestId>],
+  threshold: Threshold,
+) -> Int {
+  if not @is_caused_by(tests, threshold) { return 0 }
+  @time() / max(1, groups.count(other => @is_caused_by(other, threshold)))
+}
+
+// Whether mending these tests could have helped to save a rerun: one of them failed in the attempt
+// before, and nothing failed there but flaky tests.
+pub spec fn Retry.could_be_saved_by(self, tests: [TestId], threshold: Threshold) -> Bool {
+  (any test_id in tests { @follows_failure_of(test_id) }) and every test_id: TestId {
+    if @follows_failure_of(test_id) { is_flaky_on(@revision, test_id, threshold) }
+  }
+}

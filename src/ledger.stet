@@ -39,6 +39,11 @@ pub spec fn Cost.is_owed_by(
   owed = reruns.sum(rerun => share_of(rerun, tests, groups))
   @rerun_count == reruns.count(rerun => blames(rerun, tests))
     and owed <= @time <= owed + @rerun_count
+    and @time <= blamed_time(tests, reruns)
+}
+
+pub spec fn blamed_time(tests: [TestId], reruns: [Rerun]) -> Int {
+  reruns.sum(rerun => if blames(rerun, tests) { rerun.duration } else { 0 })
 }
 
 pub spec fn cost_for(costs: Map<OtherCause, Cost>, cause: OtherCause) -> Cost {
@@ -108,6 +113,7 @@ fn Ledger.charge(
   claim every id in 0..groups.size {
     if blames(rerun, groups[id]) {
       @by_group[id].adds(share_of(rerun, groups[id], groups), (old @by_group)[id])
+        and @by_group[id].time <= (old @by_group)[id].time + rerun.duration
     } else {
       @by_group[id] == (old @by_group)[id]
     }
@@ -179,10 +185,16 @@ fn share(edit costs: [Cost], culprits: [GroupId], time: Micros) {
     group_id < costs.size and costs[group_id].adds(time / culprits.size, (old costs)[group_id])
   }
 
+  claim every group_id in 0..costs.size {
+    costs[group_id].time <= (old costs)[group_id].time + time
+  }
+
   spec even = time / culprits.size
   var left = time
   for at, group_id in culprits {
     invariant costs.sum(cost => cost.time) + left == (old costs).sum(cost => cost.time) + time
+    invariant 0 <= left <= time
+      and every id in 0..costs.size { costs[id].time <= (old costs)[id].time + time }
     invariant even * (culprits.size - at) <= left <= (even + 1) * (culprits.size - at)
     invariant every id in 0..costs.size { culprits[..at].has(id) or costs[id] == (old costs)[id] }
     invariant every id in culprits[..at] {

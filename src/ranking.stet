@@ -1,10 +1,12 @@
 // Ranks the groups of flaky tests by the time that they wasted.
-import ./definitions { is_flaky, rerun_time }
+part proofs/ranking
+
+import ./definitions { Retry, is_flaky, rerun_time, retries_in }
 import ./evidence { Threshold, flaky_tests }
 import ./groups { are_disjoint, is_well_formed }
 import ./history { History, TestId }
-import ./ledger { Cost, Ledger }
-import ./reruns { OtherCause }
+import ./ledger { Cost, Ledger, blamed_time, blames, cost_for, share_of }
+import ./reruns { OtherCause, Rerun, describe }
 
 pub data Group { tests: List<TestId>, cost: Cost }
 
@@ -28,16 +30,96 @@ pub fn Ranking.of(history: History, threshold: Threshold) -> Ranking {
   // So the report never promises to save more time than was spent.
   claim result.groups.sum(group => group.cost.time) <= rerun_time(history)
 
+  // Each group pays an equal share of the reruns that its own tests caused, and of no others.
+  claim every group in result.groups {
+    is_share(
+      group.cost,
+      group.tests,
+      result.groups.map(other => other.tests),
+      retries_in(history.revisions),
+      threshold,
+    )
+  }
+
+  // So nobody is sent to mend a group for time that mending it couldn't have saved.
+  claim every group in result.groups {
+    group.cost.time <= time_to_save(group.tests, retries_in(history.revisions), threshold)
+  }
+
+  // Every other cause pays for just its own reruns.
+  claim every cause: OtherCause {
+    is_total_for(
+      cost_for(result.other_costs, cause),
+      cause,
+      retries_in(history.revisions),
+      threshold,
+    )
+  }
+
+  claim result.flaky_rerun_count
+    == retries_in(history.revisions).count(retry => retry.other_cause(threshold) is none)
+
   claim is_costliest_first(result.groups)
 
   members = groups.group(flaky_tests(history, threshold), history, threshold)
   all_reruns = reruns.find(history, threshold)
   ledger = Ledger.of(all_reruns, members)
+  ranked_groups = ranked(members, ledger.by_group)
+
+  spec retries = retries_in(history.revisions)
+  spec listed = ranked_groups.map(group => group.tests)
+  prove every group in ranked_groups {
+    is_share(group.cost, group.tests, listed, retries, threshold)
+  } by {
+    shares_agree(group.cost, group.tests, members, listed, all_reruns, retries, threshold)
+  }
+
+  prove every group in ranked_groups {
+    group.cost.time <= time_to_save(group.tests, retries, threshold)
+  } by {
+    savings_agree(group.tests, all_reruns, retries, threshold)
+  }
+
+  prove every cause: OtherCause {
+    is_total_for(cost_for(ledger.by_other_cause, cause), cause, retries, threshold)
+  } by {
+    totals_agree(cost_for(ledger.by_other_cause, cause), cause, all_reruns, retries, threshold)
+  }
+
+  proof flaky_counts_agree(all_reruns, retries, threshold)
   Ranking {
-    groups: ranked(members, ledger.by_group),
+    groups: ranked_groups,
     other_costs: ledger.by_other_cause,
     flaky_rerun_count: all_reruns.count(rerun => rerun.cause is :flaky(_)),
   }
+}
+
+// Sharing a rerun may leave a microsecond over, which one of the groups pays too.
+spec fn is_share(
+  cost: Cost,
+  tests: [TestId],
+  all_groups: [List<TestId>],
+  retries: [Retry],
+  threshold: Threshold,
+) -> Bool {
+  owed = retries.sum(retry => retry.share_for(tests, all_groups, threshold))
+  cost.rerun_count == retries.count(retry => retry.is_caused_by(tests, threshold))
+    and owed <= cost.time <= owed + cost.rerun_count
+}
+
+spec fn time_to_save(tests: [TestId], retries: [Retry], threshold: Threshold) -> Int {
+  retries.sum(retry => if retry.could_be_saved_by(tests, threshold) { retry.time() } else { 0 })
+}
+
+spec fn is_total_for(
+  cost: Cost,
+  cause: OtherCause,
+  retries: [Retry],
+  threshold: Threshold,
+) -> Bool {
+  cost.rerun_count == retries.count(retry => retry.other_cause(threshold) == cause)
+    and cost.time
+      == retries.sum(retry => if retry.other_cause(threshold) == cause { retry.time() } else { 0 })
 }
 
 spec fn is_costliest_first(ranked_groups: [Group]) -> Bool {
@@ -52,6 +134,8 @@ fn ranked(members: [List<TestId>], costs: [Cost]) -> List<Group> {
   }
 
   claim if are_disjoint(members) { are_disjoint(result.map(group => group.tests)) }
+
+  claim is_permutation(result.map(group => group.tests), members)
 
   // Each group keeps its own cost.
   claim every group in result {
