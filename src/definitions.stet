@@ -1,7 +1,8 @@
 // SPEC.md's terms, written for claims. They're slow and plain, and call none of the code that
 // they judge.
 import ./evidence { Threshold }
-import ./history { Attempt, History, Outcome, Revision, Run, TestId }
+import ./history { Attempt, History, Outcome, Result, Revision, Run, TestId }
+import ./recovery { Sighting }
 import ./reruns { OtherCause }
 
 pub spec fn failed_nearly_everything(run: Run, threshold: Threshold) -> Bool {
@@ -126,4 +127,72 @@ pub spec fn Retry.could_be_saved_by(self, tests: [TestId], threshold: Threshold)
   (any test_id in tests { @follows_failure_of(test_id) }) and every test_id: TestId {
     if @follows_failure_of(test_id) { is_flaky_on(@revision, test_id, threshold) }
   }
+}
+
+pub spec fn kept_results(runs: [Run], threshold: Threshold) -> [Result] {
+  runs.flat_map(run => if failed_nearly_everything(run, threshold) { [] } else { run.results })
+}
+
+pub spec fn kept_results_in(attempts: [Attempt], threshold: Threshold) -> [Result] {
+  attempts.flat_map(attempt => kept_results(attempt.runs, threshold))
+}
+
+// One test's part in these results, which are on the revision at position `at`.
+pub spec fn sightings_among(
+  results: [Result],
+  test_id: TestId,
+  at: Size,
+  is_flaky_there: Bool,
+) -> [Sighting] {
+  results.filter(found => found.test_id == test_id).map(found => Sighting {
+    outcome: found.outcome,
+    started: found.started,
+    revision: at,
+    is_flake: is_flaky_there and found.outcome == :failed,
+  })
+}
+
+// A test's results on the first `count` revisions, outside the runs set aside.
+pub spec fn sightings_before(
+  count: Size,
+  history: History,
+  test_id: TestId,
+  threshold: Threshold,
+) -> [Sighting] {
+  decreases count
+
+  revision = history.revisions.get(count - 1) else return []
+  is_flaky_there = is_flaky_on(revision, test_id, threshold)
+  sightings_before(count - 1, history, test_id, threshold) + sightings_among(
+    kept_results_in(revision.attempts, threshold),
+    test_id,
+    count - 1,
+    is_flaky_there,
+  )
+}
+
+pub spec fn sightings_of(test_id: TestId, history: History, threshold: Threshold) -> [Sighting] {
+  sightings_before(history.revisions.size, history, test_id, threshold)
+}
+
+// How often a test had this outcome after every one of its failures.
+pub spec fn count_since_failing(sightings: [Sighting], outcome: Outcome) -> Int {
+  sightings.count(
+    seen => seen.outcome == outcome
+      and every other in sightings { other.outcome != :failed or other.started < seen.started }
+  )
+}
+
+pub spec fn runs_up_to_last_flake(sightings: [Sighting]) -> Int {
+  sightings.count(
+    seen => seen.outcome != :skipped
+      and any other in sightings { other.is_flake and seen.started <= other.started }
+  )
+}
+
+pub spec fn has_recovered(test_id: TestId, history: History, threshold: Threshold) -> Bool {
+  sightings = sightings_of(test_id, history, threshold)
+  streak = count_since_failing(sightings, :passed)
+  streak >= 20
+    and streak * sightings.count(seen => seen.is_flake) >= 3 * runs_up_to_last_flake(sightings)
 }

@@ -50,6 +50,10 @@ pub spec fn Evidence.is_of(self, revision: Revision, threshold: Threshold) -> Bo
   }
 }
 
+pub spec fn Evidence.shows_both(self, test_id: TestId) -> Bool {
+  @passed.has(test_id) and @failed.has(test_id)
+}
+
 pub fn Evidence.verdict(self, test_id: TestId) -> Verdict {
   verdict_for(@passed.has(test_id), @failed.has(test_id))
 }

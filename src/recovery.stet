@@ -1,6 +1,10 @@
 // Follows each flaky test through time, to see whether it seems to have recovered.
+import ./definitions {
+  count_since_failing, kept_results, kept_results_in, runs_up_to_last_flake, sightings_among,
+  sightings_before, sightings_of,
+}
 import ./evidence { AtLeastOne, Evidence, Threshold }
-import ./history { History, Outcome, TestId }
+import ./history { Attempt, History, Outcome, Result, Run, TestId }
 
 // However often a test used to flake, it needs this many passes in a row.
 const min_passes = 20
@@ -10,7 +14,7 @@ const min_passes = 20
 const quiet_factor = 3
 
 // One result of a test, outside the runs set aside. `revision` is a position in the history.
-data Sighting { outcome: Outcome, started: Moment, revision: Size, is_flake: Bool }
+pub data Sighting { outcome: Outcome, started: Moment, revision: Size, is_flake: Bool }
 
 pub data TrackRecord {
   flake_count: AtLeastOne,
@@ -21,7 +25,26 @@ pub data TrackRecord {
   skips_since: Int,
 }
 
+// Whether every figure is the one that these results give.
+pub spec fn TrackRecord.sums_up(self, sightings: [Sighting]) -> Bool {
+  @flake_count == sightings.count(seen => seen.is_flake)
+    and @run_count == runs_up_to_last_flake(sightings)
+    and @passes_since == count_since_failing(sightings, :passed)
+    and @skips_since == count_since_failing(sightings, :skipped)
+    and (any seen in sightings { seen.outcome == :failed and seen.started == @last_failure })
+    and (every seen in sightings { seen.outcome != :failed or seen.started <= @last_failure })
+    and any last in sightings {
+      last.is_flake
+        and last.revision == @last_flaky_revision
+        and every seen in sightings { not seen.is_flake or seen.started <= last.started }
+    }
+}
+
 pub fn TrackRecord.passes_needed(self) -> Int {
+  claim every streak: Int {
+    (streak >= result) == (streak >= 20 and streak * @flake_count >= 3 * @run_count)
+  }
+
   max(min_passes, (quiet_factor * @run_count).ceil_div(@flake_count))
 }
 
@@ -40,30 +63,97 @@ pub fn track_records(
   history: History,
   threshold: Threshold,
 ) -> Map<TestId, TrackRecord> {
+  claim every test_id in flaky {
+    result.has(test_id) and result[test_id].sums_up(sightings_of(test_id, history, threshold))
+  }
+
   var sightings = Map.of(flaky, test_id => (test_id, List<Sighting>()))
   for at, revision in history.revisions {
-    evidence = Evidence.of(revision, threshold)
-    for attempt in revision.attempts {
-      for run in attempt.runs {
-        if threshold.sets_aside(run) { continue }
-        for found in run.results {
-          edit seen = sightings.get(found.test_id) else continue
-          is_flake = evidence.is_flake(found)
-          seen.push(Sighting {
-            outcome: found.outcome,
-            started: found.started,
-            revision: at,
-            is_flake,
-          })
-        }
-      }
+    invariant every test_id in flaky {
+      sightings.has(test_id)
+        and sightings[test_id] == sightings_before(at, history, test_id, threshold)
     }
+
+    add_attempts(edit sightings, revision.attempts, at, Evidence.of(revision, threshold), threshold)
+  }
+
+  prove every test_id in flaky {
+    sightings.has(test_id) and sightings[test_id] == sightings_of(test_id, history, threshold)
   }
 
   Map.of(flaky, test_id => (test_id, track_record(sightings[test_id])))
 }
 
+// The sightings of the tests that are being followed.
+type Sightings = Map<TestId, List<Sighting>>
+
+// Whether each test's list has grown by just its part in these results.
+spec fn gained(
+  before: Sightings,
+  after: Sightings,
+  results: [Result],
+  at: Size,
+  evidence: Evidence,
+) -> Bool {
+  every test_id, earlier in before {
+    added = sightings_among(results, test_id, at, evidence.shows_both(test_id))
+    after.get(test_id) is some(seen) and seen == earlier + added
+  }
+}
+
+fn add_attempts(
+  edit sightings: Sightings,
+  attempts: [Attempt],
+  at: Size,
+  evidence: Evidence,
+  threshold: Threshold,
+) {
+  claim gained(old sightings, sightings, kept_results_in(attempts, threshold), at, evidence)
+
+  for done, attempt in attempts {
+    invariant gained(
+      old sightings,
+      sightings,
+      kept_results_in(attempts[..done], threshold),
+      at,
+      evidence,
+    )
+
+    add_runs(edit sightings, attempt.runs, at, evidence, threshold)
+  }
+}
+
+fn add_runs(
+  edit sightings: Sightings,
+  runs: [Run],
+  at: Size,
+  evidence: Evidence,
+  threshold: Threshold,
+) {
+  claim gained(old sightings, sightings, kept_results(runs, threshold), at, evidence)
+
+  for done, run in runs {
+    invariant gained(old sightings, sightings, kept_results(runs[..done], threshold), at, evidence)
+
+    if not threshold.sets_aside(run) { add_results(edit sightings, run.results, at, evidence) }
+  }
+}
+
+fn add_results(edit sightings: Sightings, results: [Result], at: Size, evidence: Evidence) {
+  claim gained(old sightings, sightings, results, at, evidence)
+
+  for done, found in results {
+    invariant gained(old sightings, sightings, results[..done], at, evidence)
+
+    edit seen = sightings.get(found.test_id) else continue
+    is_flake = evidence.is_flake(found)
+    seen.push(Sighting { outcome: found.outcome, started: found.started, revision: at, is_flake })
+  }
+}
+
 fn track_record(sightings: [Sighting]) -> TrackRecord {
+  claim result.sums_up(sightings)
+
   // Only passes count toward recovery, and only those that started after every failure.
   claim result.passes_since
     == sightings.count(seen => seen.outcome == :passed and seen.started > result.last_failure)
