@@ -1,5 +1,7 @@
 // SPEC.md's terms, written for claims. They're slow and plain, and call none of the code that
 // they judge.
+part proofs/definitions
+
 import ./evidence { Threshold }
 import ./history { Attempt, History, Outcome, Result, Revision, Run, TestId }
 import ./recovery { Sighting }
@@ -190,9 +192,50 @@ pub spec fn runs_up_to_last_flake(sightings: [Sighting]) -> Int {
   )
 }
 
-pub spec fn has_recovered(test_id: TestId, history: History, threshold: Threshold) -> Bool {
+pub spec fn is_past_flaking(test_id: TestId, history: History, threshold: Threshold) -> Bool {
   sightings = sightings_of(test_id, history, threshold)
   streak = count_since_failing(sightings, :passed)
   streak >= 20
     and streak * sightings.count(seen => seen.is_flake) >= 3 * runs_up_to_last_flake(sightings)
+}
+
+// Whether a test had this outcome at this time, outside the runs set aside.
+pub spec fn revision_shows_at(
+  revision: Revision,
+  test_id: TestId,
+  outcome: Outcome,
+  started: Moment,
+  threshold: Threshold,
+) -> Bool {
+  any attempt in revision.attempts {
+    any run in attempt.runs {
+      not failed_nearly_everything(run, threshold) and any found in run.results {
+        found.test_id == test_id and found.outcome == outcome and found.started == started
+      }
+    }
+  }
+}
+
+pub spec fn shows_at(
+  history: History,
+  test_id: TestId,
+  outcome: Outcome,
+  started: Moment,
+  threshold: Threshold,
+) -> Bool {
+  any revision in history.revisions {
+    revision_shows_at(revision, test_id, outcome, started, threshold)
+  }
+}
+
+pub spec fn passed_after_every_failure(
+  test_id: TestId,
+  history: History,
+  threshold: Threshold,
+) -> Bool {
+  any passed: Moment {
+    shows_at(history, test_id, :passed, passed, threshold) and every failed: Moment {
+      not shows_at(history, test_id, :failed, failed, threshold) or failed < passed
+    }
+  }
 }

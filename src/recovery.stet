@@ -1,7 +1,7 @@
 // Follows each flaky test through time, to see whether it seems to have recovered.
 import ./definitions {
-  count_since_failing, kept_results, kept_results_in, runs_up_to_last_flake, sightings_among,
-  sightings_before, sightings_of,
+  count_since_failing, is_past_flaking, kept_results, kept_results_in, runs_up_to_last_flake,
+  sightings_among, sightings_before, sightings_of,
 }
 import ./evidence { AtLeastOne, Evidence, Threshold }
 import ./history { Attempt, History, Outcome, Result, Run, TestId }
@@ -48,10 +48,29 @@ pub fn TrackRecord.passes_needed(self) -> Int {
   max(min_passes, (quiet_factor * @run_count).ceil_div(@flake_count))
 }
 
+pub spec fn are_records_of(
+  tests: [TestId],
+  records: Map<TestId, TrackRecord>,
+  history: History,
+  threshold: Threshold,
+) -> Bool {
+  every test_id in tests {
+    records.has(test_id) and records[test_id].sums_up(sightings_of(test_id, history, threshold))
+  }
+}
+
 pub fn seems_recovered(tests: [TestId], records: Map<TestId, TrackRecord>) -> Bool {
   // One test that has hardly passed since it failed keeps its whole group from recovering.
   claim if result {
     every test_id in tests { records[test_id].passes_since >= 20 }
+  }
+
+  claim every history: History {
+    every threshold: Threshold {
+      if are_records_of(tests, records, history, threshold) {
+        result == every test_id in tests { is_past_flaking(test_id, history, threshold) }
+      }
+    }
   }
 
   tests.all(test_id => records[test_id].passes_since >= records[test_id].passes_needed())
@@ -63,9 +82,7 @@ pub fn track_records(
   history: History,
   threshold: Threshold,
 ) -> Map<TestId, TrackRecord> {
-  claim every test_id in flaky {
-    result.has(test_id) and result[test_id].sums_up(sightings_of(test_id, history, threshold))
-  }
+  claim are_records_of(flaky, result, history, threshold)
 
   var sightings = Map.of(flaky, test_id => (test_id, List<Sighting>()))
   for at, revision in history.revisions {

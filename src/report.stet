@@ -2,6 +2,9 @@
 import printf
 import time
 import unicode
+import ./definitions {
+  is_past_flaking, passed_after_every_failure, recovery_follows_every_failure, sightings_of,
+}
 import ./evidence { AtLeastOne, Threshold }
 import ./history { History, Micros, TestId }
 import ./ledger { Cost }
@@ -84,14 +87,37 @@ fn flaky_section(
   threshold: Threshold,
   top: AtLeastOne,
 ) -> Text {
+  // A group is noted exactly when all its tests have recovered, even those that `top` hides.
+  claim before group_heading(group, is_recovered) {
+    is_recovered == every test_id in group.tests { is_past_flaking(test_id, history, threshold) }
+  }
+
+  // So nobody is told that a test has recovered while it's failing, skipped or gone.
+  claim before group_heading(group, is_recovered) {
+    not is_recovered
+      or every test_id in group.tests { passed_after_every_failure(test_id, history, threshold) }
+  }
+
+  claim before test_entry(test_id, record, _) {
+    record.sums_up(sightings_of(test_id, history, threshold))
+  }
+
   if ranking.groups.is_empty() { return "No flaky tests were found.\n" }
 
   flaky = ranking.groups.flat_map(group => group.tests)
+  prove every test_id: TestId {
+    not is_past_flaking(test_id, history, threshold)
+      or passed_after_every_failure(test_id, history, threshold)
+  } by {
+    recovery_follows_every_failure(test_id, history, threshold)
+  }
+
   records = recovery.track_records(flaky, history, threshold)
   var text = "FLAKY TESTS: {flaky.size.with_commas()} in {counted(ranking.groups.size, "group")},"
   text += " the most wasteful first\n"
   for at, group in ranking.groups.first_items(top) {
-    text += "{at + 1}. {group_heading(group, records)}\n"
+    is_recovered = recovery.seems_recovered(group.tests, records)
+    text += "{at + 1}. {group_heading(group, is_recovered)}\n"
     for test_id in group.tests.first_items(top) {
       text += test_entry(test_id, records[test_id], history)
     }
@@ -102,13 +128,10 @@ fn flaky_section(
   text + left_out(ranking.groups.size, top, "group")
 }
 
-fn group_heading(group: Group, records: Map<TestId, TrackRecord>) -> Text {
-  note = if recovery.seems_recovered(group.tests, records) {
-    " - seems to have recovered"
-  } else {
-    ""
-  }
+fn group_heading(group: Group, is_recovered: Bool) -> Text {
+  claim result.ends_with(" - seems to have recovered") == is_recovered
 
+  note = if is_recovered { " - seems to have recovered" } else { "" }
   "{minutes(group.cost.time)} minutes in {counted(group.cost.rerun_count, "rerun")}{note}"
 }
 

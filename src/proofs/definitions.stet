@@ -1,0 +1,111 @@
+// Shows that a test's sightings hold all its results, so that recovery overlooks no failure.
+part of definitions
+
+pub proof fn recovery_follows_every_failure(
+  test_id: TestId,
+  history: History,
+  threshold: Threshold,
+) {
+  require is_past_flaking(test_id, history, threshold)
+  claim passed_after_every_failure(test_id, history, threshold)
+
+  sightings = sightings_of(test_id, history, threshold)
+  prove every outcome: Outcome {
+    every started: Moment {
+      is_sighted(sightings, outcome, started)
+        == shows_at(history, test_id, outcome, started, threshold)
+    }
+  } by {
+    sightings_are_results(history.revisions.size, history, test_id, outcome, started, threshold)
+  }
+
+  prove any seen in sightings {
+    seen.outcome == :passed
+      and every other in sightings { other.outcome != :failed or other.started < seen.started }
+  }
+
+  prove every seen in sightings { is_sighted(sightings, seen.outcome, seen.started) }
+}
+
+spec fn is_sighted(sightings: [Sighting], outcome: Outcome, started: Moment) -> Bool {
+  any seen in sightings { seen.outcome == outcome and seen.started == started }
+}
+
+proof fn sightings_are_results(
+  count: Size,
+  history: History,
+  test_id: TestId,
+  outcome: Outcome,
+  started: Moment,
+  threshold: Threshold,
+) {
+  require count <= history.revisions.size
+  claim is_sighted(sightings_before(count, history, test_id, threshold), outcome, started)
+    == any at in 0..count {
+      revision_shows_at(history.revisions[at], test_id, outcome, started, threshold)
+    }
+
+  decreases count
+
+  if count > 0 {
+    revision = history.revisions[count - 1]
+    sightings_are_results(count - 1, history, test_id, outcome, started, threshold)
+    one_revision(
+      revision,
+      count - 1,
+      is_flaky_on(revision, test_id, threshold),
+      test_id,
+      outcome,
+      started,
+      threshold,
+    )
+  }
+}
+
+proof fn one_revision(
+  revision: Revision,
+  at: Size,
+  is_flaky_there: Bool,
+  test_id: TestId,
+  outcome: Outcome,
+  started: Moment,
+  threshold: Threshold,
+) {
+  claim is_sighted(
+    sightings_among(kept_results_in(revision.attempts, threshold), test_id, at, is_flaky_there),
+    outcome,
+    started,
+  ) == revision_shows_at(revision, test_id, outcome, started, threshold)
+
+  results = kept_results_in(revision.attempts, threshold)
+  kept_in_attempts(
+    revision.attempts,
+    threshold,
+    found => found.test_id == test_id and found.outcome == outcome and found.started == started,
+  )
+  prove is_sighted(sightings_among(results, test_id, at, is_flaky_there), outcome, started)
+    == results.any(
+      found => found.test_id == test_id and found.outcome == outcome and found.started == started
+    )
+}
+
+proof fn kept_in_attempts(attempts: [Attempt], threshold: Threshold, f: fn(Result) -> Bool) {
+  claim kept_results_in(attempts, threshold).any(f) == any attempt in attempts {
+    any run in attempt.runs {
+      not failed_nearly_everything(run, threshold) and run.results.any(f)
+    }
+  }
+
+  if attempts.last() is some(last) {
+    kept_in_attempts(attempts[..attempts.size - 1], threshold, f)
+    kept_in_runs(last.runs, threshold, f)
+  }
+}
+
+proof fn kept_in_runs(runs: [Run], threshold: Threshold, f: fn(Result) -> Bool) {
+  claim kept_results(runs, threshold).any(f) == any run in runs {
+    not failed_nearly_everything(run, threshold) and run.results.any(f)
+  }
+
+  if runs.size > 0 { kept_in_runs(runs[..runs.size - 1], threshold, f) }
+}
