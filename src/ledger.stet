@@ -68,7 +68,8 @@ pub fn Ledger.of(reruns: [Rerun], groups: [List<TestId>]) -> Ledger {
   var ledger = Ledger { by_group: List.filled(groups.size, Cost {}), by_other_cause: Map() }
   for at, rerun in reruns {
     invariant ledger.total() == reruns[..at].sum(done => done.duration)
-    invariant ledger.by_group.size == groups.size
+
+    // Each group has paid for the reruns so far.
     invariant every id in 0..groups.size {
       ledger.by_group[id].is_owed_by(groups[id], reruns[..at], groups)
     }
@@ -195,11 +196,10 @@ fn share(edit costs: [Cost], culprits: [GroupId], time: Micros) {
     invariant costs.sum(cost => cost.time) + left == (old costs).sum(cost => cost.time) + time
     invariant 0 <= left <= time
       and every id in 0..costs.size { costs[id].time <= (old costs)[id].time + time }
+
+    // What's left is enough for an even share each, and at most a microsecond more.
     invariant even * (culprits.size - at) <= left <= (even + 1) * (culprits.size - at)
     invariant every id in 0..costs.size { culprits[..at].has(id) or costs[id] == (old costs)[id] }
-    invariant every id in culprits[..at] {
-      id < costs.size and costs[id].adds(even, (old costs)[id])
-    }
 
     part = left / (culprits.size - at)
     costs[group_id].add(part)

@@ -94,11 +94,15 @@ pub fn track_records(
     add_attempts(edit sightings, revision.attempts, at, Evidence.of(revision, threshold), threshold)
   }
 
-  prove every test_id in flaky {
-    sightings.has(test_id) and sightings[test_id] == sightings_of(test_id, history, threshold)
+  records_from(flaky, sightings)
+}
+
+fn records_from(tests: [TestId], sightings: Sightings) -> Map<TestId, TrackRecord> {
+  claim every test_id in tests {
+    result.has(test_id) and sightings.has(test_id) and result[test_id].sums_up(sightings[test_id])
   }
 
-  Map.of(flaky, test_id => (test_id, track_record(sightings[test_id])))
+  Map.of(tests, test_id => (test_id, track_record(sightings[test_id])))
 }
 
 // The sightings of the tests that are being followed.

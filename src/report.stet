@@ -92,7 +92,7 @@ fn flaky_section(
     is_recovered == every test_id in group.tests { is_past_flaking(test_id, history, threshold) }
   }
 
-  // So nobody is told that a test has recovered while it's failing, skipped or gone.
+  // So nobody is told that a test has recovered when it hasn't passed since one of its failures.
   claim before group_heading(group, is_recovered) {
     not is_recovered
       or every test_id in group.tests { passed_after_every_failure(test_id, history, threshold) }

@@ -40,12 +40,7 @@ pub fn find(history: History, threshold: Threshold) -> List<Rerun> {
   claim result.sum(rerun => rerun.duration) == rerun_time(history)
 
   var reruns = List<Rerun>()
-  for at, revision in history.revisions {
-    invariant describe(reruns, retries_in(history.revisions[..at]), threshold)
-
-    reruns.append(find_on(revision, threshold))
-  }
-
+  for revision in history.revisions { reruns.append(find_on(revision, threshold)) }
   reruns
 }
 

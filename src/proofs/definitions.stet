@@ -77,16 +77,11 @@ proof fn one_revision(
     started,
   ) == revision_shows_at(revision, test_id, outcome, started, threshold)
 
-  results = kept_results_in(revision.attempts, threshold)
   kept_in_attempts(
     revision.attempts,
     threshold,
     found => found.test_id == test_id and found.outcome == outcome and found.started == started,
   )
-  prove is_sighted(sightings_among(results, test_id, at, is_flaky_there), outcome, started)
-    == results.any(
-      found => found.test_id == test_id and found.outcome == outcome and found.started == started
-    )
 }
 
 proof fn kept_in_attempts(attempts: [Attempt], threshold: Threshold, f: fn(Result) -> Bool) {

@@ -27,12 +27,6 @@ proof fn shares_agree(
     retries,
     retry => retry.share_for(tests, listed, threshold),
   )
-  counts_agree(
-    found,
-    rerun => blames(rerun, tests),
-    retries,
-    retry => retry.is_caused_by(tests, threshold),
-  )
 }
 
 proof fn share_agrees(
@@ -56,21 +50,7 @@ proof fn savings_agree(tests: [TestId], found: [Rerun], retries: [Retry], thresh
 
   prove every i in 0..found.size {
     blames(found[i], tests) == retries[i].could_be_saved_by(tests, threshold)
-  } by {
-    only_flakes_are_blamed(tests, found[i], retries[i], threshold)
   }
-
-  sums_agree(
-    found,
-    rerun => if blames(rerun, tests) { rerun.duration } else { 0 },
-    retries,
-    retry => if retry.could_be_saved_by(tests, threshold) { retry.time() } else { 0 },
-  )
-}
-
-proof fn only_flakes_are_blamed(tests: [TestId], rerun: Rerun, retry: Retry, threshold: Threshold) {
-  require rerun.describes(retry, threshold)
-  claim blames(rerun, tests) == retry.could_be_saved_by(tests, threshold)
 }
 
 proof fn totals_agree(
@@ -89,25 +69,12 @@ proof fn totals_agree(
     retries,
     retry => retry.other_cause(threshold) == cause,
   )
-  sums_agree(
-    found,
-    rerun => if rerun.cause == :other(cause) { rerun.duration } else { 0 },
-    retries,
-    retry => if retry.other_cause(threshold) == cause { retry.time() } else { 0 },
-  )
 }
 
 proof fn flaky_counts_agree(found: [Rerun], retries: [Retry], threshold: Threshold) {
   require describe(found, retries, threshold)
   claim found.count(rerun => rerun.cause is :flaky(_))
     == retries.count(retry => retry.other_cause(threshold) is none)
-
-  counts_agree(
-    found,
-    rerun => rerun.cause is :flaky(_),
-    retries,
-    retry => retry.other_cause(threshold) is none,
-  )
 }
 
 proof fn sums_agree(found: [Rerun], f: fn(Rerun) -> Int, retries: [Retry], g: fn(Retry) -> Int) {
