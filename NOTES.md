@@ -10,6 +10,9 @@
   that dies halfway through a run isn't set aside either, and its victims show up as one large group.
 - **Who pays for a rerun with several causes?** We charge flaky tests only if they alone made the
   build red, since fixing them wouldn't have saved any other rerun.
+- **What if a failing machine failed only tests that are flaky on that revision?** It looks just like
+  a retry of the failed tests in which they all flaked again, so we charge the tests, though rule 5
+  would spare them if the machine was really at fault.
 - **Is a test that always passes on one platform and always fails on another flaky?** By SPEC.md it
   is, since the revision is the same. Put the platform in the test's name to keep them apart.
 

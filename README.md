@@ -77,7 +77,7 @@ Files, rows and columns may come in any order, and other columns are ignored.
 - A rerun is charged to flaky tests only if every test that failed in the attempt before it is flaky
   on that revision. If they're in several groups, those share its minutes.
 - A group **seems to have recovered** once each of its tests has passed 20 times since it last
-  failed, and that streak is three times its old average of runs per flake.
+  failed, and that streak is at least three times its old average of runs per flake.
 - Under breakages, **Failed again** counts the revisions on which the test failed more than once.
   On the others, nobody checked whether it was a flake.
 - A machine is **at fault** for a run set aside if a test that it failed only passed in the runs
@@ -87,23 +87,38 @@ NOTES.md has the finer rules, and the open questions.
 
 ## What's proved, and what's tested
 
-These are proved, for any results once they've been read and arranged by revision, attempt and run:
+These are proved, for any results once they've been read and arranged by revision, attempt and run,
+and for any thresholds. The claims use the plain definitions in src/definitions.stet.
 
 - A run is set aside exactly when it meets both thresholds. Skips don't count toward either.
 - The ranking holds just the tests that both passed and failed on one revision, outside the runs set
-  aside. A skip is neither.
-- Grouping puts each flaky test in exactly one group. Which tests share a group is only tested.
-- The time charged to the groups and the other causes adds up to exactly the time of the reruns,
-  and the groups are in order of their time. The report then rounds each figure to 0.1 minutes.
-- An attempt's failure is blamed on flaky tests exactly when it has failed tests and all of them are
-  flaky, and then on just those tests. Pairing a rerun with the attempt before it and with its
-  revision's results, choosing among the other causes, and which group gets which share are only
-  tested.
-- A test's streak counts only passes that started after all the failures that were found for it, and
-  no group recovers while a test's streak is under 20. Finding a test's results, and how much longer
-  a rare flake needs, are only tested.
+  aside. A skip is neither. Each of those tests is in it once, no group is empty, and the groups are
+  in order of their time.
+- The time charged to the groups and the other causes adds up to exactly the time of the reruns.
+- A group is charged for a rerun exactly when one of its tests failed in the attempt just before, in
+  the same build, and every test that failed there is flaky on that revision. The groups that caused
+  a rerun share it equally, to within a microsecond. No group pays more than those reruns took.
+- Every other rerun goes to the cause that NOTES.md gives it, and each group's and cause's count of
+  reruns is exact. A run that's set aside, but failed only tests that are flaky on that revision,
+  doesn't count as a failing machine, so those tests pay.
+- A group's heading says that it seems to have recovered exactly when each of its tests, even one
+  that `--top` hides, has a streak of at least 20 passes and three times its old runs per flake. The
+  streak counts only passes that started after every failure of that test, outside the runs set
+  aside.
+- A test's counts of flakes, runs, passes and skips, its last failure and its last flaky revision
+  are those of its results outside the runs set aside.
 
-Reading the files, the lists of breakages and machines, and the report's text are only tested. The
-tests also compare groups and charges with a slow model on generated results, and run the built
-program on a million results with planted faults. Overflow and indexes are checked at run time where
+The proofs stop there. These are only tested:
+
+- Reading the options and the files, and putting each row in its place. Of that, all that's proved
+  is that a revision's attempts come out in order.
+- Which tests share a group, and the order of groups that tie.
+- The lists of breakages and machines.
+- The rest of the report's text: that the proved figures are printed in the right places, the
+  totals, rounding to 0.1 minutes, and cutting the lists short for `--top`.
+
+The tests compare the report, apart from its overview and padding, with a slow model's on generated
+results. They also run the built program on a million results with planted faults.
+
+The claims are about calls that return. Overflow, indexes and lookups are checked at run time where
 they aren't proved. The runtime lets the program read its folder and nothing else.
