@@ -1,6 +1,5 @@
 // Compares the whole analysis, from CSV on, with a slow model that works on a flat list of rows.
 // The model is written from SPEC.md and NOTES.md, and calls none of the program's code.
-import arrays
 import random
 import ./collector { Collector }
 import ./evidence { Threshold }
@@ -62,7 +61,11 @@ fn runs_of(drawn: [DrawnRun], calm_days: [CalmDay]) -> List<Run> {
   })
 
   for calm in calm_days {
-    outcomes: [Outcome?; 4] = arrays.map(calm.is_skipped, is_skipped => calm_outcome(is_skipped))
+    var outcomes: [Outcome?; 4] = [:passed; 4]
+    for number, is_skipped in calm.is_skipped {
+      if is_skipped { outcomes[number] = :skipped }
+    }
+
     for _ in 0..calm.run_count {
       runs.push(Run {
         revision: 2 + runs.size,
@@ -76,10 +79,6 @@ fn runs_of(drawn: [DrawnRun], calm_days: [CalmDay]) -> List<Run> {
   }
 
   runs
-}
-
-fn calm_outcome(is_skipped: Bool) -> Outcome? {
-  if is_skipped { :skipped } else { :passed }
 }
 
 // The program refuses two results for one test in one run, so only a run's first drawing is used.
