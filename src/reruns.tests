@@ -36,6 +36,22 @@ test "a retry of just the failed tests isn't blamed on its machine if they fail 
   expect causes(["r 1 m FFFFFPP", "r 2 m FFFFF", "r 3 m PPPPP"]) == [five, five]
 }
 
+test "flaky tests don't pay for a run set aside that wasn't retrying their flakes" {
+  unclear: Cause = :other(:unclear)
+  elsewhere: List<Str> = ["r 1 m FFFFFPP daily", "r 1 m FFFFFPP nightly"]
+
+  // They only flaked in other builds.
+  expect causes(elsewhere + ["r 1 bad FFFFF merge", "r 2 m PPPPP merge"]) == [unclear]
+  expect causes(elsewhere + ["r 1 bad FFFFF merge", "r 2 bad FFFFF merge", "r 3 m PPPPP merge"])
+    == [unclear, unclear]
+
+  // They flaked later, or beside it, or some of them had passed since.
+  expect causes(["r 1 bad FFFFF", "r 2 m FFFPP", "r 3 m PPPFF"]) == [unclear, :flaky([0, 1, 2])]
+  expect causes(["r 1 bad FFFFF", "r 1 m FFFFFPP", "r 2 m PPPPP"]) == [unclear]
+  expect causes(["r 1 m FFFPP", "r 2 m PPPFF", "r 3 bad FFFFF", "r 4 m PPPPP"])
+    == [:flaky([0, 1, 2]), :flaky([3, 4]), unclear]
+}
+
 test "no machine is blamed for a revision that fails everywhere" {
   expect causes(["r 1 m FFFFF", "r 2 n FFFFF"]) == [:other(:unclear)]
 }
