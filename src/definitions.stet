@@ -71,6 +71,10 @@ pub spec fn is_retried_by(before: Attempt, rerun: Attempt) -> Bool {
   before.build == rerun.build and before.number + 1 == rerun.number
 }
 
+pub spec fn precedes(earlier: Attempt, later: Attempt) -> Bool {
+  earlier.build == later.build and earlier.number < later.number
+}
+
 // A rerun, where it stands in the history.
 pub spec data Retry { revision: Revision, attempt: Attempt }
 
@@ -123,11 +127,20 @@ pub spec fn Retry.share_for(
   @time() / max(1, groups.count(other => @is_caused_by(other, threshold)))
 }
 
+// Whether a test had failed earlier in this build, outside the runs set aside.
+pub spec fn Retry.follows_kept_failure_of(self, test_id: TestId, threshold: Threshold) -> Bool {
+  any earlier in @revision.attempts {
+    precedes(earlier, @attempt) and attempt_shows(earlier, test_id, :failed, threshold)
+  }
+}
+
 // Whether mending these tests could have helped to save a rerun: one of them failed in the attempt
-// before, and nothing failed there but flaky tests.
+// before, and nothing failed there but tests that had flaked in this build on a working machine.
 pub spec fn Retry.could_be_saved_by(self, tests: [TestId], threshold: Threshold) -> Bool {
   (any test_id in tests { @follows_failure_of(test_id) }) and every test_id: TestId {
-    if @follows_failure_of(test_id) { is_flaky_on(@revision, test_id, threshold) }
+    if @follows_failure_of(test_id) {
+      is_flaky_on(@revision, test_id, threshold) and @follows_kept_failure_of(test_id, threshold)
+    }
   }
 }
 

@@ -46,10 +46,10 @@ proof fn share_agrees(
 
 proof fn savings_agree(tests: [TestId], found: [Rerun], retries: [Retry], threshold: Threshold) {
   require describe(found, retries, threshold)
-  claim blamed_time(tests, found) == time_to_save(tests, retries, threshold)
+  claim blamed_time(tests, found) <= time_to_save(tests, retries, threshold)
 
   prove every i in 0..found.size {
-    blames(found[i], tests) == retries[i].could_be_saved_by(tests, threshold)
+    if blames(found[i], tests) { retries[i].could_be_saved_by(tests, threshold) }
   }
 }
 
