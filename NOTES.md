@@ -10,9 +10,9 @@
   that dies halfway through a run isn't set aside either, and its victims show up as one large group.
 - **Who pays for a rerun with several causes?** We charge flaky tests only if they alone made the
   build red, since fixing them wouldn't have saved any other rerun.
-- **What if a failing machine failed only tests that are flaky on that revision?** It looks just like
-  a retry of the failed tests in which they all flaked again, so we charge the tests, though rule 5
-  would spare them if the machine was really at fault.
+- **What if a failing machine failed only tests that had just flaked in that build?** It looks just
+  like a retry of the failed tests in which they all flaked again, so we charge the tests, though
+  rule 5 would spare them if the machine was really at fault.
 - **Is a test that always passes on one platform and always fails on another flaky?** By SPEC.md it
   is, since the revision is the same. Put the platform in the test's name to keep them apart.
 
@@ -44,8 +44,8 @@
   breakage comes first, then a machine, then an unclear run. If that attempt is missing, it's
   unexplained.
 - A run that's set aside is held against its machine only for tests that otherwise just passed on
-  that revision. So a retry of only the failed tests, which fails them all again, is still charged
-  to those tests.
+  that revision. If it failed only flaky tests, they pay for the next rerun only if each had flaked
+  in an earlier attempt of that build, and not passed since. Otherwise that rerun is unclear.
 - A rerun that several groups caused is split equally among them, whatever their sizes. It's in
   each one's count of reruns, so those counts can add up to more than the total.
 - Groups that tie are listed by name. A flaky test that caused no rerun is still listed.

@@ -96,11 +96,12 @@ and for any thresholds. The claims use the plain definitions in src/definitions.
   in order of their time.
 - The time charged to the groups and the other causes adds up to exactly the time of the reruns.
 - A group is charged for a rerun exactly when one of its tests failed in the attempt just before, in
-  the same build, and every test that failed there is flaky on that revision. The groups that caused
-  a rerun share it equally, to within a microsecond. No group pays more than those reruns took.
+  the same build, every test that failed there is flaky on that revision, and any run set aside
+  there failed only tests that had flaked earlier in that build and not passed since. The groups
+  that caused a rerun share it equally, to within a microsecond. No group pays more than those
+  reruns took.
 - Every other rerun goes to the cause that NOTES.md gives it, and each group's and cause's count of
-  reruns is exact. A run that's set aside, but failed only tests that are flaky on that revision,
-  doesn't count as a failing machine, so those tests pay.
+  reruns is exact.
 - A group's heading says that it seems to have recovered exactly when each of its tests, even one
   that `--top` hides, has a streak of at least 20 passes and three times its old runs per flake. The
   streak counts only passes that started after every failure of that test, outside the runs set

@@ -75,6 +75,33 @@ pub spec fn precedes(earlier: Attempt, later: Attempt) -> Bool {
   earlier.build == later.build and earlier.number < later.number
 }
 
+// Whether a test failed earlier in this attempt's build, and hadn't passed since.
+pub spec fn was_failing(
+  test_id: TestId,
+  attempt: Attempt,
+  revision: Revision,
+  threshold: Threshold,
+) -> Bool {
+  any earlier in revision.attempts {
+    precedes(earlier, attempt)
+      and attempt_shows(earlier, test_id, :failed, threshold)
+      and not any between in revision.attempts {
+        precedes(earlier, between)
+          and precedes(between, attempt)
+          and attempt_shows(between, test_id, :passed, threshold)
+      }
+  }
+}
+
+// Whether a run was set aside that did more than repeat its build's failures.
+pub spec fn has_suspect_run(attempt: Attempt, revision: Revision, threshold: Threshold) -> Bool {
+  any run in attempt.runs {
+    failed_nearly_everything(run, threshold) and any found in run.results {
+      found.outcome == :failed and not was_failing(found.test_id, attempt, revision, threshold)
+    }
+  }
+}
+
 // A rerun, where it stands in the history.
 pub spec data Retry { revision: Revision, attempt: Attempt }
 
@@ -103,13 +130,19 @@ pub spec fn Retry.follows(self, has_passed: Bool, has_failed: Bool, threshold: T
   }
 }
 
+pub spec fn Retry.follows_suspect_run(self, threshold: Threshold) -> Bool {
+  any before in @revision.attempts {
+    is_retried_by(before, @attempt) and has_suspect_run(before, @revision, threshold)
+  }
+}
+
 // This is none if flaky tests alone caused the rerun.
 pub spec fn Retry.other_cause(self, threshold: Threshold) -> OtherCause? {
   if @follows(has_passed: false, has_failed: true, threshold: threshold) { return :breakage }
   if @follows(has_passed: true, has_failed: false, threshold: threshold) { return :machine }
   if @follows(has_passed: false, has_failed: false, threshold: threshold) { return :unclear }
-  if @follows(has_passed: true, has_failed: true, threshold: threshold) { return none }
-  :unexplained
+  if not @follows(has_passed: true, has_failed: true, threshold: threshold) { return :unexplained }
+  if @follows_suspect_run(threshold) { :unclear } else { none }
 }
 
 pub spec fn Retry.is_caused_by(self, tests: [TestId], threshold: Threshold) -> Bool {

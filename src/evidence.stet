@@ -80,7 +80,12 @@ fn tests_with(outcome: Outcome, revision: Revision, threshold: Threshold) -> Set
   tests
 }
 
-fn add_attempt(edit tests: Set<TestId>, outcome: Outcome, attempt: Attempt, threshold: Threshold) {
+pub fn add_attempt(
+  edit tests: Set<TestId>,
+  outcome: Outcome,
+  attempt: Attempt,
+  threshold: Threshold,
+) {
   claim every test_id: TestId {
     tests.has(test_id)
       == ((old tests).has(test_id) or attempt_shows(attempt, test_id, outcome, threshold))

@@ -138,6 +138,19 @@ fn group_name(flakes: [Line], name: Str) -> Text {
   members.sorted().join("+")
 }
 
+// Whether this line's test failed in the latest earlier attempt of its build that really tried it.
+fn is_repeat(lines: [Line], like: Line) -> Bool {
+  earlier = lines.filter(line => {
+    is_kept(line.run)
+      and line.outcome != :skipped
+      and line.test_name == like.test_name
+      and (line.run.revision, line.run.build) == (like.run.revision, like.run.build)
+      and line.run.attempt < like.run.attempt
+  })
+
+  earlier.max_by(line => (line.run.attempt, line.outcome == :failed))?.outcome == :failed
+}
+
 // Returns who pays for the time of one line of a rerun.
 fn payers(lines: [Line], rerun: Run) -> List<Text> {
   failures = lines.filter(line => {
@@ -151,6 +164,10 @@ fn payers(lines: [Line], rerun: Run) -> List<Text> {
   if kinds.has((false, true)) { return ["breakage"] }
   if kinds.has((true, false)) { return ["machine"] }
   if kinds.has((false, false)) { return ["unclear"] }
+  if failures.any(line => not is_kept(line.run) and not is_repeat(lines, line)) {
+    return ["unclear"]
+  }
+
   Set.of(failures.map(line => group_name(flakes_of(lines), line.test_name))).keys()
 }
 

@@ -5,6 +5,7 @@ import ./definitions {
 }
 import ./evidence { Evidence, Threshold, add_run }
 import ./history { Attempt, History, Micros, Revision, TestId }
+import ./repeats
 
 pub type OtherCause =
   | breakage  // A test failed, and never passed on this revision.
@@ -49,6 +50,7 @@ fn find_on(revision: Revision, threshold: Threshold) -> List<Rerun> {
   claim describe(result, retries_among(revision.attempts, revision), threshold)
 
   evidence = Evidence.of(revision, threshold)
+  is_suspect = repeats.suspect_attempts(revision, threshold)
   var reruns = List<Rerun>()
   for at, attempt in revision.attempts {
     invariant describe(reruns, retries_among(revision.attempts[..at], revision), threshold)
@@ -56,23 +58,27 @@ fn find_on(revision: Revision, threshold: Threshold) -> List<Rerun> {
     if attempt.number == 1 { continue }
     reruns.push(Rerun {
       duration: duration_of(attempt),
-      cause: cause_of_rerun(revision, at, evidence),
+      cause: cause_of_rerun(revision, at, evidence, is_suspect),
     })
   }
 
   reruns
 }
 
-fn cause_of_rerun(revision: Revision, at: Size, evidence: Evidence) -> Cause {
+fn cause_of_rerun(revision: Revision, at: Size, evidence: Evidence, is_suspect: [Bool]) -> Cause {
   require at < revision.attempts.size
   claim every threshold: Threshold {
-    if evidence.is_of(revision, threshold) {
+    if evidence.is_of(revision, threshold)
+        and repeats.marks_suspects(is_suspect, revision, threshold) {
       result.explains(Retry { revision, attempt: revision.attempts[at] }, threshold)
     }
   }
 
   before = attempt_before(revision, at) else return :other(:unexplained)
-  cause_of_failure(before, evidence)
+  cause = cause_of_failure(before, evidence)
+
+  // Flaky tests can't show that a machine was at fault, but nor do they clear it.
+  if cause is :flaky(_) and is_suspect[at - 1] { :other(:unclear) } else { cause }
 }
 
 // Attempts are sorted by build and number, so the one before is next to this one, if it's there.

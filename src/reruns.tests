@@ -34,6 +34,16 @@ test "a rerun that lands on a failing machine is still blamed on what caused it"
 test "a retry of just the failed tests isn't blamed on its machine if they fail again" {
   five: Cause = :flaky([0, 1, 2, 3, 4])
   expect causes(["r 1 m FFFFFPP", "r 2 m FFFFF", "r 3 m PPPPP"]) == [five, five]
+  expect causes(["r 1 m FFFFFPP", "r 2 m FFFFF", "r 3 m FFFFF", "r 4 m PPPPP"])
+    == [five, five, five]
+
+  // An attempt that skips them, or retries only another shard, leaves them failing.
+  expect causes([
+    "r 1 m FFFFFPF",
+    each("r 2 m -----.F", "r 2 m ......F"),
+    "r 3 m FFFFF",
+    "r 4 m PPPPPPP",
+  ])[2] == five
 }
 
 test "flaky tests don't pay for a run set aside that wasn't retrying their flakes" {
