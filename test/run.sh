@@ -38,6 +38,13 @@ if [ -c /dev/full ]; then
   grep -q '^flaky: output was lost' err
 fi
 
+# A pipe whose reader has gone loses the report too.
+mkfifo unread
+code=0
+"$PROGRAM" "$project/example" 3<> unread > unread 3<&- 2> err || code=$?
+[ "$code" = 3 ] || { echo "a closed pipe: expected exit code 3, but got $code"; exit 1; }
+grep -q '^flaky: output was lost' err
+
 # Links to folders are ignored. One named *.csv is read, unless it leaves the folder.
 mkdir linked outside
 cp "$project/example/2026-11.csv" linked/november.txt
