@@ -68,6 +68,6 @@ fn main() -> u8 {
     }
   }
 
-  io.with_stdout(add => add(text)) catch e { return io.report(3, "flaky: output was lost: {e}") }
+  io.write_stdout(text) catch e { return io.report(3, "flaky: output was lost: {e}") }
   0
 }
