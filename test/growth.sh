@@ -1,0 +1,26 @@
+#!/bin/sh
+# Checks that the time doesn't grow with the square of the results. Each case takes a few seconds at
+# most, and would take over a minute if it did.
+set -eu
+mkdir results
+
+# Takes a name, a line that the report has to have, and awk statements that call row().
+check() {
+  awk '
+  function row(revision, build, attempt, machine, test, is_failed) {
+    printf "r%d,b%d,%d,m%d,t%d,%s,0.6,2026-11-02T12:00:00Z\n",
+      revision, build, attempt, machine, test, is_failed ? "fail" : "pass"
+  }
+  BEGIN {
+    srand(1)
+    print "revision,build,attempt,machine,test,outcome,duration,started"
+    '"$3"'
+  }' > results/all.csv
+
+  (ulimit -t 30; exec "$PROGRAM" results > report) ||
+    { echo "$1: no report within 30 seconds of CPU time"; exit 1; }
+  grep -qxE -- "$2" report || { echo "$1: expected the line '$2' in:"; cat report; exit 1; }
+}
+
+check "20 outages that each fail a random 40% of a large suite" 'Flaky tests +20 +20,000\.0' '
+  for (a = 1; a <= 21; a++) for (t = 0; t < 100000; t++) row(0, 0, a, 0, t, a < 21 && rand() < 0.4)'
