@@ -1,3 +1,4 @@
+import random
 import ./evidence { flaky_tests }
 import ./sketches { sketch, usual }
 
@@ -36,3 +37,31 @@ test "breakages and runs set aside tie no tests together" {
 }
 
 test "with no flaky tests there are no groups" { expect groups_in(["r 1 m PF"]) == "" }
+
+// Compares every pair, and merges the labels of those that are close.
+fn plain_labels(patterns: [Pattern]) -> List<Int> {
+  sets = patterns.map(pattern => Set.of(pattern))
+  var labels: List<Int> = List.filled_by(sets.size, at => at)
+  for i, own in sets {
+    for j, other in sets[..i] {
+      if 2 * own.intersection(other).size > own.union(other).size {
+        labels = labels.map(label => if label == labels[i] { labels[j] } else { label })
+      }
+    }
+  }
+
+  labels
+}
+
+test "many overlapping patterns are grouped as if every pair were compared" (seed: u64) {
+  var rng = random.new(seed), patterns = List<Pattern>()
+  attempt_count = 1 + rng.below(12)
+  for _ in 0..rng.below(30) {
+    drawn = List.filled_by(1 + rng.below(6), _ => AttemptId(rng.below(attempt_count)))
+    patterns.push(Set.of(drawn).keys().sorted())
+  }
+
+  labels = group_labels(patterns)
+  plain = plain_labels(patterns)
+  expect labels.map(label => labels.find(label)) == plain.map(label => plain.find(label))
+}

@@ -24,3 +24,15 @@ check() {
 
 check "20 outages that each fail a random 40% of a large suite" 'Flaky tests +20 +20,000\.0' '
   for (a = 1; a <= 21; a++) for (t = 0; t < 100000; t++) row(0, 0, a, 0, t, a < 21 && rand() < 0.4)'
+
+check "many revisions, each with a group of its own" 'FLAKY TESTS: 250,000 in 250,000 groups, .*' '
+  for (n = 0; n < 250000; n++) for (a = 1; a <= 2; a++) row(n, 0, a, 0, n, a == 1)'
+
+check "many builds of one revision" '1\. 2,500\.0 minutes in 250,000 reruns' '
+  for (n = 0; n < 250000; n++) for (a = 1; a <= 2; a++) row(0, n, a, 0, 0, a == 1)'
+
+check "many attempts, each with a new breakage" 'Real breakages +250,000 +2,500\.0' '
+  for (n = 1; n <= 250001; n++) row(0, 0, n, 0, n, 1)'
+
+check "many failing machines" '\.\.\. and 199,980 more machines \(see --top\)' '
+  for (n = 0; n < 200000; n++) for (t = 0; t < 5; t++) row(0, 0, 1, n, t, 1)'
