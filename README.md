@@ -51,7 +51,9 @@ ci-3        1         1  2026-12-06  0716d97
 
 It exits with 0 after a report, 1 for a bad row (with its file and line) or no results, 2 for a wrong
 option or a file that can't be read as UTF-8, and 3 if the output was lost. Ten million results take
-about 6 seconds and 800 MB.
+about 6 seconds and 800 MB, plus the size of the largest file. Grouping is slower if thousands of
+tests flake in each of many attempts, and seldom the same ones: 25,000 tests, with a random 30%
+failing in each of 100 attempts, take about 10 seconds, and that grows with the square of the tests.
 
 ## The results
 

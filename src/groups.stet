@@ -1,5 +1,4 @@
 // Groups the flaky tests that tend to fail together.
-import graph { UnionFind }
 import ./evidence { Evidence, Threshold }
 import ./history { History, TestId }
 
@@ -89,31 +88,49 @@ fn group_labels(patterns: [Pattern]) -> List<Size> {
   positions.map(position => labels[position])
 }
 
-// Compares each pattern with just those earlier ones that share an attempt with it.
+// Grows one group at a time, and labels it by its first pattern's position. A member is compared
+// with just those patterns that share an attempt with it and have no group yet.
 fn link(patterns: [Pattern]) -> List<Size> {
-  var sets = UnionFind.new(), earlier_by_attempt = Map<AttemptId, List<Size>>()
+  var labels = List.filled(patterns.size, Size(0)), is_grouped = List.filled(patterns.size, false)
+  var candidates = positions_by_attempt(patterns)
   var shared_counts = List.filled(patterns.size, 0), overlapping = List<Size>()
-  for at, pattern in patterns {
-    for attempt_id in pattern {
-      edit earlier = earlier_by_attempt.get_or_insert(attempt_id, [])
-      for other in earlier {
-        if shared_counts[other] == 0 { overlapping.push(other) }
-        shared_counts[other] += 1
+  for first in 0..patterns.size {
+    if is_grouped[first] { continue }
+    is_grouped[first] = true
+
+    var newcomers: List<Size> = [first]
+    while newcomers.pop() is some(member) {
+      labels[member] = first
+      for attempt_id in patterns[member] {
+        edit others = candidates[attempt_id]
+        others.retain(other => not is_grouped[other])
+        for other in others {
+          if shared_counts[other] == 0 { overlapping.push(other) }
+          shared_counts[other] += 1
+        }
       }
 
-      earlier.push(at)
-    }
+      for other in overlapping {
+        if fail_together(patterns[member].size, patterns[other].size, shared_counts[other]) {
+          is_grouped[other] = true
+          newcomers.push(other)
+        }
 
-    for other in overlapping {
-      if fail_together(pattern.size, patterns[other].size, shared_counts[other]) {
-        _ = sets.union(at, other)
+        shared_counts[other] = 0
       }
 
-      shared_counts[other] = 0
+      overlapping.clear()
     }
-
-    overlapping.clear()
   }
 
-  sets.labels(patterns.size)
+  labels
+}
+
+fn positions_by_attempt(patterns: [Pattern]) -> Map<AttemptId, List<Size>> {
+  var positions = Map<AttemptId, List<Size>>()
+  for at, pattern in patterns {
+    for attempt_id in pattern { positions.get_or_insert(attempt_id, []).push(at) }
+  }
+
+  positions
 }

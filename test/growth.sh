@@ -1,6 +1,6 @@
 #!/bin/sh
-# Checks that the time doesn't grow with the square of the results. Each case takes a few seconds at
-# most, and would take over a minute if it did.
+# Runs the built program on results that are large in different ways. Each case takes a few seconds
+# at most, and is meant to catch work that grows with the square of its size.
 set -eu
 mkdir results
 
