@@ -47,6 +47,8 @@ test "an exact repeat counts once, and a different result in the same run is ref
   collector.add(first)
   expect (collector.result_count, collector.repeat_count) == (1, 1)
   expect collector.add(Row { ..first, outcome: :failed }) fails :conflict
+  expect collector.add(Row { ..first, duration: 6 }) fails :conflict
+  expect collector.add(Row { ..first, started: first.started + 1s }) fails :conflict
 
   collector.add(Row { ..first, outcome: :failed, build: "nightly" })
   expect collector.finish().revisions[0].attempts.size == 2

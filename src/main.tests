@@ -12,7 +12,7 @@ test "every .csv file below the folder is read, and the report says what was ign
     with scenarios {
   with_tool(() => {
     write_file("in/a.csv", header + one_pass)
-    write_file("in/november/b.CSV", header + one_pass + one_pass.replace("r1", "r2"))
+    write_file("in/2026/november/b.CSV", header + one_pass + one_pass.replace("r1", "r2"))
     expect run_command("in").stdout.lines().first_items(3) == [
       "Read 2 results of 1 test on 2 revisions, from 2 files.",
       "Ignored 1 file not named *.csv.",

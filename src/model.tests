@@ -411,3 +411,39 @@ test "the whole report matches the model on busy results" (seed: u64) {
   lines = lines_of(runs, calm_days)
   expect real_report(lines) == modeled_report(lines)
 }
+
+// Other drawn runs hardly ever fail just what the attempt before them did.
+test "the whole report matches the model when failed tests are retried" (seed: u64) {
+  var rng = random.new(seed), runs = List<DrawnRun>()
+  for build in 0..=1 {
+    var outcomes: [Outcome?; 4] = [:failed; 4]
+    for attempt in 1..=3 {
+      for edit outcome in outcomes {
+        is_run = outcome == :failed or rng.below(4) == 0
+        outcome = if not is_run {
+          none
+        } else if rng.below(9) < attempt * attempt {
+          :passed
+        } else {
+          :failed
+        }
+      }
+
+      // Two shards are each too small to be set aside, and the whole suite isn't.
+      whole = DrawnRun { revision: 0, build, attempt, machine: 0, outcomes, days: [attempt; 4] }
+      if rng.below(2) == 0 {
+        runs.push(whole)
+      } else {
+        runs.push(DrawnRun { ..whole, outcomes: [outcomes[0], outcomes[1], none, none] })
+        runs.push(DrawnRun {
+          ..whole,
+          machine: 1,
+          outcomes: [none, none, outcomes[2], outcomes[3]],
+        })
+      }
+    }
+  }
+
+  lines = lines_of(runs)
+  expect real_report(lines) == modeled_report(lines)
+}

@@ -28,6 +28,11 @@ test "columns are found by name, and the others are ignored" {
   expect attempt.runs == [Run { machine: "m1", results: [failure] }]
 }
 
+test "spaces around a cell change nothing" {
+  expect read("{header},build\n r , m , 1 , a , pass , 1 , {noon} , b ")
+    == read("{header},build\nr,m,1,a,pass,1,{noon},b")
+}
+
 expect parse_outcome(each("pass", "Passed")) == :passed
 expect parse_outcome(each("fail", "failed", "ERROR")) == :failed
 expect parse_outcome(each("skip", "skipped")) == :skipped
@@ -35,7 +40,9 @@ expect parse_outcome(each("", "flaky")) is none
 
 expect parse_duration("1e-05", :passed) == 10
 expect parse_duration("0.29", :passed) == 290_000
+expect parse_duration(each("0.0000016", "0.0000024"), :passed) == 2
 expect parse_duration("", :skipped) == 0
+expect parse_duration("", :failed) is none
 expect parse_duration(each("", "-0.0000001", "nan", "inf", "1e13", "3s"), :passed) is none
 
 test "a bad header is refused" {
@@ -48,6 +55,7 @@ test "a bad header is refused" {
 test "a bad row is refused with its line" {
   start = "{header}\nr,m,1,a,pass,1,{noon}\n"
   expect complaint("{start}r,m,1,b,pa") == "3: expected 7 cells, but found 5"
+  expect complaint("{start}r,m,1,b,pass,1,{noon},x") == "3: expected 7 cells, but found 8"
   expect complaint("{start} ,m,1,b,pass,1,{noon}") == "3: the revision is blank"
   expect complaint("{start}r,m,0,b,pass,1,{noon}")
     == `3: expected an attempt number of 1 or more, but found "0"`
