@@ -13,6 +13,17 @@
 - **What if a failing machine failed only tests that had just flaked in that build?** It looks just
   like a retry of the failed tests in which they all flaked again, so we charge the tests, though
   rule 5 would spare them if the machine was really at fault.
+- **Should a retry of just the failed tests ever be set aside?** We set it aside like any run. So if
+  10 tests are retried and 9 fail again, a healthy machine is listed (not at fault), the one that
+  passed is listed as a breakage and not as flaky, and none counts as having failed again. The
+  alternative is to keep a run that only repeats failures, and risk believing a dead machine.
+- **Which passes show a recovery?** We count every pass after the last failure. So 20 passes on the
+  very revision that flaked will do, even from other machines in the same attempt, and so will an
+  old streak of a test that has since been skipped or deleted. The alternatives are to count
+  revisions and not passes, and to ask for a recent one.
+- **Should a chain of links make a group?** We say yes. But in a large suite, repeated outages that
+  each fail a different part of it can link nearly all its tests by chance. The alternative is to
+  ask each member to be close to the whole group, which splits some real groups.
 - **Is a test that always passes on one platform and always fails on another flaky?** By SPEC.md it
   is, since the revision is the same. Put the platform in the test's name to keep them apart.
 
@@ -29,15 +40,16 @@
    failed.
 
 ## Other rules
-- Header names and outcomes are read in any case, and spaces around a cell are dropped.
+- Header names and outcomes are read in any case, and spaces around a cell are dropped. Spaces
+  outside a cell's quotes are refused, and so is a .csv file with no header, even an empty one.
 - Revisions, machines, builds and tests are matched by their exact names, so a short hash and a
   long one are two revisions.
 - Durations are rounded to the microsecond. A skipped test's may be blank, and any that it has
   counts as build time.
 - A result that's repeated exactly counts once. Two different results for one test in one run are
   refused.
-- Links to folders aren't followed, and count as ignored files. A link named *.csv is read if it
-  stays inside the folder, and refused otherwise.
+- A link named *.csv is read if it leads to a file without leaving the folder, and refused
+  otherwise. Other links, even to folders, aren't followed, and count as ignored files.
 - Two flaky tests are grouped if they flaked together in more than half of the attempts in which
   either did, even if that's just once. A test that's linked to any member joins the group.
 - A rerun's cause comes from the attempt just before it, in the same build. If several apply, a

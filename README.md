@@ -80,8 +80,8 @@ Files, rows and columns may come in any order, and other columns are ignored.
   on that revision. If they're in several groups, those share its minutes.
 - A group **seems to have recovered** once each of its tests has passed 20 times since it last
   failed, and that streak is at least three times its old average of runs per flake.
-- Under breakages, **Failed again** counts the revisions on which the test failed more than once.
-  On the others, nobody checked whether it was a flake.
+- Under breakages, **Failed again** counts the revisions on which the test failed more than once,
+  outside the runs set aside. On the others, it wasn't tried again, or its retries were set aside.
 - A machine is **at fault** for a run set aside if a test that it failed only passed in the runs
   that were kept on that revision. Otherwise the code may be to blame.
 
