@@ -1,4 +1,6 @@
 // Gathers results that arrive in any order, and arranges them as a History.
+import ./definitions { is_judged }
+import ./evidence { Threshold, judge }
 import ./history { Attempt, AttemptNumber, History, Micros, Outcome, Result, Revision, Run, TestId }
 
 // One result, with the names that say where it belongs.
@@ -53,7 +55,9 @@ pub fn Collector.add(edit self, row: Row) {
   @result_count += 1
 }
 
-pub fn Collector.finish(take self) -> History {
+pub fn Collector.finish(take self, threshold: Threshold) -> History {
+  claim every revision in result.revisions { is_judged(revision, threshold) }
+
   test_names = @test_names.keys().sorted()
   var sorted_ids = List.filled(test_names.size, TestId(0))
   for test_id, name in test_names {
@@ -66,6 +70,7 @@ pub fn Collector.finish(take self) -> History {
   }
 
   revisions.sort_by(revision => revision.name[..])
+  for edit revision in revisions { judge(edit revision, threshold) }
   History { test_names, revisions }
 }
 

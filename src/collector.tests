@@ -1,3 +1,5 @@
+import ./sketches { usual }
+
 fn row(revision: Str, attempt: AttemptNumber, machine: Str, test_name: Str) -> Row {
   Row {
     revision,
@@ -14,7 +16,7 @@ fn row(revision: Str, attempt: AttemptNumber, machine: Str, test_name: Str) -> R
 fn collected(rows: [Row]) -> History {
   var collector = Collector.new()
   for next in rows { collector.add(next) }
-  collector.finish()
+  collector.finish(usual)
 }
 
 fn pass_of(test_id: TestId) -> Result {
@@ -51,7 +53,7 @@ test "an exact repeat counts once, and a different result in the same run is ref
   expect collector.add(Row { ..first, started: first.started + 1s }) fails :conflict
 
   collector.add(Row { ..first, outcome: :failed, build: "nightly" })
-  expect collector.finish().revisions[0].attempts.size == 2
+  expect collector.finish(usual).revisions[0].attempts.size == 2
 }
 
 test "durations that can't be added up are refused" {

@@ -13,38 +13,32 @@ pub spec fn failed_nearly_everything(run: Run, threshold: Threshold) -> Bool {
   failures >= threshold.failures and 100 * failures >= threshold.percent * (failures + passes)
 }
 
+// Whether just the right runs are set aside.
+pub spec fn is_judged(revision: Revision, threshold: Threshold) -> Bool {
+  every attempt in revision.attempts {
+    every run in attempt.runs { run.is_set_aside == failed_nearly_everything(run, threshold) }
+  }
+}
+
 pub spec fn run_has(run: Run, test_id: TestId, outcome: Outcome) -> Bool {
   any found in run.results { found.test_id == test_id and found.outcome == outcome }
 }
 
 // This, and all that follows from it, leaves out the runs that are set aside.
-pub spec fn attempt_shows(
-  attempt: Attempt,
-  test_id: TestId,
-  outcome: Outcome,
-  threshold: Threshold,
-) -> Bool {
-  any run in attempt.runs {
-    not failed_nearly_everything(run, threshold) and run_has(run, test_id, outcome)
-  }
+pub spec fn attempt_shows(attempt: Attempt, test_id: TestId, outcome: Outcome) -> Bool {
+  any run in attempt.runs { not run.is_set_aside and run_has(run, test_id, outcome) }
 }
 
-pub spec fn revision_shows(
-  revision: Revision,
-  test_id: TestId,
-  outcome: Outcome,
-  threshold: Threshold,
-) -> Bool {
-  any attempt in revision.attempts { attempt_shows(attempt, test_id, outcome, threshold) }
+pub spec fn revision_shows(revision: Revision, test_id: TestId, outcome: Outcome) -> Bool {
+  any attempt in revision.attempts { attempt_shows(attempt, test_id, outcome) }
 }
 
-pub spec fn is_flaky_on(revision: Revision, test_id: TestId, threshold: Threshold) -> Bool {
-  revision_shows(revision, test_id, :passed, threshold)
-    and revision_shows(revision, test_id, :failed, threshold)
+pub spec fn is_flaky_on(revision: Revision, test_id: TestId) -> Bool {
+  revision_shows(revision, test_id, :passed) and revision_shows(revision, test_id, :failed)
 }
 
-pub spec fn is_flaky(history: History, test_id: TestId, threshold: Threshold) -> Bool {
-  any revision in history.revisions { is_flaky_on(revision, test_id, threshold) }
+pub spec fn is_flaky(history: History, test_id: TestId) -> Bool {
+  any revision in history.revisions { is_flaky_on(revision, test_id) }
 }
 
 // This includes the runs that are set aside, since their failures made the build red too.
@@ -76,28 +70,23 @@ pub spec fn precedes(earlier: Attempt, later: Attempt) -> Bool {
 }
 
 // Whether a test failed earlier in this attempt's build, and hadn't passed since.
-pub spec fn was_failing(
-  test_id: TestId,
-  attempt: Attempt,
-  revision: Revision,
-  threshold: Threshold,
-) -> Bool {
+pub spec fn was_failing(test_id: TestId, attempt: Attempt, revision: Revision) -> Bool {
   any earlier in revision.attempts {
     precedes(earlier, attempt)
-      and attempt_shows(earlier, test_id, :failed, threshold)
+      and attempt_shows(earlier, test_id, :failed)
       and not any between in revision.attempts {
         precedes(earlier, between)
           and precedes(between, attempt)
-          and attempt_shows(between, test_id, :passed, threshold)
+          and attempt_shows(between, test_id, :passed)
       }
   }
 }
 
 // Whether a run was set aside that did more than repeat its build's failures.
-pub spec fn has_suspect_run(attempt: Attempt, revision: Revision, threshold: Threshold) -> Bool {
+pub spec fn has_suspect_run(attempt: Attempt, revision: Revision) -> Bool {
   any run in attempt.runs {
-    failed_nearly_everything(run, threshold) and any found in run.results {
-      found.outcome == :failed and not was_failing(found.test_id, attempt, revision, threshold)
+    run.is_set_aside and any found in run.results {
+      found.outcome == :failed and not was_failing(found.test_id, attempt, revision)
     }
   }
 }
@@ -122,67 +111,62 @@ pub spec fn Retry.follows_failure_of(self, test_id: TestId) -> Bool {
 }
 
 // Whether a test failed in the attempt before, whose results on this revision were of this kind.
-pub spec fn Retry.follows(self, has_passed: Bool, has_failed: Bool, threshold: Threshold) -> Bool {
+pub spec fn Retry.follows(self, has_passed: Bool, has_failed: Bool) -> Bool {
   any test_id: TestId {
     @follows_failure_of(test_id)
-      and revision_shows(@revision, test_id, :passed, threshold) == has_passed
-      and revision_shows(@revision, test_id, :failed, threshold) == has_failed
+      and revision_shows(@revision, test_id, :passed) == has_passed
+      and revision_shows(@revision, test_id, :failed) == has_failed
   }
 }
 
-pub spec fn Retry.follows_suspect_run(self, threshold: Threshold) -> Bool {
+pub spec fn Retry.follows_suspect_run(self) -> Bool {
   any before in @revision.attempts {
-    is_retried_by(before, @attempt) and has_suspect_run(before, @revision, threshold)
+    is_retried_by(before, @attempt) and has_suspect_run(before, @revision)
   }
 }
 
 // This is none if flaky tests alone caused the rerun.
-pub spec fn Retry.other_cause(self, threshold: Threshold) -> OtherCause? {
-  if @follows(has_passed: false, has_failed: true, threshold: threshold) { return :breakage }
-  if @follows(has_passed: true, has_failed: false, threshold: threshold) { return :machine }
-  if @follows(has_passed: false, has_failed: false, threshold: threshold) { return :unclear }
-  if not @follows(has_passed: true, has_failed: true, threshold: threshold) { return :unexplained }
-  if @follows_suspect_run(threshold) { :unclear } else { none }
+pub spec fn Retry.other_cause(self) -> OtherCause? {
+  if @follows(has_passed: false, has_failed: true) { return :breakage }
+  if @follows(has_passed: true, has_failed: false) { return :machine }
+  if @follows(has_passed: false, has_failed: false) { return :unclear }
+  if not @follows(has_passed: true, has_failed: true) { return :unexplained }
+  if @follows_suspect_run() { :unclear } else { none }
 }
 
-pub spec fn Retry.is_caused_by(self, tests: [TestId], threshold: Threshold) -> Bool {
-  @other_cause(threshold) is none and any test_id in tests { @follows_failure_of(test_id) }
+pub spec fn Retry.is_caused_by(self, tests: [TestId]) -> Bool {
+  @other_cause() is none and any test_id in tests { @follows_failure_of(test_id) }
 }
 
 // What one of these groups owes for a rerun, rounded down to a microsecond.
-pub spec fn Retry.share_for(
-  self,
-  tests: [TestId],
-  groups: [List<TestId>],
-  threshold: Threshold,
-) -> Int {
-  if not @is_caused_by(tests, threshold) { return 0 }
-  @time() / max(1, groups.count(other => @is_caused_by(other, threshold)))
+pub spec fn Retry.share_for(self, tests: [TestId], groups: [List<TestId>]) -> Int {
+  if not @is_caused_by(tests) { return 0 }
+  @time() / max(1, groups.count(other => @is_caused_by(other)))
 }
 
 // Whether a test had failed earlier in this build, outside the runs set aside.
-pub spec fn Retry.follows_kept_failure_of(self, test_id: TestId, threshold: Threshold) -> Bool {
+pub spec fn Retry.follows_kept_failure_of(self, test_id: TestId) -> Bool {
   any earlier in @revision.attempts {
-    precedes(earlier, @attempt) and attempt_shows(earlier, test_id, :failed, threshold)
+    precedes(earlier, @attempt) and attempt_shows(earlier, test_id, :failed)
   }
 }
 
 // Whether mending these tests could have helped to save a rerun: one of them failed in the attempt
 // before, and nothing failed there but tests that had flaked in this build on a working machine.
-pub spec fn Retry.could_be_saved_by(self, tests: [TestId], threshold: Threshold) -> Bool {
+pub spec fn Retry.could_be_saved_by(self, tests: [TestId]) -> Bool {
   (any test_id in tests { @follows_failure_of(test_id) }) and every test_id: TestId {
     if @follows_failure_of(test_id) {
-      is_flaky_on(@revision, test_id, threshold) and @follows_kept_failure_of(test_id, threshold)
+      is_flaky_on(@revision, test_id) and @follows_kept_failure_of(test_id)
     }
   }
 }
 
-pub spec fn kept_results(runs: [Run], threshold: Threshold) -> [Result] {
-  runs.flat_map(run => if failed_nearly_everything(run, threshold) { [] } else { run.results })
+pub spec fn kept_results(runs: [Run]) -> [Result] {
+  runs.flat_map(run => if run.is_set_aside { [] } else { run.results })
 }
 
-pub spec fn kept_results_in(attempts: [Attempt], threshold: Threshold) -> [Result] {
-  attempts.flat_map(attempt => kept_results(attempt.runs, threshold))
+pub spec fn kept_results_in(attempts: [Attempt]) -> [Result] {
+  attempts.flat_map(attempt => kept_results(attempt.runs))
 }
 
 // One test's part in these results, which are on the revision at position `at`.
@@ -201,26 +185,17 @@ pub spec fn sightings_among(
 }
 
 // A test's results on the first `count` revisions, outside the runs set aside.
-pub spec fn sightings_before(
-  count: Size,
-  history: History,
-  test_id: TestId,
-  threshold: Threshold,
-) -> [Sighting] {
+pub spec fn sightings_before(count: Size, history: History, test_id: TestId) -> [Sighting] {
   decreases count
 
   revision = history.revisions.get(count - 1) else return []
-  is_flaky_there = is_flaky_on(revision, test_id, threshold)
-  sightings_before(count - 1, history, test_id, threshold) + sightings_among(
-    kept_results_in(revision.attempts, threshold),
-    test_id,
-    count - 1,
-    is_flaky_there,
-  )
+  is_flaky_there = is_flaky_on(revision, test_id)
+  sightings_before(count - 1, history, test_id)
+    + sightings_among(kept_results_in(revision.attempts), test_id, count - 1, is_flaky_there)
 }
 
-pub spec fn sightings_of(test_id: TestId, history: History, threshold: Threshold) -> [Sighting] {
-  sightings_before(history.revisions.size, history, test_id, threshold)
+pub spec fn sightings_of(test_id: TestId, history: History) -> [Sighting] {
+  sightings_before(history.revisions.size, history, test_id)
 }
 
 // How often a test had this outcome after every one of its failures.
@@ -238,8 +213,8 @@ pub spec fn runs_up_to_last_flake(sightings: [Sighting]) -> Int {
   )
 }
 
-pub spec fn is_past_flaking(test_id: TestId, history: History, threshold: Threshold) -> Bool {
-  sightings = sightings_of(test_id, history, threshold)
+pub spec fn is_past_flaking(test_id: TestId, history: History) -> Bool {
+  sightings = sightings_of(test_id, history)
   streak = count_since_failing(sightings, :passed)
   streak >= 20
     and streak * sightings.count(seen => seen.is_flake) >= 3 * runs_up_to_last_flake(sightings)
@@ -251,37 +226,24 @@ pub spec fn revision_shows_at(
   test_id: TestId,
   outcome: Outcome,
   started: Moment,
-  threshold: Threshold,
 ) -> Bool {
   any attempt in revision.attempts {
     any run in attempt.runs {
-      not failed_nearly_everything(run, threshold) and any found in run.results {
+      not run.is_set_aside and any found in run.results {
         found.test_id == test_id and found.outcome == outcome and found.started == started
       }
     }
   }
 }
 
-pub spec fn shows_at(
-  history: History,
-  test_id: TestId,
-  outcome: Outcome,
-  started: Moment,
-  threshold: Threshold,
-) -> Bool {
-  any revision in history.revisions {
-    revision_shows_at(revision, test_id, outcome, started, threshold)
-  }
+pub spec fn shows_at(history: History, test_id: TestId, outcome: Outcome, started: Moment) -> Bool {
+  any revision in history.revisions { revision_shows_at(revision, test_id, outcome, started) }
 }
 
-pub spec fn passed_after_every_failure(
-  test_id: TestId,
-  history: History,
-  threshold: Threshold,
-) -> Bool {
+pub spec fn passed_after_every_failure(test_id: TestId, history: History) -> Bool {
   any passed: Moment {
-    shows_at(history, test_id, :passed, passed, threshold) and every failed: Moment {
-      not shows_at(history, test_id, :failed, failed, threshold) or failed < passed
+    shows_at(history, test_id, :passed, passed) and every failed: Moment {
+      not shows_at(history, test_id, :failed, failed) or failed < passed
     }
   }
 }

@@ -1,6 +1,7 @@
 // Decides which runs can be believed, and what they show about each test.
 import ./definitions {
-  attempt_shows, failed_nearly_everything, is_flaky, is_flaky_on, revision_shows, run_has,
+  attempt_shows, failed_nearly_everything, is_flaky, is_flaky_on, is_judged, revision_shows,
+  run_has,
 }
 import ./history { Attempt, History, Outcome, Result, Revision, Run, TestId }
 
@@ -10,7 +11,38 @@ pub type AtLeastOne = Int where 1 <= it
 // How much a run has to fail before it's set aside: this share of its tests, and this many.
 pub data Threshold { percent: Percent, failures: AtLeastOne }
 
-pub fn Threshold.sets_aside(self, run: Run) -> Bool {
+pub fn judge(edit revision: Revision, threshold: Threshold) {
+  claim is_judged(revision, threshold)
+  claim has_same_results(revision, old revision)
+
+  for at in 0..revision.attempts.size { judge_runs(edit revision.attempts[at].runs, threshold) }
+}
+
+fn judge_runs(edit runs: [Run], threshold: Threshold) {
+  claim every run in runs { run.is_set_aside == failed_nearly_everything(run, threshold) }
+  claim are_same_runs(runs, old runs)
+
+  for edit run in runs { run.is_set_aside = threshold.is_met_by(run) }
+}
+
+// Whether these differ only in which runs are set aside.
+spec fn has_same_results(revision: Revision, other: Revision) -> Bool {
+  revision.name == other.name
+    and revision.attempts.size == other.attempts.size
+    and every at, attempt in revision.attempts {
+      attempt.build == other.attempts[at].build
+        and attempt.number == other.attempts[at].number
+        and are_same_runs(attempt.runs, other.attempts[at].runs)
+    }
+}
+
+spec fn are_same_runs(runs: [Run], others: [Run]) -> Bool {
+  runs.size == others.size and every at, run in runs {
+    run.machine == others[at].machine and run.results == others[at].results
+  }
+}
+
+fn Threshold.is_met_by(self, run: Run) -> Bool {
   claim result == failed_nearly_everything(run, self)
 
   failures = run.results.count(found => found.outcome == :failed)
@@ -28,25 +60,22 @@ pub type Verdict =
 
 pub type Evidence { pub readonly passed: Set<TestId>, pub readonly failed: Set<TestId> }
 
-pub fn Evidence.of(revision: Revision, threshold: Threshold) -> Evidence {
+pub fn Evidence.of(revision: Revision) -> Evidence {
   claim every test_id: TestId {
-    result.passed.has(test_id) == revision_shows(revision, test_id, :passed, threshold)
+    result.passed.has(test_id) == revision_shows(revision, test_id, :passed)
   }
 
   claim every test_id: TestId {
-    result.failed.has(test_id) == revision_shows(revision, test_id, :failed, threshold)
+    result.failed.has(test_id) == revision_shows(revision, test_id, :failed)
   }
 
-  Evidence {
-    passed: tests_with(:passed, revision, threshold),
-    failed: tests_with(:failed, revision, threshold),
-  }
+  Evidence { passed: tests_with(:passed, revision), failed: tests_with(:failed, revision) }
 }
 
-pub spec fn Evidence.is_of(self, revision: Revision, threshold: Threshold) -> Bool {
+pub spec fn Evidence.is_of(self, revision: Revision) -> Bool {
   every test_id: TestId {
-    @passed.has(test_id) == revision_shows(revision, test_id, :passed, threshold)
-      and @failed.has(test_id) == revision_shows(revision, test_id, :failed, threshold)
+    @passed.has(test_id) == revision_shows(revision, test_id, :passed)
+      and @failed.has(test_id) == revision_shows(revision, test_id, :failed)
   }
 }
 
@@ -70,29 +99,23 @@ table verdict_for(has_passed: Bool, has_failed: Bool) -> Verdict {
   false | false => :untested
 }
 
-fn tests_with(outcome: Outcome, revision: Revision, threshold: Threshold) -> Set<TestId> {
+fn tests_with(outcome: Outcome, revision: Revision) -> Set<TestId> {
   claim every test_id: TestId {
-    result.has(test_id) == revision_shows(revision, test_id, outcome, threshold)
+    result.has(test_id) == revision_shows(revision, test_id, outcome)
   }
 
   var tests = Set<TestId>()
-  for attempt in revision.attempts { add_attempt(edit tests, outcome, attempt, threshold) }
+  for attempt in revision.attempts { add_attempt(edit tests, outcome, attempt) }
   tests
 }
 
-pub fn add_attempt(
-  edit tests: Set<TestId>,
-  outcome: Outcome,
-  attempt: Attempt,
-  threshold: Threshold,
-) {
+pub fn add_attempt(edit tests: Set<TestId>, outcome: Outcome, attempt: Attempt) {
   claim every test_id: TestId {
-    tests.has(test_id)
-      == ((old tests).has(test_id) or attempt_shows(attempt, test_id, outcome, threshold))
+    tests.has(test_id) == ((old tests).has(test_id) or attempt_shows(attempt, test_id, outcome))
   }
 
   for run in attempt.runs {
-    if not threshold.sets_aside(run) { add_run(edit tests, outcome, run) }
+    if not run.is_set_aside { add_run(edit tests, outcome, run) }
   }
 }
 
@@ -106,17 +129,16 @@ pub fn add_run(edit tests: Set<TestId>, outcome: Outcome, run: Run) {
   }
 }
 
-pub fn flaky_tests(history: History, threshold: Threshold) -> Set<TestId> {
-  claim every test_id: TestId { result.has(test_id) == is_flaky(history, test_id, threshold) }
+pub fn flaky_tests(history: History) -> Set<TestId> {
+  claim every test_id: TestId { result.has(test_id) == is_flaky(history, test_id) }
 
   var flaky = Set<TestId>()
   for at, revision in history.revisions {
     invariant every test_id: TestId {
-      flaky.has(test_id)
-        == any done in history.revisions[..at] { is_flaky_on(done, test_id, threshold) }
+      flaky.has(test_id) == any done in history.revisions[..at] { is_flaky_on(done, test_id) }
     }
 
-    evidence = Evidence.of(revision, threshold)
+    evidence = Evidence.of(revision)
     flaky.add_all(evidence.failed.intersection(evidence.passed))
   }
 

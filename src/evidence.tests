@@ -1,12 +1,12 @@
-import ./sketches { sketch, usual }
+import ./sketches { sketch }
 
 fn is_set_aside(outcomes: Str) -> Bool {
-  usual.sets_aside(sketch(["r 1 m {outcomes}"]).revisions[0].attempts[0].runs[0])
+  sketch(["r 1 m {outcomes}"]).revisions[0].attempts[0].runs[0].is_set_aside
 }
 
 fn flaky_names(lines: [Str]) -> Text {
   history = sketch(lines)
-  flaky_tests(history, usual).keys().sorted().map(test_id => history.test_names[test_id]).join("")
+  flaky_tests(history).keys().sorted().map(test_id => history.test_names[test_id]).join("")
 }
 
 test "a run is set aside from 90% and 5 failures" {
@@ -39,7 +39,7 @@ test "neither the failures nor the passes of a run set aside count" {
 }
 
 test "each verdict" {
-  evidence = Evidence.of(sketch(["r 1 m FFP-", "r 2 m PFP-"]).revisions[0], usual)
+  evidence = Evidence.of(sketch(["r 1 m FFP-", "r 2 m PFP-"]).revisions[0])
   expect [0, 1, 2, 3].map(test_id => evidence.verdict(TestId(test_id)))
     == [Verdict.flaky, :broken, :passing, :untested]
 }

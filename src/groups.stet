@@ -1,5 +1,5 @@
 // Groups the flaky tests that tend to fail together.
-import ./evidence { Evidence, Threshold }
+import ./evidence { Evidence }
 import ./history { History, TestId }
 
 // A position among all of the history's attempts.
@@ -9,7 +9,7 @@ type AttemptId = Size
 type Pattern = List<AttemptId>
 
 // Each group is in order of name, and so are the groups, by their first tests.
-pub fn group(flaky: Set<TestId>, history: History, threshold: Threshold) -> List<List<TestId>> {
+pub fn group(flaky: Set<TestId>, history: History) -> List<List<TestId>> {
   // Each flaky test is in exactly one group, and no other test is in any.
   claim every test_id: TestId {
     flaky.has(test_id) == result.any(tests => tests.has(test_id))
@@ -18,7 +18,7 @@ pub fn group(flaky: Set<TestId>, history: History, threshold: Threshold) -> List
   claim are_disjoint(result)
   claim every tests in result { is_well_formed(tests) }
 
-  split_by_label(flaky.keys().sorted(), group_labels(failure_patterns(history, threshold)))
+  split_by_label(flaky.keys().sorted(), group_labels(failure_patterns(history)))
 }
 
 pub spec fn are_disjoint(groups: [List<TestId>]) -> Bool {
@@ -52,13 +52,13 @@ fn split_by_label(members: [TestId], labels: [Size]) -> List<List<TestId>> {
 
 // Returns each test's pattern. A failure on a revision where the test never passed is left out, or
 // one real breakage would tie unrelated tests together.
-fn failure_patterns(history: History, threshold: Threshold) -> List<Pattern> {
+fn failure_patterns(history: History) -> List<Pattern> {
   var patterns = List.filled(history.test_names.size, Pattern()), attempt_id: AttemptId = 0
   for revision in history.revisions {
-    evidence = Evidence.of(revision, threshold)
+    evidence = Evidence.of(revision)
     for attempt in revision.attempts {
       for run in attempt.runs {
-        if threshold.sets_aside(run) { continue }
+        if run.is_set_aside { continue }
         for found in run.results {
           if not evidence.is_flake(found) { continue }
           edit pattern = patterns[found.test_id]

@@ -1,10 +1,10 @@
 import random
 import ./evidence { flaky_tests }
-import ./sketches { sketch, usual }
+import ./sketches { sketch }
 
 fn groups_in(lines: [Str]) -> Text {
   history = sketch(lines)
-  group(flaky_tests(history, usual), history, usual)
+  group(flaky_tests(history), history)
     .map(tests => tests.map(test_id => history.test_names[test_id]).join(""))
     .join(" ")
 }

@@ -11,8 +11,8 @@ pub type Outcome = passed | failed | skipped
 
 pub data Result { test_id: TestId, outcome: Outcome, duration: Micros, started: Moment }
 
-// What one machine did in one attempt.
-pub data Run { machine: Text, results: List<Result> }
+// What one machine did in one attempt. If it's set aside, its results say nothing of the tests.
+pub data Run { machine: Text, results: List<Result>, is_set_aside: Bool = false }
 
 // One try at a build. It has several runs if the tests were spread over several machines.
 pub data Attempt { build: Text, number: AttemptNumber, runs: List<Run> }

@@ -56,7 +56,7 @@ fn report_for(options: Options) -> Text {
   var collector = Collector.new()
   sources = read_folder(options.folder.path(), edit collector)
   threshold = Threshold { percent: options.aside_percent, failures: options.aside_failures }
-  report.render(sources, collector.finish(), threshold, options.top)
+  report.render(sources, collector.finish(threshold), threshold, options.top)
 }
 
 fn main() -> u8 {

@@ -347,12 +347,12 @@ fn read(lines: [Line]) -> History {
 
   var collector = Collector.new()
   rows.read_into(edit collector, text)
-  collector.finish()
+  collector.finish(strict)
 }
 
 fn real_charges(lines: [Line]) -> Map<Text, Int> {
   history = read(lines)
-  ranking = Ranking.of(history, strict)
+  ranking = Ranking.of(history)
   var charges = Map<Text, Int>()
   for group in ranking.groups {
     charges[group.tests.map(test_id => history.test_names[test_id]).join("+")] = group.cost.time

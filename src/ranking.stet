@@ -2,7 +2,7 @@
 part proofs/ranking
 
 import ./definitions { Retry, is_flaky, rerun_time, retries_in }
-import ./evidence { Threshold, flaky_tests }
+import ./evidence { flaky_tests }
 import ./groups { are_disjoint, is_well_formed }
 import ./history { History, TestId }
 import ./ledger { Cost, Ledger, blamed_time, blames, cost_for, share_of }
@@ -12,10 +12,10 @@ pub data Group { tests: List<TestId>, cost: Cost }
 
 pub data Ranking { groups: List<Group>, other_costs: Map<OtherCause, Cost>, flaky_rerun_count: Int }
 
-pub fn Ranking.of(history: History, threshold: Threshold) -> Ranking {
+pub fn Ranking.of(history: History) -> Ranking {
   // The tests that are listed are just the flaky ones.
   claim every test_id: TestId {
-    result.groups.any(group => group.tests.has(test_id)) == is_flaky(history, test_id, threshold)
+    result.groups.any(group => group.tests.has(test_id)) == is_flaky(history, test_id)
   }
 
   // None of them is listed twice, in one group or in two.
@@ -37,56 +37,46 @@ pub fn Ranking.of(history: History, threshold: Threshold) -> Ranking {
       group.tests,
       result.groups.map(other => other.tests),
       retries_in(history.revisions),
-      threshold,
     )
   }
 
   // So nobody is sent to mend a group for time that mending it couldn't have saved.
   claim every group in result.groups {
-    group.cost.time <= time_to_save(group.tests, retries_in(history.revisions), threshold)
+    group.cost.time <= time_to_save(group.tests, retries_in(history.revisions))
   }
 
   // Every other cause pays for just its own reruns.
   claim every cause: OtherCause {
-    is_total_for(
-      cost_for(result.other_costs, cause),
-      cause,
-      retries_in(history.revisions),
-      threshold,
-    )
+    is_total_for(cost_for(result.other_costs, cause), cause, retries_in(history.revisions))
   }
 
   claim result.flaky_rerun_count
-    == retries_in(history.revisions).count(retry => retry.other_cause(threshold) is none)
+    == retries_in(history.revisions).count(retry => retry.other_cause() is none)
 
   claim is_costliest_first(result.groups)
 
-  members = groups.group(flaky_tests(history, threshold), history, threshold)
-  all_reruns = reruns.find(history, threshold)
+  members = groups.group(flaky_tests(history), history)
+  all_reruns = reruns.find(history)
   ledger = Ledger.of(all_reruns, members)
   ranked_groups = ranked(members, ledger.by_group)
 
   spec retries = retries_in(history.revisions)
   spec listed = ranked_groups.map(group => group.tests)
-  prove every group in ranked_groups {
-    is_share(group.cost, group.tests, listed, retries, threshold)
-  } by {
-    shares_agree(group.cost, group.tests, members, listed, all_reruns, retries, threshold)
+  prove every group in ranked_groups { is_share(group.cost, group.tests, listed, retries) } by {
+    shares_agree(group.cost, group.tests, members, listed, all_reruns, retries)
   }
 
-  prove every group in ranked_groups {
-    group.cost.time <= time_to_save(group.tests, retries, threshold)
-  } by {
-    savings_agree(group.tests, all_reruns, retries, threshold)
+  prove every group in ranked_groups { group.cost.time <= time_to_save(group.tests, retries) } by {
+    savings_agree(group.tests, all_reruns, retries)
   }
 
   prove every cause: OtherCause {
-    is_total_for(cost_for(ledger.by_other_cause, cause), cause, retries, threshold)
+    is_total_for(cost_for(ledger.by_other_cause, cause), cause, retries)
   } by {
-    totals_agree(cost_for(ledger.by_other_cause, cause), cause, all_reruns, retries, threshold)
+    totals_agree(cost_for(ledger.by_other_cause, cause), cause, all_reruns, retries)
   }
 
-  proof flaky_counts_agree(all_reruns, retries, threshold)
+  proof flaky_counts_agree(all_reruns, retries)
   Ranking {
     groups: ranked_groups,
     other_costs: ledger.by_other_cause,
@@ -100,26 +90,20 @@ spec fn is_share(
   tests: [TestId],
   all_groups: [List<TestId>],
   retries: [Retry],
-  threshold: Threshold,
 ) -> Bool {
-  owed = retries.sum(retry => retry.share_for(tests, all_groups, threshold))
-  cost.rerun_count == retries.count(retry => retry.is_caused_by(tests, threshold))
+  owed = retries.sum(retry => retry.share_for(tests, all_groups))
+  cost.rerun_count == retries.count(retry => retry.is_caused_by(tests))
     and owed <= cost.time <= owed + cost.rerun_count
 }
 
-spec fn time_to_save(tests: [TestId], retries: [Retry], threshold: Threshold) -> Int {
-  retries.sum(retry => if retry.could_be_saved_by(tests, threshold) { retry.time() } else { 0 })
+spec fn time_to_save(tests: [TestId], retries: [Retry]) -> Int {
+  retries.sum(retry => if retry.could_be_saved_by(tests) { retry.time() } else { 0 })
 }
 
-spec fn is_total_for(
-  cost: Cost,
-  cause: OtherCause,
-  retries: [Retry],
-  threshold: Threshold,
-) -> Bool {
-  cost.rerun_count == retries.count(retry => retry.other_cause(threshold) == cause)
+spec fn is_total_for(cost: Cost, cause: OtherCause, retries: [Retry]) -> Bool {
+  cost.rerun_count == retries.count(retry => retry.other_cause() == cause)
     and cost.time
-      == retries.sum(retry => if retry.other_cause(threshold) == cause { retry.time() } else { 0 })
+      == retries.sum(retry => if retry.other_cause() == cause { retry.time() } else { 0 })
 }
 
 spec fn is_costliest_first(ranked_groups: [Group]) -> Bool {

@@ -3,7 +3,7 @@ import ./definitions {
   count_since_failing, is_past_flaking, kept_results, kept_results_in, runs_up_to_last_flake,
   sightings_among, sightings_before, sightings_of,
 }
-import ./evidence { AtLeastOne, Evidence, Threshold }
+import ./evidence { AtLeastOne, Evidence }
 import ./history { Attempt, History, Outcome, Result, Run, TestId }
 
 // However often a test used to flake, it needs this many passes in a row.
@@ -52,10 +52,9 @@ pub spec fn are_records_of(
   tests: [TestId],
   records: Map<TestId, TrackRecord>,
   history: History,
-  threshold: Threshold,
 ) -> Bool {
   every test_id in tests {
-    records.has(test_id) and records[test_id].sums_up(sightings_of(test_id, history, threshold))
+    records.has(test_id) and records[test_id].sums_up(sightings_of(test_id, history))
   }
 }
 
@@ -66,10 +65,8 @@ pub fn seems_recovered(tests: [TestId], records: Map<TestId, TrackRecord>) -> Bo
   }
 
   claim every history: History {
-    every threshold: Threshold {
-      if are_records_of(tests, records, history, threshold) {
-        result == every test_id in tests { is_past_flaking(test_id, history, threshold) }
-      }
+    if are_records_of(tests, records, history) {
+      result == every test_id in tests { is_past_flaking(test_id, history) }
     }
   }
 
@@ -77,21 +74,16 @@ pub fn seems_recovered(tests: [TestId], records: Map<TestId, TrackRecord>) -> Bo
 }
 
 // Returns a record for each of these tests, which have to be flaky.
-pub fn track_records(
-  flaky: [TestId],
-  history: History,
-  threshold: Threshold,
-) -> Map<TestId, TrackRecord> {
-  claim are_records_of(flaky, result, history, threshold)
+pub fn track_records(flaky: [TestId], history: History) -> Map<TestId, TrackRecord> {
+  claim are_records_of(flaky, result, history)
 
   var sightings = Map.of(flaky, test_id => (test_id, List<Sighting>()))
   for at, revision in history.revisions {
     invariant every test_id in flaky {
-      sightings.has(test_id)
-        and sightings[test_id] == sightings_before(at, history, test_id, threshold)
+      sightings.has(test_id) and sightings[test_id] == sightings_before(at, history, test_id)
     }
 
-    add_attempts(edit sightings, revision.attempts, at, Evidence.of(revision, threshold), threshold)
+    add_attempts(edit sightings, revision.attempts, at, Evidence.of(revision))
   }
 
   records_from(flaky, sightings)
@@ -122,41 +114,23 @@ spec fn gained(
   }
 }
 
-fn add_attempts(
-  edit sightings: Sightings,
-  attempts: [Attempt],
-  at: Size,
-  evidence: Evidence,
-  threshold: Threshold,
-) {
-  claim gained(old sightings, sightings, kept_results_in(attempts, threshold), at, evidence)
+fn add_attempts(edit sightings: Sightings, attempts: [Attempt], at: Size, evidence: Evidence) {
+  claim gained(old sightings, sightings, kept_results_in(attempts), at, evidence)
 
   for done, attempt in attempts {
-    invariant gained(
-      old sightings,
-      sightings,
-      kept_results_in(attempts[..done], threshold),
-      at,
-      evidence,
-    )
+    invariant gained(old sightings, sightings, kept_results_in(attempts[..done]), at, evidence)
 
-    add_runs(edit sightings, attempt.runs, at, evidence, threshold)
+    add_runs(edit sightings, attempt.runs, at, evidence)
   }
 }
 
-fn add_runs(
-  edit sightings: Sightings,
-  runs: [Run],
-  at: Size,
-  evidence: Evidence,
-  threshold: Threshold,
-) {
-  claim gained(old sightings, sightings, kept_results(runs, threshold), at, evidence)
+fn add_runs(edit sightings: Sightings, runs: [Run], at: Size, evidence: Evidence) {
+  claim gained(old sightings, sightings, kept_results(runs), at, evidence)
 
   for done, run in runs {
-    invariant gained(old sightings, sightings, kept_results(runs[..done], threshold), at, evidence)
+    invariant gained(old sightings, sightings, kept_results(runs[..done]), at, evidence)
 
-    if not threshold.sets_aside(run) { add_results(edit sightings, run.results, at, evidence) }
+    if not run.is_set_aside { add_results(edit sightings, run.results, at, evidence) }
   }
 }
 

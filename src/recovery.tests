@@ -1,5 +1,5 @@
 import ./evidence { flaky_tests }
-import ./sketches { sketch, usual }
+import ./sketches { sketch }
 
 // Sketches this many runs, each on a revision of its own.
 fn runs(count: Size, prefix: Str, outcomes: Str) -> List<Text> {
@@ -8,9 +8,9 @@ fn runs(count: Size, prefix: Str, outcomes: Str) -> List<Text> {
 
 fn has_recovered(lines: [Text]) -> Bool {
   history = sketch(lines.map(line => line[..]))
-  flaky = flaky_tests(history, usual).keys()
+  flaky = flaky_tests(history).keys()
   expect not flaky.is_empty()
-  seems_recovered(flaky, track_records(flaky, history, usual))
+  seems_recovered(flaky, track_records(flaky, history))
 }
 
 // Both tests fail, and then pass once.
@@ -55,7 +55,7 @@ test "a pass that ties with the last failure isn't after it, in any order" {
 
 // The record of the first test.
 fn record_in(lines: [Text]) -> TrackRecord {
-  track_records([0], sketch(lines.map(line => line[..])), usual)[0]
+  track_records([0], sketch(lines.map(line => line[..])))[0]
 }
 
 test "a real breakage isn't a flake, so it doesn't shorten the streak that recovery takes" {
@@ -88,6 +88,6 @@ test "the passes that recovery takes are rounded up" {
 test "a failure that's dated far in the future keeps a test from recovering" {
   var history = sketch((flake + runs(50, "s", "PP")).map(line => line[..]))
   history.revisions[0].attempts[0].runs[0].results[0].started += 24h * 365 * 8000
-  records = track_records([0, 1], history, usual)
+  records = track_records([0, 1], history)
   expect not seems_recovered([0], records) and seems_recovered([1], records)
 }

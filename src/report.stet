@@ -20,12 +20,12 @@ pub data Sources { file_count: Int, ignored_count: Int, result_count: Int, repea
 
 // `top` is how many entries each list shows.
 pub fn render(sources: Sources, history: History, threshold: Threshold, top: AtLeastOne) -> Text {
-  ranking = Ranking.of(history, threshold)
+  ranking = Ranking.of(history)
   sections = [
     overview(sources, history),
     rerun_section(ranking),
-    flaky_section(ranking, history, threshold, top),
-    breakage_section(history, threshold, top),
+    flaky_section(ranking, history, top),
+    breakage_section(history, top),
     machine_section(history, threshold, top),
   ]
   sections.join("\n")
@@ -81,38 +81,30 @@ fn rerun_section(ranking: Ranking) -> Text {
   "RERUNS\n" + unicode.format_table(rows, [:left, :right, :right])
 }
 
-fn flaky_section(
-  ranking: Ranking,
-  history: History,
-  threshold: Threshold,
-  top: AtLeastOne,
-) -> Text {
+fn flaky_section(ranking: Ranking, history: History, top: AtLeastOne) -> Text {
   // A group is noted exactly when all its tests have recovered, even those that `top` hides.
   claim before group_heading(group, is_recovered) {
-    is_recovered == every test_id in group.tests { is_past_flaking(test_id, history, threshold) }
+    is_recovered == every test_id in group.tests { is_past_flaking(test_id, history) }
   }
 
   // So nobody is told that a test has recovered when it hasn't passed since one of its failures.
   claim before group_heading(group, is_recovered) {
     not is_recovered
-      or every test_id in group.tests { passed_after_every_failure(test_id, history, threshold) }
+      or every test_id in group.tests { passed_after_every_failure(test_id, history) }
   }
 
-  claim before test_entry(test_id, record, _) {
-    record.sums_up(sightings_of(test_id, history, threshold))
-  }
+  claim before test_entry(test_id, record, _) { record.sums_up(sightings_of(test_id, history)) }
 
   if ranking.groups.is_empty() { return "No flaky tests were found.\n" }
 
   flaky = ranking.groups.flat_map(group => group.tests)
   prove every test_id: TestId {
-    not is_past_flaking(test_id, history, threshold)
-      or passed_after_every_failure(test_id, history, threshold)
+    not is_past_flaking(test_id, history) or passed_after_every_failure(test_id, history)
   } by {
-    recovery_follows_every_failure(test_id, history, threshold)
+    recovery_follows_every_failure(test_id, history)
   }
 
-  records = recovery.track_records(flaky, history, threshold)
+  records = recovery.track_records(flaky, history)
   var text = "FLAKY TESTS: {flaky.size.with_commas()} in {counted(ranking.groups.size, "group")},"
   text += " the most wasteful first\n"
   for at, group in ranking.groups.first_items(top) {
@@ -147,8 +139,8 @@ fn test_entry(test_id: TestId, record: TrackRecord, history: History) -> Text {
   text + "\n"
 }
 
-fn breakage_section(history: History, threshold: Threshold, top: AtLeastOne) -> Text {
-  tests = suspects.broken_tests(history, threshold)
+fn breakage_section(history: History, top: AtLeastOne) -> Text {
+  tests = suspects.broken_tests(history)
   if tests.is_empty() { return "No breakages were found.\n" }
 
   var rows: List<List<Text>> = [["Test", "Revisions", "Failed again", "Last failed", "On revision"]]
@@ -168,7 +160,7 @@ fn breakage_section(history: History, threshold: Threshold, top: AtLeastOne) -> 
 }
 
 fn machine_section(history: History, threshold: Threshold, top: AtLeastOne) -> Text {
-  machines = suspects.suspect_machines(history, threshold)
+  machines = suspects.suspect_machines(history)
   if machines.is_empty() { return "No runs were set aside.\n" }
 
   var rows: List<List<Text>> = [["Machine", "Runs", "At fault", "Last run", "On revision"]]

@@ -3,7 +3,7 @@ import ./definitions {
   Retry, retries_among, retries_in, failed_in, is_flaky_on, is_retried_by, rerun_time,
   rerun_time_of, rerun_time_on, revision_shows, run_has, run_time,
 }
-import ./evidence { Evidence, Threshold, add_run }
+import ./evidence { Evidence, add_run }
 import ./history { Attempt, History, Micros, Revision, TestId }
 import ./repeats
 
@@ -19,41 +19,40 @@ pub type Cause = flaky(tests: List<TestId>) | other(OtherCause)
 pub data Rerun { duration: Micros, cause: Cause }
 
 // Whether this has the time and the cause that the definitions give.
-pub spec fn Rerun.describes(self, retry: Retry, threshold: Threshold) -> Bool {
-  @duration == retry.time() and @cause.explains(retry, threshold)
+pub spec fn Rerun.describes(self, retry: Retry) -> Bool {
+  @duration == retry.time() and @cause.explains(retry)
 }
 
-pub spec fn Cause.explains(self, retry: Retry, threshold: Threshold) -> Bool {
+pub spec fn Cause.explains(self, retry: Retry) -> Bool {
   match self {
-    :flaky(tests) => retry.other_cause(threshold) is none
+    :flaky(tests) => retry.other_cause() is none
       and every test_id: TestId { tests.has(test_id) == retry.follows_failure_of(test_id) }
-    :other(cause) => retry.other_cause(threshold) == cause
+    :other(cause) => retry.other_cause() == cause
   }
 }
 
-pub spec fn describe(reruns: [Rerun], retries: [Retry], threshold: Threshold) -> Bool {
-  reruns.size == retries.size
-    and every i in 0..reruns.size { reruns[i].describes(retries[i], threshold) }
+pub spec fn describe(reruns: [Rerun], retries: [Retry]) -> Bool {
+  reruns.size == retries.size and every i in 0..reruns.size { reruns[i].describes(retries[i]) }
 }
 
-pub fn find(history: History, threshold: Threshold) -> List<Rerun> {
-  claim describe(result, retries_in(history.revisions), threshold)
+pub fn find(history: History) -> List<Rerun> {
+  claim describe(result, retries_in(history.revisions))
   claim result.sum(rerun => rerun.duration) == rerun_time(history)
 
   var reruns = List<Rerun>()
-  for revision in history.revisions { reruns.append(find_on(revision, threshold)) }
+  for revision in history.revisions { reruns.append(find_on(revision)) }
   reruns
 }
 
-fn find_on(revision: Revision, threshold: Threshold) -> List<Rerun> {
+fn find_on(revision: Revision) -> List<Rerun> {
   claim result.sum(rerun => rerun.duration) == rerun_time_on(revision)
-  claim describe(result, retries_among(revision.attempts, revision), threshold)
+  claim describe(result, retries_among(revision.attempts, revision))
 
-  evidence = Evidence.of(revision, threshold)
-  is_suspect = repeats.suspect_attempts(revision, threshold)
+  evidence = Evidence.of(revision)
+  is_suspect = repeats.suspect_attempts(revision)
   var reruns = List<Rerun>()
   for at, attempt in revision.attempts {
-    invariant describe(reruns, retries_among(revision.attempts[..at], revision), threshold)
+    invariant describe(reruns, retries_among(revision.attempts[..at], revision))
 
     if attempt.number == 1 { continue }
     reruns.push(Rerun {
@@ -67,11 +66,8 @@ fn find_on(revision: Revision, threshold: Threshold) -> List<Rerun> {
 
 fn cause_of_rerun(revision: Revision, at: Size, evidence: Evidence, is_suspect: [Bool]) -> Cause {
   require at < revision.attempts.size
-  claim every threshold: Threshold {
-    if evidence.is_of(revision, threshold)
-        and repeats.marks_suspects(is_suspect, revision, threshold) {
-      result.explains(Retry { revision, attempt: revision.attempts[at] }, threshold)
-    }
+  claim if evidence.is_of(revision) and repeats.marks_suspects(is_suspect, revision) {
+    result.explains(Retry { revision, attempt: revision.attempts[at] })
   }
 
   before = attempt_before(revision, at) else return :other(:unexplained)

@@ -1,9 +1,9 @@
-import ./sketches { minute, sketch, usual }
+import ./sketches { minute, sketch }
 
-fn causes(lines: [Str]) -> List<Cause> { find(sketch(lines), usual).map(rerun => rerun.cause) }
+fn causes(lines: [Str]) -> List<Cause> { find(sketch(lines)).map(rerun => rerun.cause) }
 
 test "a rerun takes the time of all its results, on all its machines" {
-  expect find(sketch(["r 1 m FPP", "r 2 m P-.", "r 2 n ..P"]), usual)
+  expect find(sketch(["r 1 m FPP", "r 2 m P-.", "r 2 n ..P"]))
     == [Rerun { duration: 3 * minute, cause: :flaky([0]) }]
 }
 

@@ -1,5 +1,6 @@
 import tasks
 import ./history { History, Result, Run }
+import ./sketches { usual }
 
 const header = "revision,machine,attempt,test,outcome,duration,started"
 const noon = "2026-11-02T12:00:00Z"
@@ -7,7 +8,7 @@ const noon = "2026-11-02T12:00:00Z"
 fn read(text: Str) -> History {
   var collector = Collector.new()
   read_into(edit collector, text)
-  collector.finish()
+  collector.finish(usual)
 }
 
 fn complaint(text: Str) -> Text {

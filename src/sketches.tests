@@ -36,5 +36,5 @@ pub fn sketch(lines: [Str]) -> History {
     }
   }
 
-  collector.finish()
+  collector.finish(usual)
 }

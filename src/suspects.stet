@@ -1,5 +1,5 @@
 // Tallies the failures that weren't flakes: real breakages by test, and runs set aside by machine.
-import ./evidence { Evidence, Threshold }
+import ./evidence { Evidence }
 import ./history { History, Revision, Run, TestId }
 
 // `revision` is a position in the history.
@@ -24,10 +24,10 @@ fn later(a: Occasion, b: Occasion) -> Occasion {
 }
 
 // The most recently broken comes first, since it may be broken still.
-pub fn broken_tests(history: History, threshold: Threshold) -> List<BrokenTest> {
+pub fn broken_tests(history: History) -> List<BrokenTest> {
   var by_test = Map<TestId, BrokenTest>()
   for at, revision in history.revisions {
-    for test_id, times in breakage_times(revision, threshold) {
+    for test_id, times in breakage_times(revision) {
       last = Occasion { started: times.max() else panic("a broken test has failed"), revision: at }
       edit broken = by_test.get_or_insert(test_id, BrokenTest { test_id, last })
       broken.revision_count += 1
@@ -40,12 +40,12 @@ pub fn broken_tests(history: History, threshold: Threshold) -> List<BrokenTest> 
 }
 
 // Returns when each test that never passed on this revision failed.
-fn breakage_times(revision: Revision, threshold: Threshold) -> Map<TestId, List<Moment>> {
-  evidence = Evidence.of(revision, threshold)
+fn breakage_times(revision: Revision) -> Map<TestId, List<Moment>> {
+  evidence = Evidence.of(revision)
   var times = Map<TestId, List<Moment>>()
   for attempt in revision.attempts {
     for run in attempt.runs {
-      if threshold.sets_aside(run) { continue }
+      if run.is_set_aside { continue }
       for found in run.results {
         if found.outcome == :failed and evidence.verdict(found.test_id) == :broken {
           times.get_or_insert(found.test_id, []).push(found.started)
@@ -58,13 +58,13 @@ fn breakage_times(revision: Revision, threshold: Threshold) -> Map<TestId, List<
 }
 
 // The machine that was most often at fault comes first.
-pub fn suspect_machines(history: History, threshold: Threshold) -> List<SuspectMachine> {
+pub fn suspect_machines(history: History) -> List<SuspectMachine> {
   var by_name = Map<Text, SuspectMachine>()
   for at, revision in history.revisions {
-    evidence = Evidence.of(revision, threshold)
+    evidence = Evidence.of(revision)
     for attempt in revision.attempts {
       for run in attempt.runs {
-        if not threshold.sets_aside(run) { continue }
+        if not run.is_set_aside { continue }
         last = Occasion { started: start_of(run), revision: at }
         edit machine =
           by_name.get_or_insert(run.machine, SuspectMachine { name: run.machine, last })

@@ -1,4 +1,4 @@
-import ./sketches { sketch, usual }
+import ./sketches { sketch }
 
 fn occasion(hour: Int, revision: Size) -> Occasion {
   Occasion { started: Moment.epoch() + 1h * hour, revision }
@@ -6,7 +6,7 @@ fn occasion(hour: Int, revision: Size) -> Occasion {
 
 test "breakages leave out flakes and runs set aside, and the latest comes first" {
   history = sketch(["s 1 m FFP", "s 2 m FPP", "r 1 m FPP", "t 1 m P-F", "u 1 bad FFFFF"])
-  expect broken_tests(history, usual) == [
+  expect broken_tests(history) == [
     BrokenTest { test_id: 2, revision_count: 1, repeated_count: 0, last: occasion(3, 2) },
     BrokenTest { test_id: 0, revision_count: 2, repeated_count: 1, last: occasion(2, 0) },
   ]
@@ -14,7 +14,7 @@ test "breakages leave out flakes and runs set aside, and the latest comes first"
 
 test "a machine is only at fault if the same code passed in another run" {
   history = sketch(["r 1 n FFFFF", "r 2 m PPPPP", "s 1 m FFFFF", "s 2 n FFFFF", "t 1 o PPPPF"])
-  expect suspect_machines(history, usual) == [
+  expect suspect_machines(history) == [
     SuspectMachine { name: "n", aside_count: 2, at_fault_count: 1, last: occasion(3, 1) },
     SuspectMachine { name: "m", aside_count: 1, at_fault_count: 0, last: occasion(2, 1) },
   ]
@@ -23,16 +23,16 @@ test "a machine is only at fault if the same code passed in another run" {
 test "machines are ordered by their runs at fault, then by their runs set aside, then by name" {
   unclear = ["s 1 d FFFFF", "s 1 c FFFFF", "s 2 c FFFFF", "s 3 c FFFFF", "t 1 b FFFFF"]
   history = sketch(unclear[..] + ["r 1 e FFFFF", "r 2 m PPPPP"])
-  expect suspect_machines(history, usual).map(machine => machine.name) == ["e", "c", "b", "d"]
+  expect suspect_machines(history).map(machine => machine.name) == ["e", "c", "b", "d"]
 }
 
 test "a run that's set aside is dated by its earliest start" {
   // The last three lines are parts of one run, whose middle tests started first.
   history = sketch(["s 1 m P", "r 1 bad ..FF", "r 1 bad FF", "r 1 bad ....F"])
-  expect suspect_machines(history, usual)[0].last == occasion(1, 0)
+  expect suspect_machines(history)[0].last == occasion(1, 0)
 }
 
 test "a breakage is dated by its latest failure, whichever attempt that's in" {
   history = sketch(["r 1 m F", "r 3 m F", "r 2 m F"])
-  expect broken_tests(history, usual)[0].last == occasion(2, 0)
+  expect broken_tests(history)[0].last == occasion(2, 0)
 }

@@ -1,22 +1,17 @@
 // Shows that a test's sightings hold all its results, so that recovery overlooks no failure.
 part of definitions
 
-pub proof fn recovery_follows_every_failure(
-  test_id: TestId,
-  history: History,
-  threshold: Threshold,
-) {
-  require is_past_flaking(test_id, history, threshold)
-  claim passed_after_every_failure(test_id, history, threshold)
+pub proof fn recovery_follows_every_failure(test_id: TestId, history: History) {
+  require is_past_flaking(test_id, history)
+  claim passed_after_every_failure(test_id, history)
 
-  sightings = sightings_of(test_id, history, threshold)
+  sightings = sightings_of(test_id, history)
   prove every outcome: Outcome {
     every started: Moment {
-      is_sighted(sightings, outcome, started)
-        == shows_at(history, test_id, outcome, started, threshold)
+      is_sighted(sightings, outcome, started) == shows_at(history, test_id, outcome, started)
     }
   } by {
-    sightings_are_results(history.revisions.size, history, test_id, outcome, started, threshold)
+    sightings_are_results(history.revisions.size, history, test_id, outcome, started)
   }
 
   prove any seen in sightings {
@@ -37,28 +32,19 @@ proof fn sightings_are_results(
   test_id: TestId,
   outcome: Outcome,
   started: Moment,
-  threshold: Threshold,
 ) {
   require count <= history.revisions.size
-  claim is_sighted(sightings_before(count, history, test_id, threshold), outcome, started)
+  claim is_sighted(sightings_before(count, history, test_id), outcome, started)
     == any at in 0..count {
-      revision_shows_at(history.revisions[at], test_id, outcome, started, threshold)
+      revision_shows_at(history.revisions[at], test_id, outcome, started)
     }
 
   decreases count
 
   if count > 0 {
     revision = history.revisions[count - 1]
-    sightings_are_results(count - 1, history, test_id, outcome, started, threshold)
-    one_revision(
-      revision,
-      count - 1,
-      is_flaky_on(revision, test_id, threshold),
-      test_id,
-      outcome,
-      started,
-      threshold,
-    )
+    sightings_are_results(count - 1, history, test_id, outcome, started)
+    one_revision(revision, count - 1, is_flaky_on(revision, test_id), test_id, outcome, started)
   }
 }
 
@@ -69,38 +55,32 @@ proof fn one_revision(
   test_id: TestId,
   outcome: Outcome,
   started: Moment,
-  threshold: Threshold,
 ) {
   claim is_sighted(
-    sightings_among(kept_results_in(revision.attempts, threshold), test_id, at, is_flaky_there),
+    sightings_among(kept_results_in(revision.attempts), test_id, at, is_flaky_there),
     outcome,
     started,
-  ) == revision_shows_at(revision, test_id, outcome, started, threshold)
+  ) == revision_shows_at(revision, test_id, outcome, started)
 
   kept_in_attempts(
     revision.attempts,
-    threshold,
     found => found.test_id == test_id and found.outcome == outcome and found.started == started,
   )
 }
 
-proof fn kept_in_attempts(attempts: [Attempt], threshold: Threshold, f: fn(Result) -> Bool) {
-  claim kept_results_in(attempts, threshold).any(f) == any attempt in attempts {
-    any run in attempt.runs {
-      not failed_nearly_everything(run, threshold) and run.results.any(f)
-    }
+proof fn kept_in_attempts(attempts: [Attempt], f: fn(Result) -> Bool) {
+  claim kept_results_in(attempts).any(f) == any attempt in attempts {
+    any run in attempt.runs { not run.is_set_aside and run.results.any(f) }
   }
 
   if attempts.last() is some(last) {
-    kept_in_attempts(attempts[..attempts.size - 1], threshold, f)
-    kept_in_runs(last.runs, threshold, f)
+    kept_in_attempts(attempts[..attempts.size - 1], f)
+    kept_in_runs(last.runs, f)
   }
 }
 
-proof fn kept_in_runs(runs: [Run], threshold: Threshold, f: fn(Result) -> Bool) {
-  claim kept_results(runs, threshold).any(f) == any run in runs {
-    not failed_nearly_everything(run, threshold) and run.results.any(f)
-  }
+proof fn kept_in_runs(runs: [Run], f: fn(Result) -> Bool) {
+  claim kept_results(runs).any(f) == any run in runs { not run.is_set_aside and run.results.any(f) }
 
-  if runs.size > 0 { kept_in_runs(runs[..runs.size - 1], threshold, f) }
+  if runs.size > 0 { kept_in_runs(runs[..runs.size - 1], f) }
 }

@@ -8,24 +8,23 @@ proof fn shares_agree(
   listed: [List<TestId>],
   found: [Rerun],
   retries: [Retry],
-  threshold: Threshold,
 ) {
-  require describe(found, retries, threshold), is_permutation(listed, members)
+  require describe(found, retries), is_permutation(listed, members)
   require cost.is_owed_by(tests, found, members)
-  claim is_share(cost, tests, listed, retries, threshold)
+  claim is_share(cost, tests, listed, retries)
 
   prove every i in 0..found.size {
-    blames(found[i], tests) == retries[i].is_caused_by(tests, threshold)
-      and share_of(found[i], tests, members) == retries[i].share_for(tests, listed, threshold)
+    blames(found[i], tests) == retries[i].is_caused_by(tests)
+      and share_of(found[i], tests, members) == retries[i].share_for(tests, listed)
   } by {
-    share_agrees(tests, members, listed, found[i], retries[i], threshold)
+    share_agrees(tests, members, listed, found[i], retries[i])
   }
 
   sums_agree(
     found,
     rerun => share_of(rerun, tests, members),
     retries,
-    retry => retry.share_for(tests, listed, threshold),
+    retry => retry.share_for(tests, listed),
   )
 }
 
@@ -35,46 +34,39 @@ proof fn share_agrees(
   listed: [List<TestId>],
   rerun: Rerun,
   retry: Retry,
-  threshold: Threshold,
 ) {
-  require rerun.describes(retry, threshold), is_permutation(listed, members)
-  claim blames(rerun, tests) == retry.is_caused_by(tests, threshold)
-  claim share_of(rerun, tests, members) == retry.share_for(tests, listed, threshold)
+  require rerun.describes(retry), is_permutation(listed, members)
+  claim blames(rerun, tests) == retry.is_caused_by(tests)
+  claim share_of(rerun, tests, members) == retry.share_for(tests, listed)
 
-  count_same(members, other => blames(rerun, other), other => retry.is_caused_by(other, threshold))
+  count_same(members, other => blames(rerun, other), other => retry.is_caused_by(other))
 }
 
-proof fn savings_agree(tests: [TestId], found: [Rerun], retries: [Retry], threshold: Threshold) {
-  require describe(found, retries, threshold)
-  claim blamed_time(tests, found) <= time_to_save(tests, retries, threshold)
+proof fn savings_agree(tests: [TestId], found: [Rerun], retries: [Retry]) {
+  require describe(found, retries)
+  claim blamed_time(tests, found) <= time_to_save(tests, retries)
 
   prove every i in 0..found.size {
-    if blames(found[i], tests) { retries[i].could_be_saved_by(tests, threshold) }
+    if blames(found[i], tests) { retries[i].could_be_saved_by(tests) }
   }
 }
 
-proof fn totals_agree(
-  cost: Cost,
-  cause: OtherCause,
-  found: [Rerun],
-  retries: [Retry],
-  threshold: Threshold,
-) {
-  require describe(found, retries, threshold), cost.is_due_to(cause, found)
-  claim is_total_for(cost, cause, retries, threshold)
+proof fn totals_agree(cost: Cost, cause: OtherCause, found: [Rerun], retries: [Retry]) {
+  require describe(found, retries), cost.is_due_to(cause, found)
+  claim is_total_for(cost, cause, retries)
 
   counts_agree(
     found,
     rerun => rerun.cause == :other(cause),
     retries,
-    retry => retry.other_cause(threshold) == cause,
+    retry => retry.other_cause() == cause,
   )
 }
 
-proof fn flaky_counts_agree(found: [Rerun], retries: [Retry], threshold: Threshold) {
-  require describe(found, retries, threshold)
+proof fn flaky_counts_agree(found: [Rerun], retries: [Retry]) {
+  require describe(found, retries)
   claim found.count(rerun => rerun.cause is :flaky(_))
-    == retries.count(retry => retry.other_cause(threshold) is none)
+    == retries.count(retry => retry.other_cause() is none)
 }
 
 proof fn sums_agree(found: [Rerun], f: fn(Rerun) -> Int, retries: [Retry], g: fn(Retry) -> Int) {
