@@ -1,5 +1,6 @@
 // These tests run the real main on a simulated machine.
 import server/scenarios { CommandResult, run_command, write_file }
+import ./sketches
 
 const header = "revision,machine,attempt,test,outcome,duration,started\n"
 const one_pass = "r1,m1,1,login,pass,60,2026-11-02T12:00:00Z\n"
@@ -118,4 +119,110 @@ test "--top limits every list, and no total" with scenarios {
       expect lines.any(line => line.words().list() == ["Total", "22", "43.0"])
     }
   })
+}
+
+// Expects this whole report. Each line is a run, such as "r1 ci 2 m1 02T09:00 PF-": its revision,
+// build, attempt and machine, its start in November 2026, and its outcomes as in a sketch.
+fn expect_report(runs: [Str], expected: Str, options: Str = "") {
+  var text = "revision,build,attempt,machine,test,outcome,duration,started\n"
+  for run in runs {
+    words = run.words().list()
+    for (name, outcome) in sketches.outcomes_of(words[5]) {
+      text += "{words[..4].join(",")},{name},{outcome.name},60,2026-11-{words[4]}:00Z\n"
+    }
+  }
+
+  with_tool(() => {
+    write_file("results/r.csv", text)
+    expect run_command("{options} results") == CommandResult { stdout: "{expected}\n" }
+  })
+}
+
+test "a retry of the failed tests is believed, though nine in ten fail again" with scenarios {
+  runs = ["r1 ci 1 m1 02T09:00 FFFFFFFFFFPP", "r1 ci 2 m1 02T10:00 FFFFFFFFFP"]
+  expected = """
+    Read 22 results of 12 tests on 1 revision, from 1 file.
+
+    RERUNS
+    Cause           Reruns  Minutes
+    Flaky tests          0      0.0
+    Real breakages       1     10.0
+    Total                1     10.0
+
+    FLAKY TESTS: 1 in 1 group, the most wasteful first
+    1. 0.0 minutes in 0 reruns
+        j
+          flaked in 1 of 1 run, up to revision r1
+          last failed 2026-11-02; passes since: 0 (recovery takes 20)
+
+    BREAKAGES: failed on a revision and never passed there, the latest first
+    Test  Revisions  Failed again  Last failed  On revision
+    a             1             1  2026-11-02   r1
+    b             1             1  2026-11-02   r1
+    c             1             1  2026-11-02   r1
+    d             1             1  2026-11-02   r1
+    e             1             1  2026-11-02   r1
+    f             1             1  2026-11-02   r1
+    g             1             1  2026-11-02   r1
+    h             1             1  2026-11-02   r1
+    i             1             1  2026-11-02   r1
+
+    No runs were set aside.
+    """
+  expect_report(runs, expected)
+}
+
+test "a run that repeats the failures of a run set aside is set aside too" with scenarios {
+  runs = ["r1 ci 1 m1 02T09:00 FFFFF", "r1 ci 2 m1 02T10:00 FFFFF", "r1 ci 3 m2 02T11:00 PPPPP"]
+  expected = """
+    Read 15 results of 5 tests on 1 revision, from 1 file.
+
+    RERUNS
+    Cause             Reruns  Minutes
+    Flaky tests            0      0.0
+    Failing machines       2     10.0
+    Total                  2     10.0
+
+    No flaky tests were found.
+
+    No breakages were found.
+
+    RUNS SET ASIDE: failed 90% of their tests or more
+    Machine  Runs  At fault  Last run    On revision
+    m1          2         2  2026-11-02  r1
+    """
+  expect_report(runs, expected)
+}
+
+test "a run is no retry if its build's attempt before is missing" with scenarios {
+  runs = [
+    "r1 ci 1 m1 02T09:00 FFFFFPP",
+    "r1 ci 3 m2 02T11:00 FFFFF",
+    "r1 nightly 2 m3 02T10:00 FFFFF",
+  ]
+  expected = """
+    Read 17 results of 7 tests on 1 revision, from 1 file.
+
+    RERUNS
+    Cause                 Reruns  Minutes
+    Flaky tests                0      0.0
+    No failure on record       2     10.0
+    Total                      2     10.0
+
+    No flaky tests were found.
+
+    BREAKAGES: failed on a revision and never passed there, the latest first
+    Test  Revisions  Failed again  Last failed  On revision
+    a             1             0  2026-11-02   r1
+    b             1             0  2026-11-02   r1
+    c             1             0  2026-11-02   r1
+    d             1             0  2026-11-02   r1
+    e             1             0  2026-11-02   r1
+
+    RUNS SET ASIDE: failed 90% of their tests or more
+    Machine  Runs  At fault  Last run    On revision
+    m2          1         0  2026-11-02  r1
+    m3          1         0  2026-11-02  r1
+    """
+  expect_report(runs, expected)
 }

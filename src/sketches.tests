@@ -15,20 +15,13 @@ pub fn sketch(lines: [Str]) -> History {
   var collector = Collector.new()
   for hour, line in lines {
     words = line.words().list()
-    for at, letter in words[3].bytes {
-      outcome: Outcome = match letter {
-        'P' => :passed
-        'F' => :failed
-        '-' => :skipped
-        else => continue
-      }
-
+    for (test_name, outcome) in outcomes_of(words[3]) {
       collector.add(Row {
         revision: words[0],
         build: words.get(4) else "",
         attempt: AttemptNumber(words[1].to_int() else panic("an attempt is a number")),
         machine: words[2],
-        test_name: test_names[at..at + 1],
+        test_name,
         outcome,
         duration: minute,
         started: Moment.epoch() + 1h * hour,
@@ -37,4 +30,21 @@ pub fn sketch(lines: [Str]) -> History {
   }
 
   collector.finish(usual)
+}
+
+// Returns the name and the outcome of each test in a word such as "PF-".
+pub fn outcomes_of(letters: Str) -> List<(Text, Outcome)> {
+  var outcomes = List<(Text, Outcome)>()
+  for at, letter in letters.bytes {
+    outcome: Outcome = match letter {
+      'P' => :passed
+      'F' => :failed
+      '-' => :skipped
+      else => continue
+    }
+
+    outcomes.push((test_names[at..at + 1], outcome))
+  }
+
+  outcomes
 }
