@@ -13,10 +13,30 @@ pub spec fn failed_nearly_everything(run: Run, threshold: Threshold) -> Bool {
   failures >= threshold.failures and 100 * failures >= threshold.percent * (failures + passes)
 }
 
-// Whether just the right runs are set aside.
+// Whether a test failed in the attempt just before this one, in a run that wasn't set aside.
+pub spec fn failed_just_before(attempt: Attempt, test_id: TestId, revision: Revision) -> Bool {
+  any before in revision.attempts {
+    is_retried_by(before, attempt) and attempt_shows(before, test_id, :failed)
+  }
+}
+
+pub spec fn is_retry_of_failures(run: Run, attempt: Attempt, revision: Revision) -> Bool {
+  every found in run.results {
+    found.outcome == :skipped or failed_just_before(attempt, found.test_id, revision)
+  }
+}
+
+// Whether just the right runs are set aside. Each depends only on earlier attempts, so there's just
+// one way to meet this.
 pub spec fn is_judged(revision: Revision, threshold: Threshold) -> Bool {
-  every attempt in revision.attempts {
-    every run in attempt.runs { run.is_set_aside == failed_nearly_everything(run, threshold) }
+  every attempt in revision.attempts { is_attempt_judged(attempt, revision, threshold) }
+}
+
+pub spec fn is_attempt_judged(attempt: Attempt, revision: Revision, threshold: Threshold) -> Bool {
+  every run in attempt.runs {
+    run.is_set_aside
+      == (failed_nearly_everything(run, threshold)
+        and not is_retry_of_failures(run, attempt, revision))
   }
 }
 

@@ -37,7 +37,7 @@ data Run {
   days: [Day; 4],
 }
 
-data Line { run: Run, test_name: Text, outcome: Outcome, seconds: Int, day: Day }
+data Line { run: Run, is_kept: Bool, test_name: Text, outcome: Outcome, seconds: Int, day: Day }
 
 // Three failures out of four set a run aside, and two out of two don't.
 const strict = Threshold { percent: 75, failures: 3 }
@@ -84,25 +84,42 @@ fn runs_of(drawn: [DrawnRun], calm_days: [CalmDay]) -> List<Run> {
 // The program refuses two results for one test in one run, so only a run's first drawing is used.
 // Every duration is a multiple of 12 seconds, which up to four groups can share evenly.
 fn lines_of(drawn_runs: [DrawnRun], calm_days: [CalmDay] = []) -> List<Line> {
-  runs = runs_of(drawn_runs, calm_days)
-  var lines = List<Line>()
-  for at, run in runs {
-    if runs[..at].any(other => is_same_run(run, other)) { continue }
+  var runs = List<Run>(), lines = List<Line>()
+  for run in runs_of(drawn_runs, calm_days) {
+    if not runs.any(other => is_same_run(run, other)) { runs.push(run) }
+  }
+
+  for run in runs {
+    is_kept = not is_set_aside(run, runs)
     for number, drawn in run.outcomes {
       outcome = drawn else continue
       seconds = 12 * (lines.size + 1)
-      lines.push(Line { run, test_name: "t{number}", outcome, seconds, day: run.days[number] })
+      day = run.days[number]
+      lines.push(Line { run, is_kept, test_name: "t{number}", outcome, seconds, day })
     }
   }
 
   lines
 }
 
-fn is_kept(run: Run) -> Bool { run.outcomes.count(outcome => outcome == :failed) < 3 }
+fn is_set_aside(run: Run, runs: [Run]) -> Bool {
+  if run.outcomes.count(outcome => outcome == :failed) < 3 { return false }
+  kept_before = runs.filter(other => {
+    is_same_attempt(other, Run { ..run, attempt: run.attempt - 1 })
+      and not is_set_aside(other, runs)
+  })
+
+  for number, outcome in run.outcomes {
+    is_tried = outcome == :passed or outcome == :failed
+    if is_tried and not kept_before.any(other => other.outcomes[number] == :failed) { return true }
+  }
+
+  false
+}
 
 fn shows(lines: [Line], like: Line, outcome: Outcome) -> Bool {
   lines.any(
-    line => is_kept(line.run)
+    line => line.is_kept
       and line.outcome == outcome
       and line.test_name == like.test_name
       and line.run.revision == like.run.revision
@@ -110,9 +127,7 @@ fn shows(lines: [Line], like: Line, outcome: Outcome) -> Bool {
 }
 
 fn flakes_of(lines: [Line]) -> List<Line> {
-  lines.filter(
-    line => is_kept(line.run) and line.outcome == :failed and shows(lines, line, :passed)
-  )
+  lines.filter(line => line.is_kept and line.outcome == :failed and shows(lines, line, :passed))
 }
 
 fn attempts_failed(flakes: [Line], name: Str) -> Set<(Int, Int, Int)> {
@@ -141,7 +156,7 @@ fn group_name(flakes: [Line], name: Str) -> Text {
 // Whether this line's test failed in the latest earlier attempt of its build that really tried it.
 fn is_repeat(lines: [Line], like: Line) -> Bool {
   earlier = lines.filter(line => {
-    is_kept(line.run)
+    line.is_kept
       and line.outcome != :skipped
       and line.test_name == like.test_name
       and (line.run.revision, line.run.build) == (like.run.revision, like.run.build)
@@ -164,9 +179,7 @@ fn payers(lines: [Line], rerun: Run) -> List<Text> {
   if kinds.has((false, true)) { return ["breakage"] }
   if kinds.has((true, false)) { return ["machine"] }
   if kinds.has((false, false)) { return ["unclear"] }
-  if failures.any(line => not is_kept(line.run) and not is_repeat(lines, line)) {
-    return ["unclear"]
-  }
+  if failures.any(line => not line.is_kept and not is_repeat(lines, line)) { return ["unclear"] }
 
   Set.of(failures.map(line => group_name(flakes_of(lines), line.test_name))).keys()
 }
@@ -237,7 +250,7 @@ fn modeled_reruns(lines: [Line]) -> List<Text> {
 
 // Returns whether a flaky test has recovered, and its lines in the report.
 fn modeled_test(lines: [Line], name: Str) -> (Bool, List<Text>) {
-  own = lines.filter(line => line.test_name == name and is_kept(line.run))
+  own = lines.filter(line => line.test_name == name and line.is_kept)
   flakes = flakes_of(own)
   failures = own.filter(line => line.outcome == :failed)
   last_flake = latest(flakes)
@@ -280,7 +293,7 @@ fn modeled_groups(lines: [Line]) -> List<Text> {
 
 fn modeled_breakages(lines: [Line]) -> List<Text> {
   failures = lines.filter(
-    line => is_kept(line.run) and line.outcome == :failed and not shows(lines, line, :passed)
+    line => line.is_kept and line.outcome == :failed and not shows(lines, line, :passed)
   )
   if failures.is_empty() { return ["No breakages were found."] }
 
@@ -303,7 +316,7 @@ fn modeled_breakages(lines: [Line]) -> List<Text> {
 
 fn modeled_machines(lines: [Line]) -> List<Text> {
   // A run's earliest line stands for the whole run.
-  aside = lines.filter(line => not is_kept(line.run))
+  aside = lines.filter(line => not line.is_kept)
   firsts = aside
     .group_by(line => (line.run.revision, line.run.build, line.run.attempt, line.run.machine))
     .values()
