@@ -1,9 +1,11 @@
 // Decides which runs can be believed, and what they show about each test.
+part proofs/evidence
+
 import ./definitions {
-  attempt_shows, failed_nearly_everything, is_flaky, is_flaky_on, is_judged, revision_shows,
-  run_has,
+  attempt_shows, failed_just_before, failed_nearly_everything, is_attempt_judged, is_flaky,
+  is_flaky_on, is_judged, is_retried_by, revision_shows, run_has,
 }
-import ./history { Attempt, History, Outcome, Result, Revision, Run, TestId }
+import ./history { Attempt, History, Outcome, Result, Revision, Run, TestId, attempt_before }
 
 pub type Percent = Int where 1 <= it <= 100
 pub type AtLeastOne = Int where 1 <= it
@@ -11,18 +13,52 @@ pub type AtLeastOne = Int where 1 <= it
 // How much a run has to fail before it's set aside: this share of its tests, and this many.
 pub data Threshold { percent: Percent, failures: AtLeastOne }
 
+// Sets aside the runs that failed nearly everything, unless they only retried failed tests, which
+// are likely to fail again on a healthy machine. Each attempt is judged after the one before it.
 pub fn judge(edit revision: Revision, threshold: Threshold) {
   claim is_judged(revision, threshold)
   claim has_same_results(revision, old revision)
 
-  for at in 0..revision.attempts.size { judge_runs(edit revision.attempts[at].runs, threshold) }
+  for at in 0..revision.attempts.size {
+    invariant has_same_results(revision, old revision)
+    invariant every done in 0..at {
+      is_attempt_judged(revision.attempts[done], revision, threshold)
+    }
+
+    failures = failures_before(revision, at)
+    spec unjudged = revision
+    judge_runs(edit revision.attempts[at].runs, failures, threshold)
+    proof earlier_failures_stand(unjudged, revision, at)
+  }
 }
 
-fn judge_runs(edit runs: [Run], threshold: Threshold) {
-  claim every run in runs { run.is_set_aside == failed_nearly_everything(run, threshold) }
+// Returns the tests that failed in the attempt just before, outside the runs set aside.
+fn failures_before(revision: Revision, at: Size) -> Set<TestId> {
+  require at < revision.attempts.size
+  claim every test_id: TestId {
+    result.has(test_id) == failed_just_before(revision.attempts[at], test_id, revision)
+  }
+
+  var failures = Set<TestId>()
+  if attempt_before(revision, at) is some(before) { add_attempt(edit failures, :failed, before) }
+  failures
+}
+
+fn judge_runs(edit runs: [Run], failures: Set<TestId>, threshold: Threshold) {
+  claim every run in runs {
+    run.is_set_aside
+      == (failed_nearly_everything(run, threshold) and not is_retry_of(failures, run))
+  }
+
   claim are_same_runs(runs, old runs)
 
-  for edit run in runs { run.is_set_aside = threshold.is_met_by(run) }
+  for edit run in runs {
+    run.is_set_aside = threshold.is_met_by(run) and not is_retry_of(failures, run)
+  }
+}
+
+fn is_retry_of(failures: Set<TestId>, run: Run) -> Bool {
+  run.results.all(found => found.outcome == :skipped or failures.has(found.test_id))
 }
 
 // Whether these differ only in which runs are set aside.

@@ -1,4 +1,5 @@
 // The test results, arranged by revision, attempt and machine.
+import ./definitions { is_retried_by }
 
 // A position in `History.test_names`.
 pub type TestId = Size
@@ -27,3 +28,19 @@ pub data Revision { name: Text, attempts: List<Attempt> }
 
 // Everything is sorted by name, so that a report doesn't depend on the order of files or rows.
 pub data History { test_names: List<Text>, revisions: List<Revision> }
+
+// Attempts are sorted by build and number, so the one before is next to this one, if it's there.
+pub fn attempt_before(revision: Revision, at: Size) -> read Attempt? {
+  require at < revision.attempts.size
+  claim if result is some(before) {
+    revision.attempts.has(before) and is_retried_by(before, revision.attempts[at])
+  }
+
+  claim every other in revision.attempts {
+    if is_retried_by(other, revision.attempts[at]) { result is some(before) and before == other }
+  }
+
+  attempt = revision.attempts[at]
+  before = try revision.attempts.get(at - 1)
+  if before.build == attempt.build and before.number == attempt.number - 1 { before } else { none }
+}

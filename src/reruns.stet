@@ -4,7 +4,7 @@ import ./definitions {
   rerun_time_of, rerun_time_on, revision_shows, run_has, run_time,
 }
 import ./evidence { Evidence, add_run }
-import ./history { Attempt, History, Micros, Revision, TestId }
+import ./history { Attempt, History, Micros, Revision, TestId, attempt_before }
 import ./repeats
 
 pub type OtherCause =
@@ -75,22 +75,6 @@ fn cause_of_rerun(revision: Revision, at: Size, evidence: Evidence, is_suspect: 
 
   // Flaky tests can't show that a machine was at fault, but nor do they clear it.
   if cause is :flaky(_) and is_suspect[at - 1] { :other(:unclear) } else { cause }
-}
-
-// Attempts are sorted by build and number, so the one before is next to this one, if it's there.
-fn attempt_before(revision: Revision, at: Size) -> read Attempt? {
-  require at < revision.attempts.size
-  claim if result is some(before) {
-    revision.attempts.has(before) and is_retried_by(before, revision.attempts[at])
-  }
-
-  claim every other in revision.attempts {
-    if is_retried_by(other, revision.attempts[at]) { result is some(before) and before == other }
-  }
-
-  attempt = revision.attempts[at]
-  before = try revision.attempts.get(at - 1)
-  if before.build == attempt.build and before.number == attempt.number - 1 { before } else { none }
 }
 
 fn duration_of(attempt: Attempt) -> Micros {
