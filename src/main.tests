@@ -172,6 +172,46 @@ test "a retry of the failed tests is believed, though nine in ten fail again" wi
   expect_report(runs, expected)
 }
 
+test "so is a retry of that retry, whatever its skips and its machine" with scenarios {
+  runs = [
+    "r1 ci 1 m1 02T09:00 FFFFFPP",
+    "r1 ci 2 m2 02T10:00 FFFFF--",
+    "r1 ci 3 m3 02T11:00 FFFFF",
+    "r1 ci 4 m1 02T12:00 PPPPP",
+  ]
+  expected = """
+    Read 24 results of 7 tests on 1 revision, from 1 file.
+
+    RERUNS
+    Cause        Reruns  Minutes
+    Flaky tests       3     17.0
+    Total             3     17.0
+
+    FLAKY TESTS: 5 in 1 group, the most wasteful first
+    1. 17.0 minutes in 3 reruns
+        a
+          flaked in 3 of 3 runs, up to revision r1
+          last failed 2026-11-02; passes since: 0 (recovery takes 20)
+        b
+          flaked in 3 of 3 runs, up to revision r1
+          last failed 2026-11-02; passes since: 0 (recovery takes 20)
+        c
+          flaked in 3 of 3 runs, up to revision r1
+          last failed 2026-11-02; passes since: 0 (recovery takes 20)
+        d
+          flaked in 3 of 3 runs, up to revision r1
+          last failed 2026-11-02; passes since: 0 (recovery takes 20)
+        e
+          flaked in 3 of 3 runs, up to revision r1
+          last failed 2026-11-02; passes since: 0 (recovery takes 20)
+
+    No breakages were found.
+
+    No runs were set aside.
+    """
+  expect_report(runs, expected)
+}
+
 test "a run that repeats the failures of a run set aside is set aside too" with scenarios {
   runs = ["r1 ci 1 m1 02T09:00 FFFFF", "r1 ci 2 m1 02T10:00 FFFFF", "r1 ci 3 m2 02T11:00 PPPPP"]
   expected = """
@@ -225,4 +265,62 @@ test "a run is no retry if its build's attempt before is missing" with scenarios
     m3          1         0  2026-11-02  r1
     """
   expect_report(runs, expected)
+}
+
+test "a test doesn't recover on the revision where it flaked" with scenarios {
+  runs = List.filled_by(20, n => "r1 ci {n + 2} m1 02T09:{(n + 2).zero_pad(2)} P")
+  failure: List<Str> = ["r1 ci 1 m1 02T09:00 F"]
+  expected = """
+    Read 21 results of 1 test on 1 revision, from 1 file.
+
+    RERUNS
+    Cause                 Reruns  Minutes
+    Flaky tests                1      1.0
+    No failure on record      19     19.0
+    Total                     20     20.0
+
+    FLAKY TESTS: 1 in 1 group, the most wasteful first
+    1. 1.0 minutes in 1 rerun
+        a
+          flaked in 1 of 1 run, up to revision r1
+          last failed 2026-11-02; passes since: 0 (recovery takes 20)
+
+    No breakages were found.
+
+    No runs were set aside.
+    """
+  expect_report(failure + runs.map(run => run[..]), expected)
+}
+
+test "all its passes count on a revision where it never failed" with scenarios {
+  flakes: List<Str> = [
+    "r1 ci 1 m1 02T09:00 F",
+    "r1 ci 2 m1 02T10:00 P",
+    "r2 ci 1 m1 03T09:00 .F",
+    "r2 ci 2 m1 03T10:00 .P",
+  ]
+  later = List.filled_by(20, n => "r3 ci 1 m{n + 1} 04T09:00 {if n < 19 { "PP" } else { "P-" }}")
+  expected = """
+    Read 44 results of 2 tests on 3 revisions, from 1 file.
+
+    RERUNS
+    Cause        Reruns  Minutes
+    Flaky tests       2      2.0
+    Total             2      2.0
+
+    FLAKY TESTS: 2 in 2 groups, the most wasteful first
+    1. 1.0 minutes in 1 rerun - seems to have recovered
+        a
+          flaked in 1 of 1 run, up to revision r1
+          last failed 2026-11-02; passes since: 20 (recovery takes 20)
+    2. 1.0 minutes in 1 rerun
+        b
+          flaked in 1 of 1 run, up to revision r2
+          last failed 2026-11-03; passes since: 19 (recovery takes 20); skips since: 1
+
+    No breakages were found.
+
+    No runs were set aside.
+    """
+  expect_report(flakes + later.map(run => run[..]), expected)
 }

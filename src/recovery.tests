@@ -91,3 +91,18 @@ test "a failure that's dated far in the future keeps a test from recovering" {
   records = track_records([0, 1], history)
   expect not seems_recovered([0], records) and seems_recovered([1], records)
 }
+
+test "a pass doesn't count on any revision where the test failed, in any build" {
+  past = flake + ["s 1 m F", "t 1 m F", "u 1 m P"]
+  again: Text = each("r 3 m P", "r 1 n P nightly", "s 2 m P", "t 2 m P")
+  expect record_in(past + [again]).passes_since == 1
+}
+
+test "a pass counts where only other tests failed, or the failure was set aside" {
+  expect record_in(flake + ["s 1 m PF", "s 2 m PP"]).passes_since == 2
+  expect record_in(flake + ["s 1 bad FFFFF", "s 2 m PPPPP"]).passes_since == 1
+}
+
+test "a skip is counted even on the revision where the test failed" {
+  expect record_in(flake + ["r 3 m -"]).skips_since == 1
+}
