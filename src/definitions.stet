@@ -218,10 +218,18 @@ pub spec fn sightings_of(test_id: TestId, history: History) -> [Sighting] {
   sightings_before(history.revisions.size, history, test_id)
 }
 
-// How often a test had this outcome after every one of its failures.
-pub spec fn count_since_failing(sightings: [Sighting], outcome: Outcome) -> Int {
+// A test's passes that came after each of its failures, and on another revision.
+pub spec fn streak_of(sightings: [Sighting]) -> Int {
   sightings.count(
-    seen => seen.outcome == outcome
+    seen => seen.outcome == :passed and every other in sightings {
+      other.outcome != :failed or (other.started < seen.started and other.revision != seen.revision)
+    }
+  )
+}
+
+pub spec fn skips_since_failing(sightings: [Sighting]) -> Int {
+  sightings.count(
+    seen => seen.outcome == :skipped
       and every other in sightings { other.outcome != :failed or other.started < seen.started }
   )
 }
@@ -235,7 +243,7 @@ pub spec fn runs_up_to_last_flake(sightings: [Sighting]) -> Int {
 
 pub spec fn is_past_flaking(test_id: TestId, history: History) -> Bool {
   sightings = sightings_of(test_id, history)
-  streak = count_since_failing(sightings, :passed)
+  streak = streak_of(sightings)
   streak >= 20
     and streak * sightings.count(seen => seen.is_flake) >= 3 * runs_up_to_last_flake(sightings)
 }
@@ -260,10 +268,13 @@ pub spec fn shows_at(history: History, test_id: TestId, outcome: Outcome, starte
   any revision in history.revisions { revision_shows_at(revision, test_id, outcome, started) }
 }
 
-pub spec fn passed_after_every_failure(test_id: TestId, history: History) -> Bool {
-  any passed: Moment {
-    shows_at(history, test_id, :passed, passed) and every failed: Moment {
-      not shows_at(history, test_id, :failed, failed) or failed < passed
+// Whether a test passed after every one of its failures, on a revision where it never failed.
+pub spec fn passed_since_on_other_code(test_id: TestId, history: History) -> Bool {
+  any revision in history.revisions {
+    not revision_shows(revision, test_id, :failed) and any passed: Moment {
+      revision_shows_at(revision, test_id, :passed, passed) and every failed: Moment {
+        not shows_at(history, test_id, :failed, failed) or failed < passed
+      }
     }
   }
 }

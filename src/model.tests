@@ -2,9 +2,10 @@
 // The model is written from SPEC.md and NOTES.md, and calls none of the program's code.
 import random
 import ./collector { Collector }
-import ./evidence { Threshold }
+import ./evidence { Threshold, flaky_tests }
 import ./history { History, Outcome }
 import ./ranking { Ranking }
+import ./recovery
 import ./report
 import ./rows
 
@@ -256,8 +257,9 @@ fn modeled_test(lines: [Line], name: Str) -> (Bool, List<Text>) {
   last_flake = latest(flakes)
   run_count = own.count(line => line.outcome != :skipped and line.day <= last_flake.day)
   since = own.filter(line => failures.all(failure => failure.day < line.day))
-  passes = since.count(line => line.outcome == :passed)
-  skips = if since.size > passes { "; skips since: {since.size - passes}" } else { "" }
+  passes = since.count(line => line.outcome == :passed and not shows(own, line, :failed))
+  skip_count = since.count(line => line.outcome == :skipped)
+  skips = if skip_count > 0 { "; skips since: {skip_count}" } else { "" }
 
   var needed = 20
   while needed * flakes.size < 3 * run_count { needed += 1 }
@@ -459,4 +461,31 @@ test "the whole report matches the model when failed tests are retried" (seed: u
 
   lines = lines_of(runs)
   expect real_report(lines) == modeled_report(lines)
+}
+
+// Every test gets one more pass, in a build of its own, which changes no other run's standing.
+test "a pass where a test failed adds nothing to its streak" (
+  runs: List<DrawnRun>,
+  calm_days: CalmDays,
+  revision: Bit,
+  day: Day,
+) {
+  lines = lines_of(runs, calm_days)
+  history = read(lines)
+  run = Run { revision, build: 2, attempt: 1, machine: 0, outcomes: [:passed; 4], days: [day; 4] }
+  passes = history.test_names.map(test_name => {
+    Line { run, is_kept: true, test_name, outcome: :passed, seconds: 12, day }
+  })
+
+  flaky = flaky_tests(history).keys()
+  before = recovery.track_records(flaky, history)
+  after = recovery.track_records(flaky, read(lines + passes))
+  for test_id in flaky.filter(test_id => shows(lines, passes[test_id], :failed)) {
+    expect after[test_id].passes_since == before[test_id].passes_since
+
+    // A first pass turns a breakage into flakes, which changes the test's rate. See NOTES.md.
+    if shows(lines, passes[test_id], :passed) {
+      expect after[test_id].passes_needed() >= before[test_id].passes_needed()
+    }
+  }
 }

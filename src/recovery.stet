@@ -1,7 +1,7 @@
 // Follows each flaky test through time, to see whether it seems to have recovered.
 import ./definitions {
-  count_since_failing, is_past_flaking, kept_results, kept_results_in, runs_up_to_last_flake,
-  sightings_among, sightings_before, sightings_of,
+  is_past_flaking, kept_results, kept_results_in, runs_up_to_last_flake, sightings_among,
+  sightings_before, sightings_of, skips_since_failing, streak_of,
 }
 import ./evidence { AtLeastOne, Evidence }
 import ./history { Attempt, History, Outcome, Result, Run, TestId }
@@ -29,8 +29,8 @@ pub data TrackRecord {
 pub spec fn TrackRecord.sums_up(self, sightings: [Sighting]) -> Bool {
   @flake_count == sightings.count(seen => seen.is_flake)
     and @run_count == runs_up_to_last_flake(sightings)
-    and @passes_since == count_since_failing(sightings, :passed)
-    and @skips_since == count_since_failing(sightings, :skipped)
+    and @passes_since == streak_of(sightings)
+    and @skips_since == skips_since_failing(sightings)
     and (any seen in sightings { seen.outcome == :failed and seen.started == @last_failure })
     and (every seen in sightings { seen.outcome != :failed or seen.started <= @last_failure })
     and any last in sightings {

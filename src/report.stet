@@ -3,7 +3,7 @@ import printf
 import time
 import unicode
 import ./definitions {
-  is_past_flaking, passed_after_every_failure, recovery_follows_every_failure, sightings_of,
+  is_past_flaking, passed_since_on_other_code, recovery_follows_every_failure, sightings_of,
 }
 import ./evidence { AtLeastOne, Threshold }
 import ./history { History, Micros, TestId }
@@ -87,10 +87,11 @@ fn flaky_section(ranking: Ranking, history: History, top: AtLeastOne) -> Text {
     is_recovered == every test_id in group.tests { is_past_flaking(test_id, history) }
   }
 
-  // So nobody is told that a test has recovered when it hasn't passed since one of its failures.
+  // So nobody is told that a test has recovered when it hasn't passed since one of its failures,
+  // or has only passed on code that it also failed on.
   claim before group_heading(group, is_recovered) {
     not is_recovered
-      or every test_id in group.tests { passed_after_every_failure(test_id, history) }
+      or every test_id in group.tests { passed_since_on_other_code(test_id, history) }
   }
 
   claim before test_entry(test_id, record, _) { record.sums_up(sightings_of(test_id, history)) }
@@ -99,7 +100,7 @@ fn flaky_section(ranking: Ranking, history: History, top: AtLeastOne) -> Text {
 
   flaky = ranking.groups.flat_map(group => group.tests)
   prove every test_id: TestId {
-    not is_past_flaking(test_id, history) or passed_after_every_failure(test_id, history)
+    not is_past_flaking(test_id, history) or passed_since_on_other_code(test_id, history)
   } by {
     recovery_follows_every_failure(test_id, history)
   }

@@ -3,7 +3,7 @@ part of definitions
 
 pub proof fn recovery_follows_every_failure(test_id: TestId, history: History) {
   require is_past_flaking(test_id, history)
-  claim passed_after_every_failure(test_id, history)
+  claim passed_since_on_other_code(test_id, history)
 
   sightings = sightings_of(test_id, history)
   prove every outcome: Outcome {
