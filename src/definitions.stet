@@ -218,13 +218,15 @@ pub spec fn sightings_of(test_id: TestId, history: History) -> [Sighting] {
   sightings_before(history.revisions.size, history, test_id)
 }
 
-// A test's passes that came after each of its failures, and on another revision.
+// Whether this is a pass that came after each of the test's failures, and on another revision.
+pub spec fn is_in_streak(seen: Sighting, sightings: [Sighting]) -> Bool {
+  seen.outcome == :passed and every other in sightings {
+    other.outcome != :failed or (other.started < seen.started and other.revision != seen.revision)
+  }
+}
+
 pub spec fn streak_of(sightings: [Sighting]) -> Int {
-  sightings.count(
-    seen => seen.outcome == :passed and every other in sightings {
-      other.outcome != :failed or (other.started < seen.started and other.revision != seen.revision)
-    }
-  )
+  sightings.count(seen => is_in_streak(seen, sightings))
 }
 
 pub spec fn skips_since_failing(sightings: [Sighting]) -> Int {

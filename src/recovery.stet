@@ -1,7 +1,7 @@
 // Follows each flaky test through time, to see whether it seems to have recovered.
 import ./definitions {
-  is_past_flaking, kept_results, kept_results_in, runs_up_to_last_flake, sightings_among,
-  sightings_before, sightings_of, skips_since_failing, streak_of,
+  is_in_streak, is_past_flaking, kept_results, kept_results_in, runs_up_to_last_flake,
+  sightings_among, sightings_before, sightings_of, skips_since_failing, streak_of,
 }
 import ./evidence { AtLeastOne, Evidence }
 import ./history { Attempt, History, Outcome, Result, Run, TestId }
@@ -21,7 +21,7 @@ pub data TrackRecord {
   run_count: Int,  // Its passes and failures, up to its last flake.
   last_flaky_revision: Size,
   last_failure: Moment,  // This may be a real breakage, which ends a streak of passes too.
-  passes_since: Int,
+  passes_since: Int,     // Only those on revisions where it never failed.
   skips_since: Int,
 }
 
@@ -31,13 +31,17 @@ pub spec fn TrackRecord.sums_up(self, sightings: [Sighting]) -> Bool {
     and @run_count == runs_up_to_last_flake(sightings)
     and @passes_since == streak_of(sightings)
     and @skips_since == skips_since_failing(sightings)
-    and (any seen in sightings { seen.outcome == :failed and seen.started == @last_failure })
-    and (every seen in sightings { seen.outcome != :failed or seen.started <= @last_failure })
+    and is_last_failure(@last_failure, sightings)
     and any last in sightings {
       last.is_flake
         and last.revision == @last_flaky_revision
         and every seen in sightings { not seen.is_flake or seen.started <= last.started }
     }
+}
+
+spec fn is_last_failure(started: Moment, sightings: [Sighting]) -> Bool {
+  (any seen in sightings { seen.outcome == :failed and seen.started == started })
+    and every seen in sightings { seen.outcome != :failed or seen.started <= started }
 }
 
 pub fn TrackRecord.passes_needed(self) -> Int {
@@ -151,7 +155,7 @@ fn track_record(sightings: [Sighting]) -> TrackRecord {
 
   // Only passes count toward recovery, and only those that started after every failure.
   claim result.passes_since
-    == sightings.count(seen => seen.outcome == :passed and seen.started > result.last_failure)
+    <= sightings.count(seen => seen.outcome == :passed and seen.started > result.last_failure)
   claim every seen in sightings {
     seen.outcome != :failed or seen.started <= result.last_failure
   }
@@ -167,7 +171,33 @@ fn track_record(sightings: [Sighting]) -> TrackRecord {
     ),
     last_flaky_revision: last_flake.revision,
     last_failure,
-    passes_since: sightings.count(seen => seen.outcome == :passed and seen.started > last_failure),
+    passes_since: streak_since(last_failure, sightings),
     skips_since: sightings.count(seen => seen.outcome == :skipped and seen.started > last_failure),
   }
+}
+
+// A pass on a revision where the test also failed doesn't show that anything was mended.
+fn streak_since(last_failure: Moment, sightings: [Sighting]) -> Int {
+  proved require is_last_failure(last_failure, sightings)
+  claim result == streak_of(sightings)
+
+  failed_on = revisions_failed(sightings)
+  prove every seen in sightings {
+    is_in_streak(seen, sightings)
+      == (seen.outcome == :passed
+        and seen.started > last_failure
+        and not failed_on.has(seen.revision))
+  }
+
+  sightings.count(seen => {
+    seen.outcome == :passed and seen.started > last_failure and not failed_on.has(seen.revision)
+  })
+}
+
+fn revisions_failed(sightings: [Sighting]) -> Set<Size> {
+  claim every at: Size {
+    result.has(at) == any seen in sightings { seen.outcome == :failed and seen.revision == at }
+  }
+
+  Set.of(sightings.filter(seen => seen.outcome == :failed).map(seen => seen.revision))
 }

@@ -13,22 +13,22 @@ fn has_recovered(lines: [Text]) -> Bool {
   seems_recovered(flaky, track_records(flaky, history))
 }
 
-// Both tests fail, and then pass once.
+// Both tests fail, and then pass once on the same revision, which starts no streak.
 const flake: List<Text> = ["r 1 m FF", "r 2 m PP"]
 
 test "recovery takes 20 passes" {
-  expect not has_recovered(flake + runs(18, "a", "PP"))
-  expect has_recovered(flake + runs(19, "a", "PP"))
+  expect not has_recovered(flake + runs(19, "a", "PP"))
+  expect has_recovered(flake + runs(20, "a", "PP"))
 }
 
 test "a test that flaked once in 10 runs needs 30 passes" {
   past = runs(9, "z", "PP") + flake
-  expect not has_recovered(past + runs(28, "a", "PP"))
-  expect has_recovered(past + runs(29, "a", "PP"))
+  expect not has_recovered(past + runs(29, "a", "PP"))
+  expect has_recovered(past + runs(30, "a", "PP"))
 }
 
 test "skips before the flake don't make it look rare" {
-  expect has_recovered(runs(50, "z", "--") + flake + runs(19, "a", "PP"))
+  expect has_recovered(runs(50, "z", "--") + flake + runs(20, "a", "PP"))
 }
 
 test "a group hasn't recovered while one of its tests is skipped or gone" {
@@ -42,13 +42,13 @@ test "a failure that nobody reran starts the streak again" {
 }
 
 test "a run that's set aside neither ends a streak nor adds to it" {
-  expect has_recovered(flake + runs(19, "a", "PP") + runs(1, "b", "FFFFF"))
+  expect has_recovered(flake + runs(20, "a", "PP") + runs(1, "b", "FFFFF"))
   expect not has_recovered(flake + runs(50, "a", "PP" + "F".repeat(18)))
 }
 
 test "a pass that ties with the last failure isn't after it, in any order" {
   failure = Sighting { outcome: :failed, started: Moment.epoch(), revision: 0, is_flake: true }
-  pass = Sighting { ..failure, outcome: :passed, is_flake: false }
+  pass = Sighting { ..failure, outcome: :passed, revision: 1, is_flake: false }
   later = Sighting { ..pass, started: Moment.epoch() + 1us }
   expect track_record(each([failure, pass, later], [later, pass, failure])).passes_since == 1
 }
@@ -62,7 +62,7 @@ test "a real breakage isn't a flake, so it doesn't shorten the streak that recov
   past = runs(3, "y", "FF") + runs(6, "z", "PP") + flake
   record = record_in(past)
   expect (record.flake_count, record.run_count, record.passes_needed()) == (1, 10, 30)
-  expect not has_recovered(past + runs(28, "a", "PP"))
+  expect not has_recovered(past + runs(29, "a", "PP"))
 }
 
 test "a breakage after the last flake moves only the last failure" {
@@ -81,8 +81,8 @@ test "the passes that recovery takes are rounded up" {
   // Two flakes in 15 runs call for 22.5 passes.
   past = runs(13, "z", "P") + ["r 1 m F", "r 2 m F", "r 3 m P"]
   expect record_in(past).passes_needed() == 23
-  expect not has_recovered(past + runs(21, "a", "P"))
-  expect has_recovered(past + runs(22, "a", "P"))
+  expect not has_recovered(past + runs(22, "a", "P"))
+  expect has_recovered(past + runs(23, "a", "P"))
 }
 
 test "a failure that's dated far in the future keeps a test from recovering" {

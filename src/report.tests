@@ -39,14 +39,14 @@ test "groups are listed with their costs" {
     1. 10.0 minutes in 2 reruns
         b
           flaked in 2 of 4 runs, up to revision s
-          last failed 1970-01-01; passes since: 5 (recovery takes 20)
+          last failed 1970-01-01; passes since: 4 (recovery takes 20)
     2. 5.0 minutes in 1 rerun
         a
           flaked in 1 of 1 run, up to revision r
-          last failed 1970-01-01; passes since: 8 (recovery takes 20)
+          last failed 1970-01-01; passes since: 6 (recovery takes 20)
         c
           flaked in 1 of 1 run, up to revision r
-          last failed 1970-01-01; passes since: 8 (recovery takes 20)
+          last failed 1970-01-01; passes since: 6 (recovery takes 20)
     """
 }
 
@@ -57,7 +57,7 @@ test "a group that kept passing is noted, and one that was only skipped isn't" {
   lines = sections_of(history)[1].lines()
   expect lines[1] == "1. 2.0 minutes in 1 rerun - seems to have recovered"
   expect lines[5] == "2. 2.0 minutes in 1 rerun"
-  expect lines[8].ends_with("passes since: 1 (recovery takes 20); skips since: 20")
+  expect lines[8].ends_with("passes since: 0 (recovery takes 20); skips since: 20")
 }
 
 test "a test that --top hides still keeps its group from recovering" {

@@ -6,44 +6,71 @@ pub proof fn recovery_follows_every_failure(test_id: TestId, history: History) {
   claim passed_since_on_other_code(test_id, history)
 
   sightings = sightings_of(test_id, history)
-  prove every outcome: Outcome {
-    every started: Moment {
-      is_sighted(sightings, outcome, started) == shows_at(history, test_id, outcome, started)
+  prove every at: Size {
+    every outcome: Outcome {
+      every started: Moment {
+        is_sighted(sightings, at, outcome, started)
+          == (at < history.revisions.size
+            and revision_shows_at(history.revisions[at], test_id, outcome, started))
+      }
     }
   } by {
-    sightings_are_results(history.revisions.size, history, test_id, outcome, started)
+    sightings_are_results(history.revisions.size, history, test_id, at, outcome, started)
   }
 
-  prove any seen in sightings {
-    seen.outcome == :passed
-      and every other in sightings { other.outcome != :failed or other.started < seen.started }
+  prove any seen in sightings { is_in_streak(seen, sightings) }
+  pass = sightings.first_where(seen => is_in_streak(seen, sightings)) else return
+  prove is_sighted(sightings, pass.revision, :passed, pass.started)
+  revision = history.revisions[pass.revision]
+  prove every at in 0..history.revisions.size {
+    every failed: Moment {
+      if revision_shows_at(history.revisions[at], test_id, :failed, failed) {
+        is_sighted(sightings, at, :failed, failed) and failed < pass.started and at != pass.revision
+      }
+    }
   }
 
-  prove every seen in sightings { is_sighted(sightings, seen.outcome, seen.started) }
+  failure_has_a_time(revision, test_id)
+  prove not revision_shows(revision, test_id, :failed)
+  prove revision_shows_at(revision, test_id, :passed, pass.started)
 }
 
-spec fn is_sighted(sightings: [Sighting], outcome: Outcome, started: Moment) -> Bool {
-  any seen in sightings { seen.outcome == outcome and seen.started == started }
+proof fn failure_has_a_time(revision: Revision, test_id: TestId) {
+  claim if revision_shows(revision, test_id, :failed) {
+    any started: Moment { revision_shows_at(revision, test_id, :failed, started) }
+  }
+
+  attempt = revision.attempts.first_where(each => attempt_shows(each, test_id, :failed)) else return
+  run = attempt.runs.first_where(each => not each.is_set_aside and run_has(each, test_id, :failed))
+    else return
+  found =
+    run.results.first_where(each => each.test_id == test_id and each.outcome == :failed) else return
+  prove revision_shows_at(revision, test_id, :failed, found.started)
+}
+
+spec fn is_sighted(sightings: [Sighting], at: Size, outcome: Outcome, started: Moment) -> Bool {
+  any seen in sightings {
+    seen.revision == at and seen.outcome == outcome and seen.started == started
+  }
 }
 
 proof fn sightings_are_results(
   count: Size,
   history: History,
   test_id: TestId,
+  at: Size,
   outcome: Outcome,
   started: Moment,
 ) {
   require count <= history.revisions.size
-  claim is_sighted(sightings_before(count, history, test_id), outcome, started)
-    == any at in 0..count {
-      revision_shows_at(history.revisions[at], test_id, outcome, started)
-    }
+  claim is_sighted(sightings_before(count, history, test_id), at, outcome, started)
+    == (at < count and revision_shows_at(history.revisions[at], test_id, outcome, started))
 
   decreases count
 
   if count > 0 {
     revision = history.revisions[count - 1]
-    sightings_are_results(count - 1, history, test_id, outcome, started)
+    sightings_are_results(count - 1, history, test_id, at, outcome, started)
     one_revision(revision, count - 1, is_flaky_on(revision, test_id), test_id, outcome, started)
   }
 }
@@ -58,6 +85,7 @@ proof fn one_revision(
 ) {
   claim is_sighted(
     sightings_among(kept_results_in(revision.attempts), test_id, at, is_flaky_there),
+    at,
     outcome,
     started,
   ) == revision_shows_at(revision, test_id, outcome, started)
