@@ -85,32 +85,6 @@ pub spec fn is_retried_by(before: Attempt, rerun: Attempt) -> Bool {
   before.build == rerun.build and before.number + 1 == rerun.number
 }
 
-pub spec fn precedes(earlier: Attempt, later: Attempt) -> Bool {
-  earlier.build == later.build and earlier.number < later.number
-}
-
-// Whether a test failed earlier in this attempt's build, and hadn't passed since.
-pub spec fn was_failing(test_id: TestId, attempt: Attempt, revision: Revision) -> Bool {
-  any earlier in revision.attempts {
-    precedes(earlier, attempt)
-      and attempt_shows(earlier, test_id, :failed)
-      and not any between in revision.attempts {
-        precedes(earlier, between)
-          and precedes(between, attempt)
-          and attempt_shows(between, test_id, :passed)
-      }
-  }
-}
-
-// Whether a run was set aside that did more than repeat its build's failures.
-pub spec fn has_suspect_run(attempt: Attempt, revision: Revision) -> Bool {
-  any run in attempt.runs {
-    run.is_set_aside and any found in run.results {
-      found.outcome == :failed and not was_failing(found.test_id, attempt, revision)
-    }
-  }
-}
-
 // A rerun, where it stands in the history.
 pub spec data Retry { revision: Revision, attempt: Attempt }
 
@@ -139,9 +113,9 @@ pub spec fn Retry.follows(self, has_passed: Bool, has_failed: Bool) -> Bool {
   }
 }
 
-pub spec fn Retry.follows_suspect_run(self) -> Bool {
+pub spec fn Retry.follows_run_set_aside(self) -> Bool {
   any before in @revision.attempts {
-    is_retried_by(before, @attempt) and has_suspect_run(before, @revision)
+    is_retried_by(before, @attempt) and any run in before.runs { run.is_set_aside }
   }
 }
 
@@ -151,7 +125,7 @@ pub spec fn Retry.other_cause(self) -> OtherCause? {
   if @follows(has_passed: true, has_failed: false) { return :machine }
   if @follows(has_passed: false, has_failed: false) { return :unclear }
   if not @follows(has_passed: true, has_failed: true) { return :unexplained }
-  if @follows_suspect_run() { :unclear } else { none }
+  if @follows_run_set_aside() { :unclear } else { none }
 }
 
 pub spec fn Retry.is_caused_by(self, tests: [TestId]) -> Bool {
@@ -164,21 +138,14 @@ pub spec fn Retry.share_for(self, tests: [TestId], groups: [List<TestId>]) -> In
   @time() / max(1, groups.count(other => @is_caused_by(other)))
 }
 
-// Whether a test had failed earlier in this build, outside the runs set aside.
-pub spec fn Retry.follows_kept_failure_of(self, test_id: TestId) -> Bool {
-  any earlier in @revision.attempts {
-    precedes(earlier, @attempt) and attempt_shows(earlier, test_id, :failed)
-  }
-}
-
 // Whether mending these tests could have helped to save a rerun: one of them failed in the attempt
-// before, and nothing failed there but tests that had flaked in this build on a working machine.
+// before, no run was set aside there, and nothing failed there but flaky tests.
 pub spec fn Retry.could_be_saved_by(self, tests: [TestId]) -> Bool {
-  (any test_id in tests { @follows_failure_of(test_id) }) and every test_id: TestId {
-    if @follows_failure_of(test_id) {
-      is_flaky_on(@revision, test_id) and @follows_kept_failure_of(test_id)
+  (any test_id in tests { @follows_failure_of(test_id) })
+    and not @follows_run_set_aside()
+    and every test_id: TestId {
+      if @follows_failure_of(test_id) { is_flaky_on(@revision, test_id) }
     }
-  }
 }
 
 pub spec fn kept_results(runs: [Run]) -> [Result] {

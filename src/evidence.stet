@@ -145,7 +145,7 @@ fn tests_with(outcome: Outcome, revision: Revision) -> Set<TestId> {
   tests
 }
 
-pub fn add_attempt(edit tests: Set<TestId>, outcome: Outcome, attempt: Attempt) {
+fn add_attempt(edit tests: Set<TestId>, outcome: Outcome, attempt: Attempt) {
   claim every test_id: TestId {
     tests.has(test_id) == ((old tests).has(test_id) or attempt_shows(attempt, test_id, outcome))
   }

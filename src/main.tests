@@ -267,6 +267,36 @@ test "a run is no retry if its build's attempt before is missing" with scenarios
   expect_report(runs, expected)
 }
 
+test "flaky tests don't pay after a run set aside, even one that failed only their flakes"
+    with scenarios {
+  runs = ["r1 ci 1 m1 02T09:00 FFPP", "r1 ci 2 m2 02T10:00 FFP", "r1 ci 3 m1 02T11:00 PPPP"]
+  expected = """
+    Read 11 results of 4 tests on 1 revision, from 1 file.
+
+    RERUNS
+    Cause                     Reruns  Minutes
+    Flaky tests                    1      3.0
+    Machine or code, unclear       1      4.0
+    Total                          2      7.0
+
+    FLAKY TESTS: 2 in 1 group, the most wasteful first
+    1. 3.0 minutes in 1 rerun
+        a
+          flaked in 1 of 1 run, up to revision r1
+          last failed 2026-11-02; passes since: 0 (recovery takes 20)
+        b
+          flaked in 1 of 1 run, up to revision r1
+          last failed 2026-11-02; passes since: 0 (recovery takes 20)
+
+    No breakages were found.
+
+    RUNS SET ASIDE: failed 60% of their tests or more
+    Machine  Runs  At fault  Last run    On revision
+    m2          1         0  2026-11-02  r1
+    """
+  expect_report(runs, expected, "--aside-percent 60 --aside-failures 2")
+}
+
 test "a test doesn't recover on the revision where it flaked" with scenarios {
   runs = List.filled_by(20, n => "r1 ci {n + 2} m1 02T09:{(n + 2).zero_pad(2)} P")
   failure: List<Str> = ["r1 ci 1 m1 02T09:00 F"]

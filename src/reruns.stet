@@ -5,7 +5,6 @@ import ./definitions {
 }
 import ./evidence { Evidence, add_run }
 import ./history { Attempt, History, Micros, Revision, TestId, attempt_before }
-import ./repeats
 
 pub type OtherCause =
   | breakage  // A test failed, and never passed on this revision.
@@ -49,7 +48,6 @@ fn find_on(revision: Revision) -> List<Rerun> {
   claim describe(result, retries_among(revision.attempts, revision))
 
   evidence = Evidence.of(revision)
-  is_suspect = repeats.suspect_attempts(revision)
   var reruns = List<Rerun>()
   for at, attempt in revision.attempts {
     invariant describe(reruns, retries_among(revision.attempts[..at], revision))
@@ -57,16 +55,16 @@ fn find_on(revision: Revision) -> List<Rerun> {
     if attempt.number == 1 { continue }
     reruns.push(Rerun {
       duration: duration_of(attempt),
-      cause: cause_of_rerun(revision, at, evidence, is_suspect),
+      cause: cause_of_rerun(revision, at, evidence),
     })
   }
 
   reruns
 }
 
-fn cause_of_rerun(revision: Revision, at: Size, evidence: Evidence, is_suspect: [Bool]) -> Cause {
+fn cause_of_rerun(revision: Revision, at: Size, evidence: Evidence) -> Cause {
   require at < revision.attempts.size
-  claim if evidence.is_of(revision) and repeats.marks_suspects(is_suspect, revision) {
+  claim if evidence.is_of(revision) {
     result.explains(Retry { revision, attempt: revision.attempts[at] })
   }
 
@@ -74,7 +72,8 @@ fn cause_of_rerun(revision: Revision, at: Size, evidence: Evidence, is_suspect: 
   cause = cause_of_failure(before, evidence)
 
   // Flaky tests can't show that a machine was at fault, but nor do they clear it.
-  if cause is :flaky(_) and is_suspect[at - 1] { :other(:unclear) } else { cause }
+  has_run_set_aside = before.runs.any(run => run.is_set_aside)
+  if cause is :flaky(_) and has_run_set_aside { :other(:unclear) } else { cause }
 }
 
 fn duration_of(attempt: Attempt) -> Micros {

@@ -36,19 +36,19 @@ test "a retry of just the failed tests isn't blamed on its machine if they fail 
   expect causes(["r 1 m FFFFFPP", "r 2 m FFFFF", "r 3 m PPPPP"]) == [five, five]
   expect causes(["r 1 m FFFFFPP", "r 2 m FFFFF", "r 3 m FFFFF", "r 4 m PPPPP"])
     == [five, five, five]
+}
 
-  // An attempt that skips them, or retries only another shard, leaves them failing.
+test "flaky tests never pay for the rerun after a run set aside" {
+  unclear: Cause = :other(:unclear)
+  elsewhere: List<Str> = ["r 1 m FFFFFPP daily", "r 1 m FFFFFPP nightly"]
+
+  // It repeated their flakes, but the attempt between skipped them or retried only another shard.
   expect causes([
     "r 1 m FFFFFPF",
     each("r 2 m -----.F", "r 2 m ......F"),
     "r 3 m FFFFF",
     "r 4 m PPPPPPP",
-  ])[2] == five
-}
-
-test "flaky tests don't pay for a run set aside that wasn't retrying their flakes" {
-  unclear: Cause = :other(:unclear)
-  elsewhere: List<Str> = ["r 1 m FFFFFPP daily", "r 1 m FFFFFPP nightly"]
+  ])[2] == unclear
 
   // They only flaked in other builds.
   expect causes(elsewhere + ["r 1 bad FFFFF merge", "r 2 m PPPPP merge"]) == [unclear]
