@@ -8,11 +8,12 @@ mkdir results
 check() {
   awk '
   function row(revision, build, attempt, machine, test, is_failed) {
-    printf "r%d,b%d,%d,m%d,t%d,%s,0.6,2026-11-02T12:00:00Z\n",
-      revision, build, attempt, machine, test, is_failed ? "fail" : "pass"
+    printf "r%d,b%d,%d,m%d,t%d,%s,0.6,2026-11-02T%d:00:00Z\n",
+      revision, build, attempt, machine, test, is_failed ? "fail" : "pass", hour
   }
   BEGIN {
     srand(1)
+    hour = 12
     print "revision,build,attempt,machine,test,outcome,duration,started"
     '"$3"'
   }' > results/all.csv
@@ -36,3 +37,16 @@ check "many attempts, each with a new breakage" 'Real breakages +250,000 +2,500\
 
 check "many failing machines" '\.\.\. and 199,980 more machines \(see --top\)' '
   for (n = 0; n < 200000; n++) for (t = 0; t < 5; t++) row(0, 0, 1, n, t, 1)'
+
+check "a long chain of retries that fail again" 'No runs were set aside\.' '
+  for (t = 5; t < 10; t++) row(0, 0, 1, 0, t, 0)
+  for (n = 1; n <= 200000; n++) for (t = 0; t < 5; t++) row(0, 0, n, 0, t, 1)'
+
+check "many machines that each retry their own failures" 'No runs were set aside\.' '
+  for (n = 0; n < 50000; n++) for (a = 1; a <= 2; a++) for (t = 0; t < 7 - a; t++)
+    row(0, 0, a, n, 6 * n + t, t < 5)'
+
+check "one test that flakes on many revisions" '.*; passes since: 125,000 \(recovery takes 20\)' '
+  for (n = 0; n < 125000; n++) row(n, 0, 1, 0, 0, 1)
+  hour = 13
+  for (n = 0; n < 250000; n++) row(n, 0, 2, 0, 0, 0)'
