@@ -106,3 +106,12 @@ test "a pass counts where only other tests failed, or the failure was set aside"
 test "a skip is counted even on the revision where the test failed" {
   expect record_in(flake + ["r 3 m -"]).skips_since == 1
 }
+
+// NOTES.md asks the owner about this.
+test "a pass that shows a breakage to be a flake changes the rate, but not the streak" {
+  past = runs(1, "y", "F") + runs(8, "z", "P") + ["r 1 m F", "r 2 m P"] + runs(25, "a", "P")
+  before = record_in(past)
+  after = record_in(past + ["y0 2 m P"])
+  expect (before.passes_since, before.passes_needed()) == (25, 30)
+  expect (after.passes_since, after.passes_needed()) == (25, 20)
+}
