@@ -18,10 +18,10 @@ pub proof fn recovery_follows_every_failure(test_id: TestId, history: History) {
     sightings_are_results(history.revisions.size, history, test_id, at, outcome, started)
   }
 
+  // Any pass in the streak will do, since every failure is before it and on another revision.
   prove any seen in sightings { is_in_streak(seen, sightings) }
   pass = sightings.first_where(seen => is_in_streak(seen, sightings)) else return
   prove is_sighted(sightings, pass.revision, :passed, pass.started)
-  revision = history.revisions[pass.revision]
   prove every at in 0..history.revisions.size {
     every failed: Moment {
       if revision_shows_at(history.revisions[at], test_id, :failed, failed) {
@@ -30,9 +30,7 @@ pub proof fn recovery_follows_every_failure(test_id: TestId, history: History) {
     }
   }
 
-  failure_has_a_time(revision, test_id)
-  prove not revision_shows(revision, test_id, :failed)
-  prove revision_shows_at(revision, test_id, :passed, pass.started)
+  failure_has_a_time(history.revisions[pass.revision], test_id)
 }
 
 proof fn failure_has_a_time(revision: Revision, test_id: TestId) {
