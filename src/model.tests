@@ -154,34 +154,20 @@ fn group_name(flakes: [Line], name: Str) -> Text {
   members.sorted().join("+")
 }
 
-// Whether this line's test failed in the latest earlier attempt of its build that really tried it.
-fn is_repeat(lines: [Line], like: Line) -> Bool {
-  earlier = lines.filter(line => {
-    line.is_kept
-      and line.outcome != :skipped
-      and line.test_name == like.test_name
-      and (line.run.revision, line.run.build) == (like.run.revision, like.run.build)
-      and line.run.attempt < like.run.attempt
-  })
-
-  earlier.max_by(line => (line.run.attempt, line.outcome == :failed))?.outcome == :failed
-}
-
 // Returns who pays for the time of one line of a rerun.
 fn payers(lines: [Line], rerun: Run) -> List<Text> {
-  failures = lines.filter(line => {
-    line.outcome == :failed
-      and line.run.attempt + 1 == rerun.attempt
+  before = lines.filter(line => {
+    line.run.attempt + 1 == rerun.attempt
       and (line.run.revision, line.run.build) == (rerun.revision, rerun.build)
   })
 
+  failures = before.filter(line => line.outcome == :failed)
   kinds = failures.map(line => (shows(lines, line, :passed), shows(lines, line, :failed)))
   if kinds.is_empty() { return ["unexplained"] }
   if kinds.has((false, true)) { return ["breakage"] }
   if kinds.has((true, false)) { return ["machine"] }
   if kinds.has((false, false)) { return ["unclear"] }
-  if failures.any(line => not line.is_kept and not is_repeat(lines, line)) { return ["unclear"] }
-
+  if before.any(line => not line.is_kept) { return ["unclear"] }
   Set.of(failures.map(line => group_name(flakes_of(lines), line.test_name))).keys()
 }
 
