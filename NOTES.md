@@ -1,34 +1,44 @@
 # Notes
 
 ## Open questions about the spec
-- **May a pass that shows a breakage to be a flake shorten the streak that recovery takes?** Say a
-  test flaked in 1 of 10 runs, so recovery takes 30, and has a streak of 25. If it now passes on an
-  old revision where it had only failed, that failure becomes a flake, recovery takes 20, and it
-  seems to have recovered. The owner asked both that no pass on a revision where a test failed bring
-  it nearer to recovery, and that the passes it takes be worked out as before. They clash here, and
-  we keep the second, so rule 8 speaks of the streak. The alternative is a number of passes that
-  doesn't fall when a failure turns out to be a flake.
+- **Should malformed XML stop the report if its root isn't JUnit's,** as in a coverage file that was
+  cut short? The ticket ignores XML with another root, and also refuses malformed XML. We refuse it,
+  and name the file. The alternative is to read no further than the root's name.
+- **Does an extra try in a kept run keep a test from showing that a machine was at fault?** Say a
+  run is set aside, and each test that it failed then passes in a kept run, but only after an extra
+  try. Those tests are flaky there, so we don't hold the run against its machine, and the reruns are
+  unclear. The alternative is to look at only own outcomes in the kept runs too.
 
 ## Rules that must always hold
 1. A test is called flaky if, and only if, it both passed and failed on one revision, outside the
-   runs set aside.
-2. A run is set aside exactly when it meets both thresholds and isn't a retry of failures.
-3. Each rerun's time is charged once: no minute is counted twice, and none goes missing.
+   runs set aside. An extra try is a failure, here and in rules 7 and 8.
+2. A run is set aside exactly when it meets both thresholds and isn't a retry of failures. Extra
+   tries never change which runs are set aside.
+3. Each rerun's time is charged once: no minute is counted twice, and none goes missing. Each extra
+   try is a rerun, so the total is their time plus the later attempts' time.
 4. A skipped test counts as neither a pass nor a failure.
-5. Flaky tests aren't charged for a rerun that a real breakage or a failing machine would have
-   caused anyway, and never for one whose attempt before had a run set aside. A machine that dies
-   during a retry of failures isn't seen as failing.
+5. Flaky tests aren't charged for a later attempt that a real breakage or a failing machine would
+   have caused anyway, and never for one whose attempt before had a run set aside. A machine that
+   dies during a retry of failures isn't seen as failing. A group pays for an extra try exactly when
+   it's in a kept run, and its test is in that group and flaky on that revision.
 6. Every flaky test is in exactly one group, and the group that wasted the most comes first.
 7. A group isn't said to have recovered until each of its tests has kept passing since it last
    failed.
 8. No pass on a revision where a test failed, outside the runs set aside, counts toward its streak.
+9. Results without extra tries give the same report, below the overview, whether they come in CSV,
+   XML or both.
 
 ## Other rules
 The owner has decided these:
-- Results are in CSV, and have a required start time.
+- Results are in CSV, or with `--layout` in JUnit XML too, and have a required start time.
+- Only own outcomes say what a run failed, for the thresholds, retries of failures, a machine's
+  fault and the next attempt's cause. Otherwise an extra try in a kept run is one more failed run.
+- An extra try that no group pays for goes to real breakages if its run is kept. In a run set aside
+  it goes to failing machines if the machine is at fault for that run, and is otherwise unclear.
+- A pass that shows a breakage to be a flake may lower the passes that recovery takes.
 - "Nearly everything" is 90% and 5 failures by default. So a dead machine goes unnoticed in a suite
   of under 5 tests, or if it dies halfway through a run.
-- Flaky tests pay only if they alone made the build red.
+- Flaky tests pay for a later attempt only if they alone made the build red.
 - A streak needn't be recent, so a test that has since been skipped or deleted can have recovered.
 - A chain of links makes a group, even if partial outages link most of a large suite by chance.
 - A test that passes on one platform and fails on another, on one revision, is flaky. Put the
@@ -42,16 +52,27 @@ The rest are our own choices:
 - Durations are rounded to the microsecond. A skipped test's may be blank, and any that it has
   counts as build time.
 - A result that's repeated exactly counts once. Two different results for one test in one run are
-  refused.
-- A link named *.csv is read if it leads to a file without leaving the folder, and refused
-  otherwise. Other links, even to folders, aren't followed, and count as ignored files.
+  refused. Extra tries are the same if they have the same times, whatever their order or elements.
+- A link named *.csv, or with `--layout` *.xml, is read if it leads to a file without leaving the
+  folder, and refused otherwise. Other links, even to folders, aren't followed, and count as ignored
+  files.
+- A pattern with an empty part or a stray brace is refused. A `*` beside other text is exact text.
+- A JUnit file's folders have to fit the pattern and hold good values, even if it has no testcase.
+- Spaces around an attribute or a value in a path are dropped. One that's blank isn't missing, so a
+  blank `hostname` or `timestamp` is refused if it's the one to use, and so is a blank `time`, except
+  on a skipped testcase. A testcase needs a `name`, even if it has a `classname`.
+- XML elements are known by their names without any namespace. A testcase is read wherever it is
+  below the root, except inside another testcase.
+- A JUnit file has to be UTF-8, like a CSV file, and can't use entities that a DOCTYPE declares.
+  Other XML is ignored even if it's in UTF-16 or Latin-1, or has such entities below its root.
 - Two flaky tests are grouped if they flaked together in more than half of the attempts in which
-  either did, even if that's just once. A test that's linked to any member joins the group.
-- A rerun's cause comes from the attempt just before it, in the same build. If several apply, a
-  breakage comes first, then a machine, then an unclear run. If that attempt is missing, it's
-  unexplained.
+  either did, even if that's just once. An attempt counts once, however many extra tries it has. A
+  test that's linked to any member joins the group.
+- A later attempt's cause comes from the attempt just before it, in the same build. If several
+  apply, a breakage comes first, then a machine, then an unclear run. If that attempt is missing,
+  it's unexplained.
 - A run that's set aside is held against its machine only for tests that otherwise just passed on
-  that revision. If it failed only flaky tests, the next rerun is unclear, unless a breakage or
+  that revision. If it failed only flaky tests, the next attempt is unclear, unless a breakage or
   another machine explains it.
 - A rerun that several groups caused is split equally among them, whatever their sizes. It's in
   each one's count of reruns, so those counts can add up to more than the total.
