@@ -8,6 +8,7 @@ import ./collector { Collector }
 import ./evidence { AtLeastOne, Percent, Threshold }
 import ./report
 import ./rows
+import ./values { BadLine }
 
 // Ranks unreliable tests by the build minutes that their reruns wasted.
 //
@@ -33,7 +34,7 @@ fn read_folder(folder: Path, edit collector: Collector) -> report.Sources {
       continue
     }
 
-    rows.read_into(edit collector, io.read_text(entry.path)) catch rows.BadLine(bad) {
+    rows.read_into(edit collector, io.read_text(entry.path)) catch BadLine(bad) {
       fail BadResults { message: "{entry.name}:{bad.line}: {bad.message}" }
     }
 

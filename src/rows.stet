@@ -1,13 +1,8 @@
 // Reads one CSV file of test results.
 import csv
-import time
 import ./collector { Collector, Refusal, Row }
-import ./history { AttemptNumber, Micros, Outcome }
-
-pub data BadLine { line: Int, message: Text }
-
-// What's wrong with a row or with the header.
-data Invalid { message: Text }
+import ./history { Outcome }
+import ./values { BadLine, Invalid, unexpected }
 
 // Where each column is in a file's rows.
 data Columns {
@@ -47,13 +42,6 @@ fn required_column(header: [Text], name: Str) -> Int {
   find_column(header, name) else fail Invalid { message: "the header has no \"{name}\" column" }
 }
 
-fn parse_name(cell: Str, column: Str) -> Str {
-  if cell.is_blank() { fail Invalid { message: "the {column} is blank" } }
-  cell.trim()
-}
-
-fn parse_attempt(cell: Str) -> AttemptNumber? { AttemptNumber.of(try cell.trim().to_int()) }
-
 fn parse_outcome(cell: Str) -> Outcome? {
   match cell.trim().lower_ascii() {
     "pass" | "passed" => :passed
@@ -63,33 +51,18 @@ fn parse_outcome(cell: Str) -> Outcome? {
   }
 }
 
-// Many test runners give no duration for a test that they skipped.
-fn parse_duration(cell: Str, outcome: Outcome) -> Micros? {
-  if cell.is_blank() and outcome == :skipped { return 0 }
-  seconds = try cell.trim().to_float()
-  if seconds < 0.0 { return none }
-  Micros.of(try (seconds * 1e6).round().to_int())
-}
-
-fn unexpected(cell: Str, wanted: Str) -> Invalid {
-  Invalid { message: "expected {wanted}, but found \"{cell}\"" }
-}
-
 fn parse_row(cells: [Text], at: Columns) -> Row {
   outcome = parse_outcome(cells[at.outcome])
     else fail unexpected(cells[at.outcome], "an outcome of pass, fail or skip")
   Row {
-    revision: parse_name(cells[at.revision], "revision"),
+    revision: values.name(cells[at.revision], "revision"),
     build: if at.build is some(column) { cells[column].trim() } else { "" },
-    attempt: parse_attempt(cells[at.attempt])
-      else fail unexpected(cells[at.attempt], "an attempt number of 1 or more"),
-    machine: parse_name(cells[at.machine], "machine"),
-    test_name: parse_name(cells[at.test_name], "test"),
+    attempt: values.attempt(cells[at.attempt]),
+    machine: values.name(cells[at.machine], "machine"),
+    test_name: values.name(cells[at.test_name], "test"),
     outcome,
-    duration: parse_duration(cells[at.duration], outcome)
-      else fail unexpected(cells[at.duration], "a duration in seconds"),
-    started: time.parse(cells[at.started].trim())
-      else fail unexpected(cells[at.started], "a start time such as 2026-11-02T09:30:00Z"),
+    duration: values.duration(cells[at.duration], outcome),
+    started: values.start(cells[at.started]),
   }
 }
 

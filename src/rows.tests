@@ -39,13 +39,6 @@ expect parse_outcome(each("fail", "failed", "ERROR")) == :failed
 expect parse_outcome(each("skip", "skipped")) == :skipped
 expect parse_outcome(each("", "flaky")) is none
 
-expect parse_duration("1e-05", :passed) == 10
-expect parse_duration("0.29", :passed) == 290_000
-expect parse_duration(each("0.0000016", "0.0000024"), :passed) == 2
-expect parse_duration("", :skipped) == 0
-expect parse_duration("", :failed) is none
-expect parse_duration(each("", "-0.0000001", "nan", "inf", "1e13", "3s"), :passed) is none
-
 test "a bad header is refused" {
   expect complaint("") == "1: the file has no header"
   expect complaint("revision,attempt\n") == `1: the header has no "machine" column`

@@ -1,0 +1,39 @@
+// The rules for a result's values, whichever kind of file they're in.
+import time
+import ./history { AttemptNumber, Micros, Outcome }
+
+// What's wrong with a value, or with the text around it.
+pub data Invalid { message: Text }
+
+pub data BadLine { line: Int, message: Text }
+
+pub fn unexpected(text: Str, wanted: Str) -> Invalid {
+  Invalid { message: "expected {wanted}, but found \"{text}\"" }
+}
+
+pub fn name(text: Str, kind: Str) -> Str {
+  if text.is_blank() { fail Invalid { message: "the {kind} is blank" } }
+  text.trim()
+}
+
+pub fn attempt(text: Str) -> AttemptNumber {
+  parse_attempt(text) else fail unexpected(text, "an attempt number of 1 or more")
+}
+
+fn parse_attempt(text: Str) -> AttemptNumber? { AttemptNumber.of(try text.trim().to_int()) }
+
+pub fn duration(text: Str, outcome: Outcome) -> Micros {
+  parse_duration(text, outcome) else fail unexpected(text, "a duration in seconds")
+}
+
+// Many test runners give no duration for a test that they skipped.
+fn parse_duration(text: Str, outcome: Outcome) -> Micros? {
+  if text.is_blank() and outcome == :skipped { return 0 }
+  seconds = try text.trim().to_float()
+  if seconds < 0.0 { return none }
+  Micros.of(try (seconds * 1e6).round().to_int())
+}
+
+pub fn start(text: Str) -> Moment {
+  time.parse(text.trim()) else fail unexpected(text, "a start time such as 2026-11-02T09:30:00Z")
+}
