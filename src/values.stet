@@ -37,3 +37,6 @@ fn parse_duration(text: Str, outcome: Outcome) -> Micros? {
 pub fn start(text: Str) -> Moment {
   time.parse(text.trim()) else fail unexpected(text, "a start time such as 2026-11-02T09:30:00Z")
 }
+
+// Test runners seldom give a zone, so in JUnit XML and its folders a start without one is UTC.
+pub fn start_or_utc(text: Str) -> Moment { time.parse("{text.trim()}Z") else start(text) }
