@@ -1,0 +1,110 @@
+// Reads one JUnit XML file of test results.
+import xml
+import ./collector { Collector, Refusal, Row }
+import ./history { Micros, Outcome }
+import ./layout { Place }
+import ./values { BadLine, Invalid }
+
+// Suites may nest to any depth. Nothing here recurses, and a DOCTYPE's entities aren't expanded.
+const limits = xml.Limits { max_depth: Int.max_value(), max_attributes: Int.max_value() }
+
+// Whether the root is JUnit's. Other XML is read to its end, since it's refused if it's malformed.
+pub fn is_junit(text: Str) -> Bool {
+  var reader = xml.new_reader(text, limits)
+  _ = reader.next() catch e { fail malformed(e) }
+  if reader.local_name is "testsuites" | "testsuite" { return true }
+
+  {
+    while reader.next() is not none {}
+  } catch e {
+    may_be_declared = e.kind == :bad_reference and text.contains("<!DOCTYPE")
+    if not may_be_declared { fail malformed(e) }
+  }
+
+  false
+}
+
+fn malformed(error: xml.ParseError) -> BadLine {
+  BadLine { line: error.line, message: "malformed XML: {error.kind.message}" }
+}
+
+// An attribute that an element passes down to those inside it. `given` has each open element's
+// depth and value, if it has one.
+type Inherited { name: Text, given: List<(Int, Text)> = [] }
+
+// Moves on to the element that the reader has just opened.
+fn Inherited.enter(edit self, reader: xml.Reader) {
+  while @given.last() is some((depth, _)) and depth >= reader.depth() { _ = @given.pop() }
+  if reader.attribute(@name) is some(value) { @given.push((reader.depth(), value)) }
+}
+
+fn Inherited.nearest(self) -> Str {
+  (@given.last() else fail Invalid { message: "the testcase has no {@name} on or around it" }).1
+}
+
+// Adds every testcase of a file. Like a CSV file, it stops at the first bad one.
+pub fn read_into(edit collector: Collector, text: Str, place: Place) {
+  var reader = xml.new_reader(text, limits), offset: Size = 0
+  var hostname = Inherited { name: "hostname" }, timestamp = Inherited { name: "timestamp" }
+  {
+    while reader.next() is some(event) {
+      if event != :open { continue }
+      hostname.enter(reader)
+      timestamp.enter(reader)
+      if reader.local_name != "testcase" { continue }
+
+      offset = reader.tag_offset()
+      case = read_case(edit reader)
+      collector.add(Row {
+        revision: place.revision,
+        build: place.build,
+        attempt: place.attempt,
+        machine: place.machine else values.name(hostname.nearest(), "hostname"),
+        test_name: case.test_name,
+        outcome: case.outcome,
+        duration: case.duration,
+        started: place.started else values.start_or_utc(timestamp.nearest()),
+      })
+    }
+  } catch e {
+    line = 1 + text.first_bytes(offset).count("\n")
+    fail match e {
+      xml.ParseError(error) => malformed(error)
+      Invalid(invalid) => BadLine { line, message: invalid.message }
+      Refusal(refusal) => BadLine { line, message: explain(refusal) }
+    }
+  }
+}
+
+fn explain(refusal: Refusal) -> Str {
+  match refusal {
+    :conflict => "this test already has a different result for this revision, attempt and machine. If these are separate builds, put \{build} in --layout"
+    :too_long => refusal.message
+  }
+}
+
+data Case { test_name: Text, outcome: Outcome, duration: Micros }
+
+// Reads the testcase that the reader has just opened, up to its end.
+fn read_case(edit reader: xml.Reader) -> Case {
+  test_name = full_name(reader)
+  time: Text? = reader.attribute("time")
+  depth = reader.depth()
+  var outcome = Outcome.passed
+  while reader.next_child(depth) {
+    match reader.local_name {
+      "failure" | "error" => outcome = :failed
+      "skipped" => if outcome != :failed { outcome = :skipped }
+      else => {}
+    }
+  }
+
+  Case { test_name, outcome, duration: values.duration(time else "0", outcome) }
+}
+
+fn full_name(reader: xml.Reader) -> Text {
+  given = reader.attribute("name") else fail Invalid { message: "the testcase has no name" }
+  name = values.name(given, "testcase's name")
+  class_name = (reader.attribute("classname") else "").trim()
+  if class_name.is_empty() { name } else { "{class_name}.{name}" }
+}

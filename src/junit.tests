@@ -1,0 +1,138 @@
+import tasks
+import ./history { History, Result, Run }
+import ./sketches { usual }
+
+const bare = Place { revision: "r", build: "", attempt: 1, machine: none, started: none }
+
+// Each case is on a line of its own, from line 2.
+fn suite(cases: [Str]) -> Text {
+  "<testsuite hostname='m' timestamp='1970-01-01T00:00:00'>\n{cases.join("\n")}\n</testsuite>"
+}
+
+fn read(text: Str, place: Place = bare) -> History {
+  var collector = Collector.new()
+  read_into(edit collector, text, place)
+  collector.finish(usual)
+}
+
+fn runs_in(text: Str, place: Place = bare) -> List<Run> {
+  read(text, place).revisions[0].attempts[0].runs
+}
+
+fn result_of(case: Str) -> Result { runs_in(suite([case]))[0].results[0] }
+
+fn outcome_with(children: Str) -> Outcome {
+  result_of("<testcase name='a'>{children}</testcase>").outcome
+}
+
+fn complaint(text: Str) -> Text {
+  {
+    if is_junit(text) { _ = read(text) }
+  } catch e {
+    return "{e.line}: {e.message}"
+  }
+
+  "none"
+}
+
+test "only two roots are JUnit's" {
+  expect is_junit(each("<testsuites/>", "\u{feff}<?xml version='1.0'?><!-- a --><testsuite/>"))
+  expect is_junit("<j:testsuite xmlns:j='urn:junit'/>")
+  expect not is_junit(each("<testcase name='a'/>", "<all><testsuite/></all>", "<TestSuite/>"))
+  expect not is_junit("<!DOCTYPE report PUBLIC '-//JACOCO//DTD Report 1.1//EN' 'a.dtd'><report/>")
+  expect not is_junit("<!DOCTYPE a [<!ENTITY b 'c'>]><a>&b;</a>")
+}
+
+test "malformed XML is refused with its line, whatever its root" {
+  root = each("testsuite", "coverage")
+  expect complaint("<{root}>\n<a/>") == "2: malformed XML: the document ends too soon"
+  damaged = each("", "<{root}/><{root}/>", "<{root}><a></{root}>", "<{root}>&b;</{root}>")
+  expect complaint(damaged).starts_with("1: malformed XML: ")
+}
+
+test "a test is its classname, a dot and its name" {
+  expect read(suite([
+    "<testcase classname=' shop ' name=' a &amp; &#98; '/>",
+    "<testcase classname=' ' name='b'/>",
+    "<testcase name='c'/>",
+  ])).test_names == ["b", "c", "shop.a & b"]
+}
+
+test "a failure or an error comes before a skip, and only children count" {
+  failure = each("<failure/>", "<error>text</error>")
+  expect outcome_with(each(failure, "<skipped/>{failure}", "{failure}<skipped/>")) == :failed
+  expect outcome_with("<properties><property/></properties><skipped/>") == :skipped
+  expect outcome_with(each("", "<system-out>{failure}</system-out>", "<![CDATA[{failure}]]>"))
+    == :passed
+}
+
+test "a duration is the time, or 0 without one" {
+  expect result_of("<testcase name='a' time=' 1.5 '/>").duration == 1_500_000
+  expect result_of("<testcase name='a'><failure time='3'/></testcase>").duration == 0
+  expect result_of("<testcase name='a' time=''><skipped/></testcase>").duration == 0
+}
+
+const nested = """
+  <testsuites hostname='outer' timestamp='1970-01-01T01:00:00'>
+    <testsuite hostname='inner'>
+      <testsuite timestamp='1970-01-01T03:00:00+01:00'><testcase name='a'/></testsuite>
+      <testcase name='b' hostname='own' timestamp='1970-01-01T03:00:00Z'/>
+      <testcase name='c'/>
+    </testsuite>
+    <testsuite hostname='' timestamp='never'/>
+    <testcase name='d'/>
+  </testsuites>
+  """
+
+// Each result's machine, and the hour when it started, in order of machine and test.
+fn origins(place: Place) -> Text {
+  runs_in(nested, place)
+    .flat_map(run => run.results.map(found => "{run.machine} {found.started.seconds() / 3600}"))
+    .join(", ")
+}
+
+test "the machine and the start come from the path, or else from the nearest element" {
+  expect origins(bare) == "inner 2, inner 1, outer 1, own 3"
+  expect origins(Place { ..bare, machine: "m" }) == "m 2, m 3, m 1, m 1"
+  expect origins(Place { ..bare, started: Moment.epoch() }) == "inner 0, inner 0, outer 0, own 0"
+}
+
+test "suites nest to any depth" {
+  deep = "<testsuite>".repeat(2000) + "<testcase name='a'/>" + "</testsuite>".repeat(2000)
+  expect read(suite([deep])).test_names == ["a"]
+}
+
+fn complaint_about(attributes: Str) -> Text {
+  complaint(suite(["<testcase name='a'/>", "<testcase {attributes}>\n</testcase>"]))
+}
+
+test "a missing or bad value is refused with its testcase's line" {
+  expect complaint_about("classname='a'") == "3: the testcase has no name"
+  expect complaint_about("classname='a' name=' '") == "3: the testcase's name is blank"
+  expect complaint_about("name='b' hostname=''") == "3: the hostname is blank"
+  expect complaint_about("name='b' timestamp='today'")
+    == `3: expected a start time such as 2026-11-02T09:30:00Z, but found "today"`
+
+  time = each("", "-1", "1,000.5")
+  expect complaint_about("name='b' time='{time}'")
+    == "3: expected a duration in seconds, but found \"{time}\""
+  expect complaint("<testsuite><testcase name='a'/></testsuite>")
+    == "1: the testcase has no hostname on or around it"
+  expect complaint("<testsuite hostname='m'><testcase name='a'/></testsuite>")
+    == "1: the testcase has no timestamp on or around it"
+}
+
+test "tries that are written as separate testcases are repeats or conflicts" {
+  expect complaint_about("name='a'") == "none"
+  expect complaint_about("name='a' time='1'") == "3: {explain(:conflict)}"
+}
+
+test "a damaged file is read or refused, without a panic or a hang" (position: u16, byte: u8?) {
+  var input = copy nested.bytes
+  index = Int(position) % input.size
+  if byte is some(changed) { input[index] = changed } else { input.truncate(index) }
+  _ = tasks.isolated(
+    limits: tasks.Limits { cpu: :total(1s), memory: 1 << 28 },
+    () => complaint(input.utf8_lossy()).size,
+  )
+}
