@@ -1,48 +1,84 @@
 // flaky [OPTIONS] FOLDER
 //
 // This is the only module that reads files or prints.
+import charset
 import cli
 import io
 import system
 import ./collector { Collector }
 import ./evidence { AtLeastOne, Percent, Threshold }
+import ./junit
+import ./layout { Layout }
 import ./report
 import ./rows
-import ./values { BadLine }
+import ./values { BadLine, Invalid }
 
 // Ranks unreliable tests by the build minutes that their reruns wasted.
 //
 // Reads every .csv file in FOLDER and below it. The columns are revision, machine, attempt, test,
 // outcome, duration (in seconds), started and, optionally, build.
+//
+// With --layout, it reads JUnit .xml files too. PATTERN matches their first folders below FOLDER,
+// as in {revision}/try-{attempt}/{machine}. It needs {revision} and {attempt}, and may have
+// {build}, {machine}, {started} and * for any folder.
 data Options {
   folder: cli.File,
+  layout: Text?,                   // read JUnit XML too, from folders that fit PATTERN
   top: AtLeastOne = 20,            // show at most N entries in each list
   aside_percent: Percent = 90,     // set a run aside if it fails at least N percent of its tests
   aside_failures: AtLeastOne = 5,  // but only if it fails at least N tests
 }
 
-Options is cli.Cli { folder as "FOLDER" }
+Options is cli.Cli { folder as "FOLDER", layout as "--layout PATTERN" }
 
 data BadResults { message: Text }
 
-fn read_folder(folder: Path, edit collector: Collector) -> report.Sources {
+// Returns false if the file is of a kind that's ignored.
+fn read_file(entry: io.WalkEntry, xml_layout: Layout?, edit collector: Collector) -> Bool {
+  name = entry.name.lower_ascii()
+  if name.ends_with(".csv") {
+    rows.read_into(edit collector, io.read_text(entry.path))
+    return true
+  }
+
+  if name.ends_with(".xml") and xml_layout is some(pattern) {
+    bytes = io.read(entry.path)
+    text = bytes.utf8() else {
+      // Results have to be UTF-8, but other XML is ignored in the other usual encodings too.
+      if charset.decode_text_file(bytes) is some((decoded, _)) and not junit.is_junit(decoded) {
+        return false
+      }
+
+      fail io.error(entry.path, :not_utf8)
+    }
+
+    if not junit.is_junit(text) { return false }
+    junit.read_into(edit collector, text, pattern.place_of(entry.name))
+    return true
+  }
+
+  false
+}
+
+fn read_folder(folder: Path, xml_layout: Layout?, edit collector: Collector) -> report.Sources {
   var file_count = 0, ignored_count = 0
   for entry in io.walk(folder, _ => true) {
     if entry.stat.kind == :folder { continue }
-    if not entry.name.lower_ascii().ends_with(".csv") {
-      ignored_count += 1
-      continue
+    is_read = read_file(entry, xml_layout, edit collector) catch e {
+      match e {
+        BadLine(bad) => fail BadResults { message: "{entry.name}:{bad.line}: {bad.message}" }
+        Invalid(invalid) => fail BadResults { message: "{entry.name}: {invalid.message}" }
+        io.Error(reason) => fail reason
+      }
     }
 
-    rows.read_into(edit collector, io.read_text(entry.path)) catch BadLine(bad) {
-      fail BadResults { message: "{entry.name}:{bad.line}: {bad.message}" }
-    }
-
-    file_count += 1
+    if is_read { file_count += 1 } else { ignored_count += 1 }
   }
 
+  reads_xml = xml_layout is not none
   if collector.result_count == 0 {
-    fail BadResults { message: "the folder has no .csv file with test results in it" }
+    kinds = if reads_xml { ".csv or .xml" } else { ".csv" }
+    fail BadResults { message: "the folder has no {kinds} file with test results in it" }
   }
 
   report.Sources {
@@ -50,12 +86,14 @@ fn read_folder(folder: Path, edit collector: Collector) -> report.Sources {
     ignored_count,
     result_count: collector.result_count,
     repeat_count: collector.repeat_count,
+    reads_xml,
   }
 }
 
 fn report_for(options: Options) -> Text {
+  xml_layout = options.layout.map(pattern => Layout.parse(pattern))
   var collector = Collector.new()
-  sources = read_folder(options.folder.path(), edit collector)
+  sources = read_folder(options.folder.path(), xml_layout, edit collector)
   threshold = Threshold { percent: options.aside_percent, failures: options.aside_failures }
   report.render(sources, collector.finish(threshold), threshold, options.top)
 }
@@ -64,6 +102,7 @@ fn main() -> u8 {
   options = cli.read<Options>("flaky") catch e { return cli.report(e) }
   text = report_for(options) catch e {
     return match e {
+      layout.BadPattern(bad) => cli.report(cli.invalid("flaky", "--layout {bad.message}"))
       BadResults(bad) => io.report(1, "flaky: {system.unquoted_line(bad.message)}")
       io.Error(reason) => io.report(2, "flaky: {reason}")
     }

@@ -354,3 +354,210 @@ test "all its passes count on a revision where it never failed" with scenarios {
     """
   expect_report(flakes + later.map(run => run[..]), expected)
 }
+
+// Expects this whole report from these files, each of which is a path and its text.
+fn expect_junit_report(pattern: Str, files: [(Str, Str)], expected: Str) {
+  with_tool(() => {
+    for (path, text) in files { write_file("results/{path}", text) }
+    expect run_command("--layout {pattern} results") == CommandResult { stdout: "{expected}\n" }
+  })
+}
+
+test "with --layout, JUnit files are read, and other XML is ignored" with scenarios {
+  files = [
+    (
+      "a1/try-1/ci-1/reports/unit.xml",
+      """
+        <?xml version="1.0" encoding="UTF-8"?>
+        <testsuites>
+        <testsuite name="s" hostname="localhost" timestamp="2026-11-02T09:00:00">
+          <testcase classname="shop" name="pays &amp; ships" time="60"><failure><![CDATA[expected <testcase name="x"/>]]></failure></testcase>
+          <testcase classname="" name="search" time="120"><error/></testcase>
+          <testcase name="later"><skipped/></testcase>
+          <testcase classname="shop" name="cart" time="30"><system-out>failure</system-out></testcase>
+        </testsuite>
+        </testsuites>
+        """,
+    ),
+    (
+      "a1/try-2/ci-2/unit.xml",
+      """
+        <?xml version="1.0" encoding="UTF-8"?>
+        <testsuite name="s" timestamp="2026-11-02T10:00:00">
+          <testcase classname="shop" name="pays &amp; ships" time="60"/>
+          <testcase name="search" time="120"><failure message="no"/></testcase>
+          <testcase name="later"><skipped/></testcase>
+          <testcase classname="shop" name="cart" time="30"/>
+        </testsuite>
+        """,
+    ),
+    (
+      "coverage.xml",
+      """
+        <?xml version="1.0" encoding="UTF-8"?>
+        <coverage line-rate="0.9"/>
+        """,
+    ),
+    ("a1/try-1/ci-1/build.log", `done`),
+  ]
+  expected = """
+    Read 8 results of 4 tests on 1 revision, from 2 files.
+    Ignored 2 files not in CSV or JUnit XML.
+
+    RERUNS
+    Cause           Reruns  Minutes
+    Flaky tests          0      0.0
+    Real breakages       1      3.5
+    Total                1      3.5
+
+    FLAKY TESTS: 1 in 1 group, the most wasteful first
+    1. 0.0 minutes in 0 reruns
+        shop.pays & ships
+          flaked in 1 of 1 run, up to revision a1
+          last failed 2026-11-02; passes since: 0 (recovery takes 20)
+
+    BREAKAGES: failed on a revision and never passed there, the latest first
+    Test    Revisions  Failed again  Last failed  On revision
+    search          1             1  2026-11-02   a1
+
+    No runs were set aside.
+    """
+  expect_junit_report(`{revision}/try-{attempt}/{machine}`, files, expected)
+}
+
+test "CSV and XML make one history, and repeat each other's results" with scenarios {
+  files = [
+    (
+      "old.csv",
+      """
+        revision,build,attempt,machine,test,outcome,duration,started
+        a1,unit,1,ci-1,shop.pays,fail,60,2026-11-02T23:30:00Z
+        a1,unit,1,ci-1,shop.cart,pass,30,2026-11-02T23:00:00Z
+        """,
+    ),
+    (
+      "nov/a1/unit/1/r.xml",
+      """
+        <testsuite name="s" hostname="ci-1" timestamp="2026-11-02T23:00:00">
+          <testcase classname="shop" name="cart" time="30"/>
+        <testsuite name="s" timestamp="2026-11-03T01:30:00+02:00">
+          <testcase classname="shop" name="pays" time="60"><failure message="no"/></testcase>
+        </testsuite>
+        </testsuite>
+        """,
+    ),
+    (
+      "nov/a1/unit/2/r.xml",
+      """
+        <testsuite name="s" hostname="ci-2" timestamp="2026-11-03T00:10:00">
+          <testcase classname="shop" name="cart" time="30"/>
+          <testcase classname="shop" name="pays" time="60"/>
+        </testsuite>
+        """,
+    ),
+    (
+      "nov/a1/smoke/2/r.xml",
+      """
+        <testsuite name="s" hostname="ci-2" timestamp="2026-11-03T00:10:00">
+          <testcase classname="shop" name="cart" time="30"/>
+        </testsuite>
+        """,
+    ),
+  ]
+  expected = """
+    Read 5 results of 2 tests on 1 revision, from 4 files.
+    Ignored 2 exact repeats of a result.
+
+    RERUNS
+    Cause                 Reruns  Minutes
+    Flaky tests                1      1.5
+    No failure on record       1      0.5
+    Total                      2      2.0
+
+    FLAKY TESTS: 1 in 1 group, the most wasteful first
+    1. 1.5 minutes in 1 rerun
+        shop.pays
+          flaked in 1 of 1 run, up to revision a1
+          last failed 2026-11-02; passes since: 0 (recovery takes 20)
+
+    No breakages were found.
+
+    No runs were set aside.
+    """
+  expect_junit_report(`*/{revision}/{build}/{attempt}`, files, expected)
+}
+
+const with_layout = `--layout {revision}/try-{attempt}/{machine} in`
+const suite_start = `<testsuite name="s" timestamp="2026-11-02T12:00:00">`
+const login = `<testcase name="login" time="60"/>`
+const one_case = "{suite_start}{login}</testsuite>"
+
+fn refusal(exit_code: u8, message: Str) -> CommandResult {
+  CommandResult { exit_code, stderr: "flaky: {message}\n" }
+}
+
+test "without --layout, no XML is read" with scenarios {
+  with_tool(() => {
+    write_file("in/a.csv", header + one_pass)
+    write_file("in/r2/try-1/m1/r.XML", one_case)
+    expect run_command("in").stdout.lines().first_items(2)
+      == ["Read 1 result of 1 test on 1 revision, from 1 file.", "Ignored 2 files not named *.csv."]
+    expect run_command(with_layout).stdout.lines().first_items(2) == [
+      "Read 2 results of 1 test on 2 revisions, from 2 files.",
+      "Ignored 1 file not in CSV or JUnit XML.",
+    ]
+  })
+}
+
+test "a JUnit file that doesn't fit, is cut short or has a conflict exits with 1" with scenarios {
+  with_tool(() => {
+    expect run_command(with_layout)
+      == refusal(1, "the folder has no .csv or .xml file with test results in it")
+
+    // Each file is read before those above it.
+    write_file("in/a.csv", header + one_pass)
+    write_file("in/r1/try-2/m1/cut.xml", "{suite_start}\n{login}")
+    expect run_command(with_layout)
+      == refusal(1, "r1/try-2/m1/cut.xml:2: malformed XML: the document ends too soon")
+
+    write_file("in/r1/try-1/m1/r.xml", one_case.replace("60", "61"))
+    conflict = run_command(with_layout)
+    expect conflict.exit_code == 1 and conflict.stdout == ""
+    expect conflict.stderr.starts_with("flaky: r1/try-1/m1/r.xml:1: this test already has a differ")
+
+    write_file("in/r1/second/m1/stray.xml", each(one_case, "<testsuites/>"))
+    expect run_command(with_layout)
+      == refusal(1, "r1/second/m1/stray.xml: its folders don't fit --layout")
+  })
+}
+
+test "a wrong pattern exits with 2" with scenarios {
+  with_tool(() => {
+    write_file("in/r1/m1/r.xml", one_case)
+    refused = run_command(`--layout {revision}/{machine} in`)
+    expect refused.exit_code == 2 and refused.stdout == ""
+    expect refused.stderr.contains(`--layout needs both {revision} and {attempt}`)
+  })
+}
+
+// This is UTF-16 with a byte-order mark, or Latin-1.
+fn not_utf8(root: Str, is_utf16: Bool) -> List<u8> {
+  if is_utf16 {
+    return "\u{feff}<{root}/>".to_utf16().flat_map(unit => copy unit.le_bytes()[..])
+  }
+
+  concat(["<?xml version='1.0' encoding='ISO-8859-1'?><{root} name='", [0xe9], "'/>"])
+}
+
+test "other XML is ignored in any usual encoding, but results have to be UTF-8" with scenarios {
+  is_utf16 = each(true, false)
+  with_tool(() => {
+    write_file("in/a.csv", header + one_pass)
+    write_file("in/r1/try-1/m1/r.xml", not_utf8("coverage", is_utf16))
+    expect run_command(with_layout).stdout.contains("Ignored 2 files not in CSV or JUnit XML.")
+
+    write_file("in/r1/try-1/m1/r.xml", not_utf8("testsuite", is_utf16))
+    refused = run_command(with_layout)
+    expect refused.exit_code == 2 and refused.stderr.contains("r.xml")
+  })
+}

@@ -16,7 +16,13 @@ import ./suspects
 const micros_per_minute = 60_000_000
 
 // How much was read, and what was passed over.
-pub data Sources { file_count: Int, ignored_count: Int, result_count: Int, repeat_count: Int }
+pub data Sources {
+  file_count: Int,
+  ignored_count: Int,
+  result_count: Int,
+  repeat_count: Int,
+  reads_xml: Bool = false,
+}
 
 // `top` is how many entries each list shows.
 pub fn render(sources: Sources, history: History, threshold: Threshold, top: AtLeastOne) -> Text {
@@ -37,7 +43,8 @@ fn overview(sources: Sources, history: History) -> Text {
   text += " on {counted(history.revisions.size, "revision")},"
   text += " from {counted(sources.file_count, "file")}.\n"
   if sources.ignored_count > 0 {
-    text += "Ignored {counted(sources.ignored_count, "file")} not named *.csv.\n"
+    wanted = if sources.reads_xml { "in CSV or JUnit XML" } else { "named *.csv" }
+    text += "Ignored {counted(sources.ignored_count, "file")} not {wanted}.\n"
   }
 
   if sources.repeat_count > 0 {
