@@ -1,9 +1,11 @@
-// Compares the whole analysis, from CSV on, with a slow model that works on a flat list of rows.
-// The model is written from SPEC.md and NOTES.md, and calls none of the program's code.
+// Compares the whole analysis, from CSV or XML on, with a slow model that works on a flat list of
+// rows. The model is written from SPEC.md and NOTES.md, and calls none of the program's code.
 import random
 import ./collector { Collector }
 import ./evidence { Threshold, flaky_tests }
 import ./history { History, Outcome }
+import ./junit
+import ./layout { Layout }
 import ./ranking { Ranking }
 import ./recovery
 import ./report
@@ -339,17 +341,42 @@ fn modeled_report(lines: [Line]) -> List<Text> {
   modeled_reruns(lines) + modeled_groups(lines) + modeled_breakages(lines) + modeled_machines(lines)
 }
 
-fn read(lines: [Line]) -> History {
+fn csv_of(lines: [Line]) -> Text {
   var text = "revision,build,attempt,machine,test,outcome,duration,started\n"
   for line in lines {
     text += "r{line.run.revision},b{line.run.build},{line.run.attempt},m{line.run.machine},"
     text += "{line.test_name},{line.outcome.name},{line.seconds},{date(line.day)}T12:00:00Z\n"
   }
 
+  text
+}
+
+fn folder_of(run: Run) -> Text { "r{run.revision}/b{run.build}/{run.attempt}/m{run.machine}" }
+
+fn testcase_of(line: Line) -> Text {
+  child = match line.outcome {
+    :passed => ""
+    :failed => "<failure/>"
+    :skipped => "<skipped/>"
+  }
+
+  "<testcase name='{line.test_name}' time='{line.seconds}' timestamp='{date(line.day)}T12:00:00'>"
+    + "{child}</testcase>"
+}
+
+fn read_both(in_csv: [Line], in_xml: [Line]) -> History {
   var collector = Collector.new()
-  rows.read_into(edit collector, text)
+  rows.read_into(edit collector, csv_of(in_csv))
+  pattern = Layout.parse(`{revision}/{build}/{attempt}/{machine}`)
+  for folder, own in in_xml.group_by(line => folder_of(line.run)) {
+    text = "<testsuite>{own.map(line => testcase_of(line)).join("")}</testsuite>"
+    junit.read_into(edit collector, text, pattern.place_of("{folder}/r.xml"))
+  }
+
   collector.finish(strict)
 }
+
+fn read(lines: [Line]) -> History { read_both(lines, []) }
 
 fn real_charges(lines: [Line]) -> Map<Text, Int> {
   history = read(lines)
@@ -378,6 +405,21 @@ test "groups and charges match the model" (runs: List<DrawnRun>) {
 test "the order of the rows changes nothing" (runs: List<DrawnRun>) {
   lines = lines_of(runs)
   expect read(lines) == read(lines.reversed())
+}
+
+// Below its overview, a report depends only on the history.
+test "results are the same in CSV, XML or both" (runs: List<DrawnRun>, seed: u64) {
+  lines = lines_of(runs)
+  expect read_both([], lines) == read_both(lines, [])
+
+  var rng = random.new(seed), in_csv = List<Line>(), in_xml = List<Line>()
+  for line in lines {
+    drawn = rng.below(3)
+    if drawn != 0 { in_csv.push(line) }
+    if drawn != 1 { in_xml.push(line) }
+  }
+
+  expect read_both(in_csv, in_xml) == read_both(lines, [])
 }
 
 test "the whole report matches the model" (runs: List<DrawnRun>, calm_days: CalmDays) {
