@@ -1,7 +1,9 @@
 // Gathers results that arrive in any order, and arranges them as a History.
 import ./definitions { is_judged }
 import ./evidence { Threshold, judge }
-import ./history { Attempt, AttemptNumber, History, Micros, Outcome, Result, Revision, Run, TestId }
+import ./history {
+  Attempt, AttemptNumber, ExtraTry, History, Micros, Outcome, Result, Revision, Run, TestId,
+}
 
 // One result, with the names that say where it belongs.
 pub data Row {
@@ -13,6 +15,7 @@ pub data Row {
   outcome: Outcome,
   duration: Micros,
   started: Moment,
+  extra_tries: [Micros] = [],  // Each one's duration.
 }
 
 pub table Refusal | message: Str {
@@ -20,8 +23,14 @@ pub table Refusal | message: Str {
   too_long        | "the durations add up to more than can be counted"
 }
 
-// Each run's results, by machine.
-type Runs = Map<Text, Map<TestId, Result>>
+// One run's results. Few of them have extra tries, so those durations are kept apart, sorted.
+data Gathered {
+  results: Map<TestId, Result> = Map(),
+  extra_tries: Map<TestId, List<Micros>> = Map(),
+}
+
+// Each run, by machine.
+type Runs = Map<Text, Gathered>
 
 // Each attempt's runs, by build and attempt number.
 type Attempts = Map<(Text, AttemptNumber), Runs>
@@ -43,15 +52,21 @@ pub fn Collector.add(edit self, row: Row) {
 
   edit attempts = @revisions.get_or_insert(row.revision, Map())
   edit runs = attempts.get_or_insert((copy row.build, row.attempt), Map())
-  edit results = runs.get_or_insert(row.machine, Map())
-  if results.get(test_id) is some(known) {
-    if known != added { fail Refusal.conflict }
+  edit run = runs.get_or_insert(row.machine, Gathered {})
+  if run.results.get(test_id) is some(known) {
+    known_tries = run.extra_tries.get(test_id) else []
+    if known != added or known_tries != row.extra_tries.sorted() { fail Refusal.conflict }
     @repeat_count += 1
     return
   }
 
   @total_duration = @total_duration.checked_add(row.duration) else fail Refusal.too_long
-  results[test_id] = added
+  for duration in row.extra_tries {
+    @total_duration = @total_duration.checked_add(duration) else fail Refusal.too_long
+  }
+
+  run.results[test_id] = added
+  if not row.extra_tries.is_empty() { run.extra_tries[test_id] = row.extra_tries.sorted() }
   @result_count += 1
 }
 
@@ -89,12 +104,26 @@ fn sorted_attempts(attempts: Attempts, sorted_ids: [TestId]) -> List<Attempt> {
 }
 
 fn sorted_runs(runs: Runs, sorted_ids: [TestId]) -> List<Run> {
-  var sorted = runs.map((machine, by_test) => {
-    var results = by_test.map((test_id, found) => Result { ..found, test_id: sorted_ids[test_id] })
+  var sorted = runs.map((machine, run) => {
+    var results =
+      run.results.map((test_id, found) => Result { ..found, test_id: sorted_ids[test_id] })
     results.sort_by_int(found => found.test_id)
-    Run { machine, results }
+    Run { machine, results, extra_tries: sorted_extra_tries(run, sorted_ids) }
   })
 
   sorted.sort_by(run => run.machine[..])
+  sorted
+}
+
+fn sorted_extra_tries(run: Gathered, sorted_ids: [TestId]) -> List<ExtraTry> {
+  var sorted = List<ExtraTry>()
+  for test_id, durations in run.extra_tries {
+    started = run.results[test_id].started
+    for duration in durations {
+      sorted.push(Result { test_id: sorted_ids[test_id], outcome: :failed, duration, started })
+    }
+  }
+
+  sorted.sort_by_int(extra => extra.test_id)
   sorted
 }

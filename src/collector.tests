@@ -56,7 +56,27 @@ test "an exact repeat counts once, and a different result in the same run is ref
   expect collector.finish(usual).revisions[0].attempts.size == 2
 }
 
+test "an exact repeat has the same extra tries, in any order" {
+  plain = row("r", 1, "m", "a")
+  retried = Row { ..plain, extra_tries: [7, 3] }
+  expect collected([retried, Row { ..plain, extra_tries: [3, 7] }]) == collected([retried])
+  expect collected(each([plain, retried], [retried, plain])) fails :conflict
+  expect collected([retried, Row { ..plain, extra_tries: [7, 4] }]) fails :conflict
+  expect collected([retried, Row { ..plain, extra_tries: [7, 3, 3] }]) fails :conflict
+}
+
+test "extra tries stay with their tests, and aren't counted as results" {
+  var collector = Collector.new()
+  collector.add(Row { ..row("r", 1, "m", "b"), extra_tries: [1] })
+  collector.add(Row { ..row("r", 1, "m", "a"), extra_tries: [2, 2] })
+  expect collector.result_count == 2
+
+  run = collector.finish(usual).revisions[0].attempts[0].runs[0]
+  expect run.extra_tries.map(extra => (extra.test_id, extra.duration)) == [(0, 2), (0, 2), (1, 1)]
+}
+
 test "durations that can't be added up are refused" {
   endless = Row { ..row("r", 1, "m", "a"), duration: Int.max_value() }
   expect collected([endless, row("r", 1, "m", "b")]) fails :too_long
+  expect collected([Row { ..endless, extra_tries: [1] }]) fails :too_long
 }

@@ -12,8 +12,16 @@ pub type Outcome = passed | failed | skipped
 
 pub data Result { test_id: TestId, outcome: Outcome, duration: Micros, started: Moment }
 
+// A further try at a test inside its run. It says nothing of what the run failed.
+pub type ExtraTry = Result where it.outcome == :failed
+
 // What one machine did in one attempt. If it's set aside, its results say nothing of the tests.
-pub data Run { machine: Text, results: List<Result>, is_set_aside: Bool = false }
+pub data Run {
+  machine: Text,
+  results: List<Result>,
+  extra_tries: List<ExtraTry> = [],
+  is_set_aside: Bool = false,
+}
 
 // One try at a build. It has several runs if the tests were spread over several machines.
 pub data Attempt { build: Text, number: AttemptNumber, runs: List<Run> }

@@ -64,6 +64,7 @@ pub fn read_into(edit collector: Collector, text: Str, place: Place) {
         outcome: case.outcome,
         duration: case.duration,
         started: place.started else values.start_or_utc(timestamp.nearest()),
+        extra_tries: case.extra_tries,
       })
     }
   } catch e {
@@ -83,23 +84,27 @@ fn explain(refusal: Refusal) -> Str {
   }
 }
 
-data Case { test_name: Text, outcome: Outcome, duration: Micros }
+data Case { test_name: Text, outcome: Outcome, duration: Micros, extra_tries: List<Micros> }
 
 // Reads the testcase that the reader has just opened, up to its end.
 fn read_case(edit reader: xml.Reader) -> Case {
   test_name = full_name(reader)
   time: Text? = reader.attribute("time")
   depth = reader.depth()
-  var outcome = Outcome.passed
+  var outcome = Outcome.passed, own_times = List<Micros?>()
   while reader.next_child(depth) {
     match reader.local_name {
       "failure" | "error" => outcome = :failed
       "skipped" => if outcome != :failed { outcome = :skipped }
+      "flakyFailure" | "flakyError" | "rerunFailure" | "rerunError" => {
+        own_times.push(reader.attribute("time").map(own => values.duration(own, :failed)))
+      }
       else => {}
     }
   }
 
-  Case { test_name, outcome, duration: values.duration(time else "0", outcome) }
+  duration = values.duration(time else "0", outcome)
+  Case { test_name, outcome, duration, extra_tries: own_times.map(own => own else duration) }
 }
 
 fn full_name(reader: xml.Reader) -> Text {

@@ -72,12 +72,28 @@ test "a duration is the time, or 0 without one" {
   expect result_of("<testcase name='a' time=''><skipped/></testcase>").duration == 0
 }
 
+test "an extra try is a failure with the testcase's start, and its own time or the testcase's" {
+  tag = each("flakyFailure", "flakyError", "rerunFailure", "rerunError")
+  children = "<{tag}><system-out/></{tag}><{tag} time='2' timestamp='2026-11-02T09:00:00'/>"
+  run = runs_in(suite(["<testcase name='a' time='3'>{children}</testcase>"]))[0]
+  own = Result { test_id: 0, outcome: :passed, duration: 3_000_000, started: Moment.epoch() }
+  failure = Result { ..own, outcome: :failed }
+  expect run.results == [own]
+  expect run.extra_tries == [Result { ..failure, duration: 2_000_000 }, failure]
+}
+
+test "an extra try's time has to be good, even in a skipped testcase" {
+  time = each("", "-1")
+  expect complaint(suite(["<testcase name='a'><skipped/><rerunError time='{time}'/></testcase>"]))
+    == "2: expected a duration in seconds, but found \"{time}\""
+}
+
 const nested = """
   <testsuites hostname='outer' timestamp='1970-01-01T01:00:00'>
     <testsuite hostname='inner'>
       <testsuite timestamp='1970-01-01T03:00:00+01:00'><testcase name='a'/></testsuite>
       <testcase name='b' hostname='own' timestamp='1970-01-01T03:00:00Z'/>
-      <testcase name='c'/>
+      <testcase name='c' time='1'><failure/><rerunFailure time='2'/></testcase>
     </testsuite>
     <testsuite hostname='' timestamp='never'/>
     <testcase name='d'/>
