@@ -16,7 +16,7 @@ pub spec fn failed_nearly_everything(run: Run, threshold: Threshold) -> Bool {
 // Whether a test failed in the attempt just before this one, in a run that wasn't set aside.
 pub spec fn failed_just_before(attempt: Attempt, test_id: TestId, revision: Revision) -> Bool {
   any before in revision.attempts {
-    is_retried_by(before, attempt) and attempt_shows(before, test_id, :failed)
+    is_retried_by(before, attempt) and kept_run_failed(before, test_id)
   }
 }
 
@@ -40,13 +40,25 @@ pub spec fn is_attempt_judged(attempt: Attempt, revision: Revision, threshold: T
   }
 }
 
+// This is about own outcomes only.
 pub spec fn run_has(run: Run, test_id: TestId, outcome: Outcome) -> Bool {
   any found in run.results { found.test_id == test_id and found.outcome == outcome }
 }
 
+pub spec fn kept_run_failed(attempt: Attempt, test_id: TestId) -> Bool {
+  any run in attempt.runs { not run.is_set_aside and run_has(run, test_id, :failed) }
+}
+
+// Each extra try counts as one more run in which its test failed.
+pub spec fn tries_in(run: Run) -> [Result] { run.results + run.extra_tries }
+
+pub spec fn run_shows(run: Run, test_id: TestId, outcome: Outcome) -> Bool {
+  any found in tries_in(run) { found.test_id == test_id and found.outcome == outcome }
+}
+
 // This, and all that follows from it, leaves out the runs that are set aside.
 pub spec fn attempt_shows(attempt: Attempt, test_id: TestId, outcome: Outcome) -> Bool {
-  any run in attempt.runs { not run.is_set_aside and run_has(run, test_id, outcome) }
+  any run in attempt.runs { not run.is_set_aside and run_shows(run, test_id, outcome) }
 }
 
 pub spec fn revision_shows(revision: Revision, test_id: TestId, outcome: Outcome) -> Bool {
@@ -149,7 +161,7 @@ pub spec fn Retry.could_be_saved_by(self, tests: [TestId]) -> Bool {
 }
 
 pub spec fn kept_results(runs: [Run]) -> [Result] {
-  runs.flat_map(run => if run.is_set_aside { [] } else { run.results })
+  runs.flat_map(run => if run.is_set_aside { [] } else { tries_in(run) })
 }
 
 pub spec fn kept_results_in(attempts: [Attempt]) -> [Result] {
@@ -226,7 +238,7 @@ pub spec fn revision_shows_at(
 ) -> Bool {
   any attempt in revision.attempts {
     any run in attempt.runs {
-      not run.is_set_aside and any found in run.results {
+      not run.is_set_aside and any found in tries_in(run) {
         found.test_id == test_id and found.outcome == outcome and found.started == started
       }
     }

@@ -3,7 +3,7 @@ part proofs/evidence
 
 import ./definitions {
   attempt_shows, failed_just_before, failed_nearly_everything, is_attempt_judged, is_flaky,
-  is_flaky_on, is_judged, revision_shows, run_has,
+  is_flaky_on, is_judged, revision_shows,
 }
 import ./history { Attempt, History, Outcome, Result, Revision, Run, TestId, attempt_before }
 
@@ -32,7 +32,8 @@ pub fn judge(edit revision: Revision, threshold: Threshold) {
   }
 }
 
-// Returns the tests that failed in the attempt just before, outside the runs set aside.
+// Returns the tests whose own outcome was a failure in the attempt just before, outside the runs
+// set aside.
 fn failures_before(revision: Revision, at: Size) -> Set<TestId> {
   require at < revision.attempts.size
   claim every test_id: TestId {
@@ -40,7 +41,11 @@ fn failures_before(revision: Revision, at: Size) -> Set<TestId> {
   }
 
   var failures = Set<TestId>()
-  if attempt_before(revision, at) is some(before) { add_attempt(edit failures, :failed, before) }
+  before = attempt_before(revision, at) else return failures
+  for run in before.runs {
+    if not run.is_set_aside { add_tests(edit failures, :failed, run.results) }
+  }
+
   failures
 }
 
@@ -74,7 +79,9 @@ spec fn has_same_results(revision: Revision, other: Revision) -> Bool {
 
 spec fn are_same_runs(runs: [Run], others: [Run]) -> Bool {
   runs.size == others.size and every at, run in runs {
-    run.machine == others[at].machine and run.results == others[at].results
+    run.machine == others[at].machine
+      and run.results == others[at].results
+      and run.extra_tries == others[at].extra_tries
   }
 }
 
@@ -87,7 +94,7 @@ fn Threshold.is_met_by(self, run: Run) -> Bool {
   failures * (100 - @percent) >= passes * @percent
 }
 
-// What a test did on one revision, outside the runs set aside.
+// What a test did on one revision, outside the runs set aside. An extra try is a failure.
 pub type Verdict =
   | flaky     // passed and failed
   | broken    // only failed
@@ -151,16 +158,20 @@ fn add_attempt(edit tests: Set<TestId>, outcome: Outcome, attempt: Attempt) {
   }
 
   for run in attempt.runs {
-    if not run.is_set_aside { add_run(edit tests, outcome, run) }
+    if run.is_set_aside { continue }
+    add_tests(edit tests, outcome, run.results)
+    add_tests(edit tests, outcome, run.extra_tries)
   }
 }
 
-pub fn add_run(edit tests: Set<TestId>, outcome: Outcome, run: Run) {
+pub fn add_tests(edit tests: Set<TestId>, outcome: Outcome, results: [Result]) {
   claim every test_id: TestId {
-    tests.has(test_id) == ((old tests).has(test_id) or run_has(run, test_id, outcome))
+    tests.has(test_id)
+      == ((old tests).has(test_id)
+        or any found in results { found.test_id == test_id and found.outcome == outcome })
   }
 
-  for found in run.results {
+  for found in results {
     if found.outcome == outcome { tests.add(found.test_id) }
   }
 }

@@ -73,3 +73,16 @@ test "each verdict" {
   expect [0, 1, 2, 3].map(test_id => evidence.verdict(TestId(test_id)))
     == [Verdict.flaky, :broken, :passing, :untested]
 }
+
+test "an extra try is a failure, outside the runs set aside" {
+  expect flaky_names(["r 1 m P+F+-+P"]) == "a"
+  expect flaky_names(["r 1 m -+", "r 2 m P"]) == "a"
+  expect flaky_names(["r 1 bad F+FFFFFFFFP+", "r 2 m PPPPPPPPPP"]) == ""
+}
+
+test "extra tries count toward neither threshold, and neither make nor spoil a retry of failures" {
+  expect not is_set_aside(each("F+F+F+F+", "P+P+P+P+P+", "F+++FFFFFFFP+"))
+  expect is_set_aside("FFFFFFFFFP+++")
+  expect machines_set_aside(["r 1 m FFFFP+", "r 2 n FFFFF"]) == "n"
+  expect machines_set_aside(["r 1 m FFFFFP", "r 2 n FFFFF-+"]) == ""
+}

@@ -30,6 +30,10 @@ test "failing on two machines in one attempt counts once" {
   expect groups_in(["r 1 m FF", "r 1 n FP", "r 2 m PP"]) == "ab"
 }
 
+test "extra tries tie tests together, and count once in an attempt" {
+  expect groups_in(["r 1 m P+++FP", "r 2 m PPP+"]) == "ab c"
+}
+
 test "breakages and runs set aside tie no tests together" {
   apart = ["r 1 m FP", "r 2 m PF"]
   expect groups_in(apart + ["s 1 m FF", "s 2 m FF", "s 3 m FF"]) == "a b"

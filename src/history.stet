@@ -23,6 +23,13 @@ pub data Run {
   is_set_aside: Bool = false,
 }
 
+// Every time that a test failed in this run, whether as its own outcome or in an extra try.
+pub fn Run.failed_tries(self) -> List<Result> {
+  var failed = @results.filter(found => found.outcome == :failed)
+  failed.extend(@extra_tries)
+  failed
+}
+
 // One try at a build. It has several runs if the tests were spread over several machines.
 pub data Attempt { build: Text, number: AttemptNumber, runs: List<Run> }
 

@@ -127,7 +127,7 @@ fn expect_report(runs: [Str], expected: Str, options: Str = "") {
   var text = "revision,build,attempt,machine,test,outcome,duration,started\n"
   for run in runs {
     words = run.words().list()
-    for (name, outcome) in sketches.outcomes_of(words[5]) {
+    for (name, outcome, _) in sketches.outcomes_of(words[5]) {
       text += "{words[..4].join(",")},{name},{outcome.name},60,2026-11-{words[4]}:00Z\n"
     }
   }

@@ -40,7 +40,16 @@ data Run {
   days: [Day; 4],
 }
 
-data Line { run: Run, is_kept: Bool, test_name: Text, outcome: Outcome, seconds: Int, day: Day }
+// An extra try is a line of its own, which failed.
+data Line {
+  run: Run,
+  is_kept: Bool,
+  test_name: Text,
+  outcome: Outcome,
+  seconds: Int,
+  day: Day,
+  is_extra: Bool = false,
+}
 
 // Three failures out of four set a run aside, and two out of two don't.
 const strict = Threshold { percent: 75, failures: 3 }
@@ -105,6 +114,24 @@ fn lines_of(drawn_runs: [DrawnRun], calm_days: [CalmDay] = []) -> List<Line> {
   lines
 }
 
+// Gives some of the results extra tries, whatever their outcomes.
+fn with_extra_tries(lines: [Line], edit rng: random.Rng) -> List<Line> {
+  var all = copy lines
+  rarity = 2 + rng.below(12)
+  for line in lines {
+    while rng.below(rarity) == 0 {
+      seconds = if rng.below(2) == 0 { line.seconds } else { 12 * rng.below(9) }
+      all.push(Line { ..line, outcome: :failed, seconds, is_extra: true })
+    }
+  }
+
+  all
+}
+
+fn is_own_failure(line: Line) -> Bool { line.outcome == :failed and not line.is_extra }
+
+fn is_in_later_attempt(line: Line) -> Bool { line.run.attempt > 1 and not line.is_extra }
+
 fn is_set_aside(run: Run, runs: [Run]) -> Bool {
   if run.outcomes.count(outcome => outcome == :failed) < 3 { return false }
   kept_before = runs.filter(other => {
@@ -156,6 +183,15 @@ fn group_name(flakes: [Line], name: Str) -> Text {
   members.sorted().join("+")
 }
 
+fn is_at_fault(lines: [Line], run: Run) -> Bool {
+  lines.any(line => {
+    is_same_run(line.run, run)
+      and is_own_failure(line)
+      and shows(lines, line, :passed)
+      and not shows(lines, line, :failed)
+  })
+}
+
 // Returns who pays for the time of one line of a rerun.
 fn payers(lines: [Line], rerun: Run) -> List<Text> {
   before = lines.filter(line => {
@@ -163,7 +199,7 @@ fn payers(lines: [Line], rerun: Run) -> List<Text> {
       and (line.run.revision, line.run.build) == (rerun.revision, rerun.build)
   })
 
-  failures = before.filter(line => line.outcome == :failed)
+  failures = before.filter(is_own_failure)
   kinds = failures.map(line => (shows(lines, line, :passed), shows(lines, line, :failed)))
   if kinds.is_empty() { return ["unexplained"] }
   if kinds.has((false, true)) { return ["breakage"] }
@@ -177,7 +213,7 @@ fn modeled_charges(lines: [Line]) -> Map<Text, Int> {
   var charges = Map<Text, Int>()
   flakes = flakes_of(lines)
   for flake in flakes { charges[group_name(flakes, flake.test_name)] = 0 }
-  for line in lines.filter(line => line.run.attempt > 1) {
+  for line in lines.filter(is_in_later_attempt) {
     names = payers(lines, line.run)
     for name in names {
       charges.get_or_insert(name, 0) += line.seconds * 1_000_000 / names.size
@@ -204,7 +240,7 @@ fn latest(lines: [Line]) -> Line {
 // Returns who pays for each rerun.
 fn payers_by_rerun(lines: [Line]) -> List<List<Text>> {
   var reruns = List<Run>()
-  for line in lines.filter(line => line.run.attempt > 1) {
+  for line in lines.filter(is_in_later_attempt) {
     if not reruns.any(rerun => is_same_attempt(rerun, line.run)) { reruns.push(line.run) }
   }
 
@@ -233,7 +269,7 @@ fn modeled_reruns(lines: [Line]) -> List<Text> {
     section.push("{title} {reruns.count(names => names[0] == cause)} {minutes(time)}")
   }
 
-  seconds = lines.filter(line => line.run.attempt > 1).sum(line => line.seconds)
+  seconds = lines.filter(is_in_later_attempt).sum(line => line.seconds)
   section + ["Total {reruns.size} {minutes(seconds * 1_000_000)}"]
 }
 
@@ -313,13 +349,9 @@ fn modeled_machines(lines: [Line]) -> List<Text> {
     .filter_map(own => own.min_by(line => line.day))
   if firsts.is_empty() { return ["No runs were set aside."] }
 
-  victims = aside.filter(line => {
-    line.outcome == :failed and shows(lines, line, :passed) and not shows(lines, line, :failed)
-  })
-
   var machines = List<(Int, Int, Text)>()
   for machine, own in firsts.group_by(line => line.run.machine) {
-    at_fault = own.count(first => victims.any(victim => is_same_run(victim.run, first.run)))
+    at_fault = own.count(first => is_at_fault(lines, first.run))
     last = latest(own)
     machines.push(
       (
@@ -353,15 +385,23 @@ fn csv_of(lines: [Line]) -> Text {
 
 fn folder_of(run: Run) -> Text { "r{run.revision}/b{run.build}/{run.attempt}/m{run.machine}" }
 
-fn testcase_of(line: Line) -> Text {
+fn testcase_of(line: Line, extra_tries: [Line]) -> Text {
   child = match line.outcome {
     :passed => ""
     :failed => "<failure/>"
     :skipped => "<skipped/>"
   }
 
+  tries = extra_tries.filter(extra => extra.test_name == line.test_name).map(extra => {
+    if extra.seconds == line.seconds {
+      "<flakyFailure/>"
+    } else {
+      "<rerunError time='{extra.seconds}'/>"
+    }
+  })
+
   "<testcase name='{line.test_name}' time='{line.seconds}' timestamp='{date(line.day)}T12:00:00'>"
-    + "{child}</testcase>"
+    + "{child}{tries.join("")}</testcase>"
 }
 
 fn read_both(in_csv: [Line], in_xml: [Line]) -> History {
@@ -369,14 +409,19 @@ fn read_both(in_csv: [Line], in_xml: [Line]) -> History {
   rows.read_into(edit collector, csv_of(in_csv))
   pattern = Layout.parse(`{revision}/{build}/{attempt}/{machine}`)
   for folder, own in in_xml.group_by(line => folder_of(line.run)) {
-    text = "<testsuite>{own.map(line => testcase_of(line)).join("")}</testsuite>"
+    extra_tries = own.filter(line => line.is_extra)
+    cases = own.filter(line => not line.is_extra).map(line => testcase_of(line, extra_tries))
+    text = "<testsuite>{cases.join("")}</testsuite>"
     junit.read_into(edit collector, text, pattern.place_of("{folder}/r.xml"))
   }
 
   collector.finish(strict)
 }
 
-fn read(lines: [Line]) -> History { read_both(lines, []) }
+// Only XML can hold extra tries.
+fn read(lines: [Line]) -> History {
+  if lines.any(line => line.is_extra) { read_both([], lines) } else { read_both(lines, []) }
+}
 
 fn real_charges(lines: [Line]) -> Map<Text, Int> {
   history = read(lines)
@@ -428,8 +473,8 @@ test "the whole report matches the model" (runs: List<DrawnRun>, calm_days: Calm
 }
 
 // Drawn lists are mostly too short for several machines to fail, or for a group to half recover.
-test "the whole report matches the model on busy results" (seed: u64) {
-  var rng = random.new(seed), runs = List<DrawnRun>(), calm_days = List<CalmDay>()
+fn busy_lines(edit rng: random.Rng) -> List<Line> {
+  var runs = List<DrawnRun>(), calm_days = List<CalmDay>()
   weighted: [Outcome?; 6] = [:passed, :passed, :failed, :failed, :skipped, none]
   for _ in 0..4 + rng.below(20) {
     var outcomes: [Outcome?; 4] = [none; 4], days: [Day; 4] = [1; 4]
@@ -451,13 +496,18 @@ test "the whole report matches the model on busy results" (seed: u64) {
     calm_days.push(CalmDay { day: 1 + rng.below(9), run_count: 15 + rng.below(16), is_skipped })
   }
 
-  lines = lines_of(runs, calm_days)
+  lines_of(runs, calm_days)
+}
+
+test "the whole report matches the model on busy results" (seed: u64) {
+  var rng = random.new(seed)
+  lines = busy_lines(edit rng)
   expect real_report(lines) == modeled_report(lines)
 }
 
 // Other drawn runs hardly ever fail just what the attempt before them did.
-test "the whole report matches the model when failed tests are retried" (seed: u64) {
-  var rng = random.new(seed), runs = List<DrawnRun>()
+fn retried_lines(edit rng: random.Rng) -> List<Line> {
+  var runs = List<DrawnRun>()
   for build in 0..=1 {
     var outcomes: [Outcome?; 4] = [:failed; 4]
     for attempt in 1..=3 {
@@ -487,8 +537,28 @@ test "the whole report matches the model when failed tests are retried" (seed: u
     }
   }
 
-  lines = lines_of(runs)
+  lines_of(runs)
+}
+
+test "the whole report matches the model when failed tests are retried" (seed: u64) {
+  var rng = random.new(seed)
+  lines = retried_lines(edit rng)
   expect real_report(lines) == modeled_report(lines)
+}
+
+fn runs_set_aside(history: History) -> List<Bool> {
+  attempts = history.revisions.flat_map(revision => revision.attempts)
+  attempts.flat_map(attempt => attempt.runs.map(run => run.is_set_aside))
+}
+
+test "with extra tries, the report matches the model and sets the same runs aside" (seed: u64) {
+  var rng = random.new(seed)
+  for plain in [busy_lines(edit rng), retried_lines(edit rng)] {
+    lines = with_extra_tries(plain, edit rng)
+    expect real_report(lines) == modeled_report(lines)
+    expect runs_set_aside(read(lines)) == runs_set_aside(read(plain))
+    expect read(lines) == read(lines.reversed())
+  }
 }
 
 // Every test gets one more pass, in a build of its own, which changes no other run's standing.

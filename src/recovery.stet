@@ -13,7 +13,8 @@ const min_passes = 20
 // changed does that by luck about one time in twenty.
 const quiet_factor = 3
 
-// One result of a test, outside the runs set aside. `revision` is a position in the history.
+// One result or extra try of a test, outside the runs set aside. `revision` is a position in the
+// history.
 pub data Sighting { outcome: Outcome, started: Moment, revision: Size, is_flake: Bool }
 
 pub data TrackRecord {
@@ -134,7 +135,9 @@ fn add_runs(edit sightings: Sightings, runs: [Run], at: Size, evidence: Evidence
   for done, run in runs {
     invariant gained(old sightings, sightings, kept_results(runs[..done]), at, evidence)
 
-    if not run.is_set_aside { add_results(edit sightings, run.results, at, evidence) }
+    if run.is_set_aside { continue }
+    add_results(edit sightings, run.results, at, evidence)
+    add_results(edit sightings, run.extra_tries, at, evidence)
   }
 }
 

@@ -115,3 +115,11 @@ test "a pass that shows a breakage to be a flake changes the rate, but not the s
   expect (before.passes_since, before.passes_needed()) == (25, 30)
   expect (after.passes_since, after.passes_needed()) == (25, 20)
 }
+
+test "an extra try is one more run that failed, and ends a streak behind a green build" {
+  past = flake + runs(30, "a", "PP")
+  record = record_in(past + ["s 1 m P++", "s 2 m P", "t 1 m P"])
+  expect (record.flake_count, record.run_count, record.passes_since) == (3, 35, 1)
+  expect has_recovered(past) and not has_recovered(past + ["s 1 m PP+"])
+  expect has_recovered(past + ["s 1 bad F+F+FFF"])
+}

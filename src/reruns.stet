@@ -3,7 +3,7 @@ import ./definitions {
   Retry, retries_among, retries_in, failed_in, is_flaky_on, is_retried_by, rerun_time,
   rerun_time_of, rerun_time_on, revision_shows, run_has, run_time,
 }
-import ./evidence { Evidence, add_run }
+import ./evidence { Evidence, add_tests }
 import ./history { Attempt, History, Micros, Revision, TestId, attempt_before }
 
 pub type OtherCause =
@@ -133,6 +133,6 @@ fn failed_tests(attempt: Attempt) -> Set<TestId> {
   claim every test_id: TestId { result.has(test_id) == failed_in(attempt, test_id) }
 
   var failed = Set<TestId>()
-  for run in attempt.runs { add_run(edit failed, :failed, run) }
+  for run in attempt.runs { add_tests(edit failed, :failed, run.results) }
   failed
 }

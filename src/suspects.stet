@@ -46,8 +46,8 @@ fn breakage_times(revision: Revision) -> Map<TestId, List<Moment>> {
   for attempt in revision.attempts {
     for run in attempt.runs {
       if run.is_set_aside { continue }
-      for found in run.results {
-        if found.outcome == :failed and evidence.verdict(found.test_id) == :broken {
+      for found in run.failed_tries() {
+        if evidence.verdict(found.test_id) == :broken {
           times.get_or_insert(found.test_id, []).push(found.started)
         }
       }

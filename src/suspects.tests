@@ -36,3 +36,19 @@ test "a breakage is dated by its latest failure, whichever attempt that's in" {
   history = sketch(["r 1 m F", "r 3 m F", "r 2 m F"])
   expect broken_tests(history)[0].last == occasion(2, 0)
 }
+
+test "a broken test has failed again if it had an extra try" {
+  expect broken_tests(sketch(["r 1 m F+F-+"])).map(broken => broken.repeated_count) == [1, 0, 0]
+}
+
+fn is_at_fault(lines: [Str]) -> Bool { suspect_machines(sketch(lines))[0].at_fault_count == 1 }
+
+test "only own outcomes say what a machine failed" {
+  expect is_at_fault(["r 1 bad F+FFFF-+", "r 2 m P....."])
+  expect not is_at_fault(["r 1 bad FFFFF-+", "r 2 m .....P"])
+}
+
+// NOTES.md asks the owner about this.
+test "a test that needed an extra try elsewhere doesn't show that a machine was at fault" {
+  expect not is_at_fault(["r 1 bad FFFFF", "r 2 m P+"])
+}

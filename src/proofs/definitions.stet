@@ -39,10 +39,11 @@ proof fn failure_has_a_time(revision: Revision, test_id: TestId) {
   }
 
   attempt = revision.attempts.first_where(each => attempt_shows(each, test_id, :failed)) else return
-  run = attempt.runs.first_where(each => not each.is_set_aside and run_has(each, test_id, :failed))
+  run = attempt.runs.first_where(
+    each => not each.is_set_aside and run_shows(each, test_id, :failed)
+  ) else return
+  found = tries_in(run).first_where(each => each.test_id == test_id and each.outcome == :failed)
     else return
-  found =
-    run.results.first_where(each => each.test_id == test_id and each.outcome == :failed) else return
   prove revision_shows_at(revision, test_id, :failed, found.started)
 }
 
@@ -96,7 +97,7 @@ proof fn one_revision(
 
 proof fn kept_in_attempts(attempts: [Attempt], f: fn(Result) -> Bool) {
   claim kept_results_in(attempts).any(f) == any attempt in attempts {
-    any run in attempt.runs { not run.is_set_aside and run.results.any(f) }
+    any run in attempt.runs { not run.is_set_aside and tries_in(run).any(f) }
   }
 
   if attempts.last() is some(last) {
@@ -106,7 +107,8 @@ proof fn kept_in_attempts(attempts: [Attempt], f: fn(Result) -> Bool) {
 }
 
 proof fn kept_in_runs(runs: [Run], f: fn(Result) -> Bool) {
-  claim kept_results(runs).any(f) == any run in runs { not run.is_set_aside and run.results.any(f) }
+  claim kept_results(runs).any(f)
+    == any run in runs { not run.is_set_aside and tries_in(run).any(f) }
 
   if runs.size > 0 { kept_in_runs(runs[..runs.size - 1], f) }
 }
