@@ -78,14 +78,29 @@ pub spec fn failed_in(attempt: Attempt, test_id: TestId) -> Bool {
   any run in attempt.runs { run_has(run, test_id, :failed) }
 }
 
+// Whether a test that this run failed only passed in the runs that were kept on its revision.
+pub spec fn is_at_fault_for(run: Run, revision: Revision) -> Bool {
+  any test_id: TestId {
+    run_has(run, test_id, :failed)
+      and revision_shows(revision, test_id, :passed)
+      and not revision_shows(revision, test_id, :failed)
+  }
+}
+
+// Its extra tries are no part of this.
 pub spec fn run_time(run: Run) -> Int { run.results.sum(found => found.duration) }
 
 pub spec fn rerun_time_of(attempt: Attempt) -> Int {
   if attempt.number == 1 { 0 } else { attempt.runs.sum(run => run_time(run)) }
 }
 
+pub spec fn extra_time_of(attempt: Attempt) -> Int {
+  attempt.runs.sum(run => run.extra_tries.sum(extra => extra.duration))
+}
+
 pub spec fn rerun_time_on(revision: Revision) -> Int {
   revision.attempts.sum(attempt => rerun_time_of(attempt))
+    + revision.attempts.sum(attempt => extra_time_of(attempt))
 }
 
 pub spec fn rerun_time(history: History) -> Int {
@@ -97,22 +112,48 @@ pub spec fn is_retried_by(before: Attempt, rerun: Attempt) -> Bool {
   before.build == rerun.build and before.number + 1 == rerun.number
 }
 
-// A rerun, where it stands in the history.
-pub spec data Retry { revision: Revision, attempt: Attempt }
+pub spec type Retried = later_attempt(Attempt) | extra_try(Result, Run)
 
-pub spec fn retries_among(attempts: [Attempt], revision: Revision) -> [Retry] {
-  attempts.filter(attempt => attempt.number > 1).map(attempt => Retry { revision, attempt })
+// A rerun, where it stands in the history.
+pub spec data Retry { revision: Revision, what: Retried }
+
+pub spec fn later_attempts_among(attempts: [Attempt], revision: Revision) -> [Retry] {
+  attempts
+    .filter(attempt => attempt.number > 1)
+    .map(attempt => Retry { revision, what: :later_attempt(attempt) })
+}
+
+pub spec fn extra_tries_of(run: Run, revision: Revision) -> [Retry] {
+  run.extra_tries.map(extra => Retry { revision, what: :extra_try(extra, run) })
+}
+
+pub spec fn extra_tries_in(attempt: Attempt, revision: Revision) -> [Retry] {
+  attempt.runs.flat_map(run => extra_tries_of(run, revision))
+}
+
+pub spec fn retries_on(revision: Revision) -> [Retry] {
+  later_attempts_among(revision.attempts, revision)
+    + revision.attempts.flat_map(attempt => extra_tries_in(attempt, revision))
 }
 
 pub spec fn retries_in(revisions: [Revision]) -> [Retry] {
-  revisions.flat_map(revision => retries_among(revision.attempts, revision))
+  revisions.flat_map(revision => retries_on(revision))
 }
 
-pub spec fn Retry.time(self) -> Int { @attempt.runs.sum(run => run_time(run)) }
+pub spec fn Retry.time(self) -> Int {
+  match @what {
+    :later_attempt(attempt) => attempt.runs.sum(run => run_time(run))
+    :extra_try(extra, _) => extra.duration
+  }
+}
 
+// An extra try is owed to its own test alone, whatever else failed.
 pub spec fn Retry.follows_failure_of(self, test_id: TestId) -> Bool {
-  any before in @revision.attempts {
-    is_retried_by(before, @attempt) and failed_in(before, test_id)
+  match @what {
+    :later_attempt(attempt) => any before in @revision.attempts {
+      is_retried_by(before, attempt) and failed_in(before, test_id)
+    }
+    :extra_try(extra, _) => extra.test_id == test_id
   }
 }
 
@@ -126,13 +167,24 @@ pub spec fn Retry.follows(self, has_passed: Bool, has_failed: Bool) -> Bool {
 }
 
 pub spec fn Retry.follows_run_set_aside(self) -> Bool {
-  any before in @revision.attempts {
-    is_retried_by(before, @attempt) and any run in before.runs { run.is_set_aside }
+  match @what {
+    :later_attempt(attempt) => any before in @revision.attempts {
+      is_retried_by(before, attempt) and any run in before.runs { run.is_set_aside }
+    }
+    :extra_try(_, run) => run.is_set_aside
   }
 }
 
 // This is none if flaky tests alone caused the rerun.
 pub spec fn Retry.other_cause(self) -> OtherCause? {
+  if @what is :extra_try(extra, run) {
+    if run.is_set_aside {
+      return if is_at_fault_for(run, @revision) { :machine } else { :unclear }
+    }
+
+    return if is_flaky_on(@revision, extra.test_id) { none } else { :breakage }
+  }
+
   if @follows(has_passed: false, has_failed: true) { return :breakage }
   if @follows(has_passed: true, has_failed: false) { return :machine }
   if @follows(has_passed: false, has_failed: false) { return :unclear }
@@ -151,7 +203,8 @@ pub spec fn Retry.share_for(self, tests: [TestId], groups: [List<TestId>]) -> In
 }
 
 // Whether mending these tests could have helped to save a rerun: one of them failed in the attempt
-// before, no run was set aside there, and nothing failed there but flaky tests.
+// before, no run was set aside there, and nothing failed there but flaky tests. An extra try has
+// to be in a kept run, and of one of these tests that's flaky on that revision.
 pub spec fn Retry.could_be_saved_by(self, tests: [TestId]) -> Bool {
   (any test_id in tests { @follows_failure_of(test_id) })
     and not @follows_run_set_aside()

@@ -2,8 +2,8 @@
 part proofs/evidence
 
 import ./definitions {
-  attempt_shows, failed_just_before, failed_nearly_everything, is_attempt_judged, is_flaky,
-  is_flaky_on, is_judged, revision_shows,
+  attempt_shows, failed_just_before, failed_nearly_everything, is_at_fault_for, is_attempt_judged,
+  is_flaky, is_flaky_on, is_judged, revision_shows,
 }
 import ./history { Attempt, History, Outcome, Result, Revision, Run, TestId, attempt_before }
 
@@ -133,6 +133,15 @@ pub fn Evidence.verdict(self, test_id: TestId) -> Verdict {
 // A flake is a failure of a test that also passed on this revision.
 pub fn Evidence.is_flake(self, found: Result) -> Bool {
   found.outcome == :failed and @verdict(found.test_id) == :flaky
+}
+
+// Whether a run that's set aside failed a test that otherwise only passed.
+pub fn Evidence.is_machine_at_fault(self, run: Run) -> Bool {
+  claim every revision: Revision {
+    if @is_of(revision) { result == is_at_fault_for(run, revision) }
+  }
+
+  run.results.any(found => found.outcome == :failed and @verdict(found.test_id) == :passing)
 }
 
 table verdict_for(has_passed: Bool, has_failed: Bool) -> Verdict {

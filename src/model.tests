@@ -192,7 +192,7 @@ fn is_at_fault(lines: [Line], run: Run) -> Bool {
   })
 }
 
-// Returns who pays for the time of one line of a rerun.
+// Returns who pays for the time of one line of a later attempt.
 fn payers(lines: [Line], rerun: Run) -> List<Text> {
   before = lines.filter(line => {
     line.run.attempt + 1 == rerun.attempt
@@ -209,6 +209,18 @@ fn payers(lines: [Line], rerun: Run) -> List<Text> {
   Set.of(failures.map(line => group_name(flakes_of(lines), line.test_name))).keys()
 }
 
+fn payer_for_extra_try(lines: [Line], extra: Line) -> Text {
+  if not extra.is_kept {
+    return if is_at_fault(lines, extra.run) { "machine" } else { "unclear" }
+  }
+
+  if shows(lines, extra, :passed) {
+    group_name(flakes_of(lines), extra.test_name)
+  } else {
+    "breakage"
+  }
+}
+
 fn modeled_charges(lines: [Line]) -> Map<Text, Int> {
   var charges = Map<Text, Int>()
   flakes = flakes_of(lines)
@@ -218,6 +230,10 @@ fn modeled_charges(lines: [Line]) -> Map<Text, Int> {
     for name in names {
       charges.get_or_insert(name, 0) += line.seconds * 1_000_000 / names.size
     }
+  }
+
+  for extra in lines.filter(line => line.is_extra) {
+    charges.get_or_insert(payer_for_extra_try(lines, extra), 0) += extra.seconds * 1_000_000
   }
 
   charges
@@ -244,7 +260,9 @@ fn payers_by_rerun(lines: [Line]) -> List<List<Text>> {
     if not reruns.any(rerun => is_same_attempt(rerun, line.run)) { reruns.push(line.run) }
   }
 
-  reruns.map(rerun => payers(lines, rerun))
+  var all = reruns.map(rerun => payers(lines, rerun))
+  for extra in lines.filter(line => line.is_extra) { all.push([payer_for_extra_try(lines, extra)]) }
+  all
 }
 
 const other_titles = [
@@ -269,7 +287,8 @@ fn modeled_reruns(lines: [Line]) -> List<Text> {
     section.push("{title} {reruns.count(names => names[0] == cause)} {minutes(time)}")
   }
 
-  seconds = lines.filter(is_in_later_attempt).sum(line => line.seconds)
+  seconds =
+    lines.filter(line => line.is_extra or is_in_later_attempt(line)).sum(line => line.seconds)
   section + ["Total {reruns.size} {minutes(seconds * 1_000_000)}"]
 }
 

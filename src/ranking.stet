@@ -22,7 +22,7 @@ pub fn Ranking.of(history: History) -> Ranking {
   claim are_disjoint(result.groups.map(group => group.tests))
   claim every group in result.groups { is_well_formed(group.tests) }
 
-  // The charges add up to the time that the reruns took.
+  // The charges add up to the time that the later attempts and the extra tries took.
   claim result.groups.sum(group => group.cost.time)
       + result.other_costs.values().sum(cost => cost.time)
     == rerun_time(history)

@@ -1,10 +1,11 @@
-// Finds each rerun, and what made the attempt before it fail.
+// Finds each rerun, which is a later attempt or an extra try, and what caused it.
 import ./definitions {
-  Retry, retries_among, retries_in, failed_in, is_flaky_on, is_retried_by, rerun_time,
-  rerun_time_of, rerun_time_on, revision_shows, run_has, run_time,
+  Retry, extra_time_of, extra_tries_in, extra_tries_of, failed_in, is_flaky_on, is_retried_by,
+  later_attempts_among, rerun_time, rerun_time_of, rerun_time_on, retries_in, retries_on,
+  revision_shows, run_has, run_time,
 }
 import ./evidence { Evidence, add_tests }
-import ./history { Attempt, History, Micros, Revision, TestId, attempt_before }
+import ./history { Attempt, History, Micros, Revision, Run, TestId, attempt_before }
 
 pub type OtherCause =
   | breakage  // A test failed, and never passed on this revision.
@@ -45,12 +46,55 @@ pub fn find(history: History) -> List<Rerun> {
 
 fn find_on(revision: Revision) -> List<Rerun> {
   claim result.sum(rerun => rerun.duration) == rerun_time_on(revision)
-  claim describe(result, retries_among(revision.attempts, revision))
+  claim describe(result, retries_on(revision))
 
   evidence = Evidence.of(revision)
+  later_attempts(revision, evidence) + extra_tries(revision, evidence)
+}
+
+fn extra_tries(revision: Revision, evidence: Evidence) -> List<Rerun> {
+  proved require evidence.is_of(revision)
+  claim result.sum(rerun => rerun.duration)
+    == revision.attempts.sum(attempt => extra_time_of(attempt))
+  claim describe(result, revision.attempts.flat_map(attempt => extra_tries_in(attempt, revision)))
+
+  var reruns = List<Rerun>()
+  for attempt in revision.attempts {
+    for run in attempt.runs { reruns.append(extra_tries_in_run(run, evidence)) }
+  }
+
+  reruns
+}
+
+fn extra_tries_in_run(run: Run, evidence: Evidence) -> List<Rerun> {
+  claim result.sum(rerun => rerun.duration) == run.extra_tries.sum(extra => extra.duration)
+  claim every revision: Revision {
+    if evidence.is_of(revision) { describe(result, extra_tries_of(run, revision)) }
+  }
+
+  is_at_fault = run.is_set_aside and evidence.is_machine_at_fault(run)
+  run.extra_tries.map(extra => {
+    cause: Cause = if run.is_set_aside {
+      :other(if is_at_fault { :machine } else { :unclear })
+    } else if evidence.is_flake(extra) {
+      :flaky([extra.test_id])
+    } else {
+      :other(:breakage)
+    }
+
+    Rerun { duration: extra.duration, cause }
+  })
+}
+
+fn later_attempts(revision: Revision, evidence: Evidence) -> List<Rerun> {
+  proved require evidence.is_of(revision)
+  claim result.sum(rerun => rerun.duration)
+    == revision.attempts.sum(attempt => rerun_time_of(attempt))
+  claim describe(result, later_attempts_among(revision.attempts, revision))
+
   var reruns = List<Rerun>()
   for at, attempt in revision.attempts {
-    invariant describe(reruns, retries_among(revision.attempts[..at], revision))
+    invariant describe(reruns, later_attempts_among(revision.attempts[..at], revision))
 
     if attempt.number == 1 { continue }
     reruns.push(Rerun {
@@ -65,7 +109,7 @@ fn find_on(revision: Revision) -> List<Rerun> {
 fn cause_of_rerun(revision: Revision, at: Size, evidence: Evidence) -> Cause {
   require at < revision.attempts.size
   claim if evidence.is_of(revision) {
-    result.explains(Retry { revision, attempt: revision.attempts[at] })
+    result.explains(Retry { revision, what: :later_attempt(revision.attempts[at]) })
   }
 
   before = attempt_before(revision, at) else return :other(:unexplained)

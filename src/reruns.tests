@@ -73,3 +73,28 @@ test "a rerun is unexplained after a green attempt, a skip, a gap or another bui
   expect causes(["r 1 m F", "r 3 m P"]) == unexplained
   expect causes(["r 1 m F merge", "r 2 m P nightly"]) == unexplained
 }
+
+test "each extra try is a rerun, and its time is no part of its attempt's" {
+  extra = Rerun { duration: minute, cause: :flaky([1]) }
+  expect find(sketch(["r 1 m FP+", "r 2 m PP++"]))
+    == [Rerun { duration: 2 * minute, cause: :flaky([0]) }, extra, extra, extra]
+}
+
+test "an extra try never causes the next attempt, but may show its cause to be a flake" {
+  expect causes(["r 1 m P+", "r 2 m P"]) == [:other(:unexplained), :flaky([0])]
+  expect causes(["r 1 m F-+", "r 2 m P."]) == [:flaky([0]), :other(:breakage)]
+  expect causes(["r 1 m F", "r 2 m P+"]) == [:flaky([0]), :flaky([0])]
+}
+
+test "in a kept run, a test that's flaky there pays for its extra try whatever else failed" {
+  expect causes(["r 1 m P+F+"]) == [:flaky([0]), :other(:breakage)]
+  expect causes(["r 1 bad FFFFF", "r 2 m P+PPPP"]) == [:other(:machine), :flaky([0])]
+  expect causes(["r 1 m P+", "s 1 m F+"]) == [:flaky([0]), :other(:breakage)]
+}
+
+test "in a run set aside, an extra try goes by that run's fault, and never to a test" {
+  expect causes(["r 1 bad F+FFFF", "r 1 m P+P"]) == [:other(:machine), :flaky([0])]
+  expect causes(["r 1 bad F+FFFF", "r 1 m F"]) == [:other(:unclear)]
+  expect causes(["r 1 bad F+FFFF", "r 1 dead .....F+FFFF", "r 1 m .....P"])
+    == [:other(:unclear), :other(:machine)]
+}

@@ -69,7 +69,7 @@ pub fn suspect_machines(history: History) -> List<SuspectMachine> {
         edit machine =
           by_name.get_or_insert(run.machine, SuspectMachine { name: run.machine, last })
         machine.aside_count += 1
-        if is_machine_at_fault(run, evidence) { machine.at_fault_count += 1 }
+        if evidence.is_machine_at_fault(run) { machine.at_fault_count += 1 }
         machine.last = later(machine.last, last)
       }
     }
@@ -81,8 +81,4 @@ pub fn suspect_machines(history: History) -> List<SuspectMachine> {
 
 fn start_of(run: Run) -> Moment {
   run.results.map(found => found.started).min() else panic("a run has at least one result")
-}
-
-fn is_machine_at_fault(run: Run, evidence: Evidence) -> Bool {
-  run.results.any(found => found.outcome == :failed and evidence.verdict(found.test_id) == :passing)
 }
