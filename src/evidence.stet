@@ -3,7 +3,7 @@ part proofs/evidence
 
 import ./definitions {
   attempt_shows, failed_just_before, failed_nearly_everything, is_at_fault_for, is_attempt_judged,
-  is_flaky, is_flaky_on, is_judged, revision_shows,
+  is_flaky, is_flaky_on, is_judged, revision_shows, run_has,
 }
 import ./history { Attempt, History, Outcome, Result, Revision, Run, TestId, attempt_before }
 
@@ -42,7 +42,13 @@ fn failures_before(revision: Revision, at: Size) -> Set<TestId> {
 
   var failures = Set<TestId>()
   before = attempt_before(revision, at) else return failures
-  for run in before.runs {
+  for done, run in before.runs {
+    invariant every test_id: TestId {
+      failures.has(test_id) == any earlier in before.runs[..done] {
+        not earlier.is_set_aside and run_has(earlier, test_id, :failed)
+      }
+    }
+
     if not run.is_set_aside { add_tests(edit failures, :failed, run.results) }
   }
 
