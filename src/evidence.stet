@@ -3,7 +3,7 @@ part proofs/evidence
 
 import ./definitions {
   attempt_shows, failed_just_before, failed_nearly_everything, is_at_fault_for, is_attempt_judged,
-  is_flaky, is_flaky_on, is_judged, revision_shows, run_has,
+  is_flaky, is_flaky_on, is_judged, kept_run_failed, revision_shows, run_has,
 }
 import ./history { Attempt, History, Outcome, Result, Revision, Run, TestId, attempt_before }
 
@@ -30,6 +30,37 @@ pub fn judge(edit revision: Revision, threshold: Threshold) {
     judge_runs(edit revision.attempts[at].runs, failures, threshold)
     proof earlier_failures_stand(unjudged, revision, at)
   }
+}
+
+// Extra tries never change which runs are set aside.
+pub proof fn extra_tries_set_nothing_aside(
+  revision: Revision,
+  other: Revision,
+  threshold: Threshold,
+) {
+  require has_same_own_results(revision, other)
+  require is_judged(revision, threshold), is_judged(other, threshold)
+  claim every at, attempt in revision.attempts { sets_same_aside(attempt, other.attempts[at]) }
+
+  first_attempts_agree(revision.attempts.size, revision, other, threshold)
+}
+
+spec fn sets_same_aside(attempt: Attempt, other: Attempt) -> Bool {
+  attempt.runs.size == other.runs.size
+    and every at, run in attempt.runs { run.is_set_aside == other.runs[at].is_set_aside }
+}
+
+// These may differ in their extra tries, and in which runs are set aside.
+spec fn has_same_own_results(revision: Revision, other: Revision) -> Bool {
+  revision.attempts.size == other.attempts.size
+    and every at, attempt in revision.attempts { is_same_attempt(attempt, other.attempts[at]) }
+}
+
+spec fn is_same_attempt(attempt: Attempt, other: Attempt) -> Bool {
+  attempt.build == other.build
+    and attempt.number == other.number
+    and attempt.runs.size == other.runs.size
+    and every at, run in attempt.runs { run.results == other.runs[at].results }
 }
 
 // Returns the tests whose own outcome was a failure in the attempt just before, outside the runs

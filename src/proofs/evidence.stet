@@ -11,3 +11,32 @@ proof fn earlier_failures_stand(before: Revision, after: Revision, at: Size) {
     }
   }
 }
+
+// Each attempt's judgment rests only on own outcomes, and on the judgment of those before it.
+proof fn first_attempts_agree(
+  count: Size,
+  revision: Revision,
+  other: Revision,
+  threshold: Threshold,
+) {
+  require count <= revision.attempts.size, has_same_own_results(revision, other)
+  require is_judged(revision, threshold), is_judged(other, threshold)
+  claim every at in 0..count { sets_same_aside(revision.attempts[at], other.attempts[at]) }
+  decreases count
+
+  if count > 0 {
+    last = count - 1
+    first_attempts_agree(last, revision, other, threshold)
+    prove every at in 0..last {
+      every test_id: TestId {
+        kept_run_failed(revision.attempts[at], test_id)
+          == kept_run_failed(other.attempts[at], test_id)
+      }
+    }
+
+    prove every test_id: TestId {
+      failed_just_before(revision.attempts[last], test_id, revision)
+        == failed_just_before(other.attempts[last], test_id, other)
+    }
+  }
+}
