@@ -1,8 +1,8 @@
 # flaky
 
-Reads a folder of test results, and ranks unreliable tests by the build minutes that their reruns
-wasted. It tells them apart from real breakages and failing machines, groups the tests that fail
-together, and notes which groups seem to have recovered.
+Reads a folder of test results, in CSV or JUnit XML, and ranks unreliable tests by the build minutes
+that their reruns wasted. It tells them apart from real breakages and failing machines, groups the
+tests that fail together, and notes which groups seem to have recovered.
 
 ## Running it
 
@@ -45,17 +45,19 @@ ci-3        1         1  2026-12-06  0716d97
 
 | Option | Default | |
 |-|-|-|
+| `--layout PATTERN` | | Read JUnit XML too, from folders that fit PATTERN. |
 | `--top N` | 20 | Show at most N entries in each list. Totals still cover everything. |
 | `--aside-percent N` | 90 | Set a run aside if it fails at least N percent of its tests, not counting skips, |
 | `--aside-failures N` | 5 | and at least N of them, unless it's a retry of failures. |
 
-It exits with 0 after a report, 1 for a bad row (with its file and line) or no results, 2 for a wrong
-option or a file that can't be read as UTF-8, and 3 if the output was lost. Ten million results take
-about 6 seconds and 800 MB, plus the size of the largest file. Grouping is slower if thousands of
-tests flake in each of many attempts, and seldom the same ones: 25,000 tests, with a random 30%
-failing in each of 100 attempts, take about 10 seconds, and that grows with the square of the tests.
+It exits with 0 after a report, 1 for bad results (naming the file) or none, 2 for a wrong option or
+a file that can't be read as UTF-8, and 3 if the output was lost. Ten million results, in either
+format, take about 6 seconds and 800 MB, plus the size of the largest file. Grouping is slower if
+thousands of tests flake in each of many attempts, and seldom the same ones: 25,000 tests, with a
+random 30% failing in each of 100 attempts, take about 10 seconds, and that grows with the square of
+the tests.
 
-## The results
+## Results in CSV
 
 Every `.csv` file in the folder and below it is read. Each has a header, and a row for each result.
 Files, rows and columns may come in any order, and other columns are ignored.
@@ -71,18 +73,91 @@ Files, rows and columns may come in any order, and other columns are ignored.
 | `started` | When the test or its run started, as in `2026-11-02T09:00:00Z`. |
 | `build` | Optional. Tells apart jobs on one revision that count their attempts separately. |
 
+## Results in JUnit XML
+
+With `--layout`, `.xml` files are read too, into the same history. JUnit XML doesn't give a revision
+or an attempt, so those come from the folders. Say that reports/4f1c2aa/try-1/ci-1/shop.xml holds:
+
+```xml
+<testsuite name="shop" timestamp="2026-11-02T09:00:00">
+  <testcase classname="checkout" name="pays" time="60">
+    <flakyFailure message="timed out" time="90"/>
+  </testcase>
+  <testcase classname="search" name="ranks" time="30">
+    <failure message="wrong order"/>
+    <rerunFailure message="wrong order"/>
+  </testcase>
+  <testcase classname="login" name="expires" time="12"/>
+</testsuite>
+```
+
+Then `tmp/flaky --layout '{revision}/try-{attempt}/{machine}' reports` prints:
+
+```text
+Read 3 results of 3 tests on 1 revision, from 1 file.
+
+RERUNS
+Cause           Reruns  Minutes
+Flaky tests          1      1.5
+Real breakages       1      0.5
+Total                2      2.0
+
+FLAKY TESTS: 1 in 1 group, the most wasteful first
+1. 1.5 minutes in 1 rerun
+    checkout.pays
+      flaked in 1 of 2 runs, up to revision 4f1c2aa
+      last failed 2026-11-02; passes since: 0 (recovery takes 20)
+
+BREAKAGES: failed on a revision and never passed there, the latest first
+Test          Revisions  Failed again  Last failed  On revision
+search.ranks          1             1  2026-11-02   4f1c2aa
+
+No runs were set aside.
+```
+
+The pattern's parts match a file's first folders below the one that's read, and the file may lie
+deeper. A part is `*`, for any folder, or exact text with at most one placeholder. `{revision}` and
+`{attempt}` are required, `{build}`, `{machine}` and `{started}` are optional, and none may repeat.
+
+XML whose root isn't `testsuites` or `testsuite` is ignored, wherever it lies. Malformed XML, a
+JUnit file that doesn't fit the pattern, and a missing or bad value are refused. Each `testcase`, in
+suites of any depth, is one result, whose values otherwise follow CSV's rules:
+
+| Value | |
+|-|-|
+| Test | `classname`, a dot and `name`, or just `name` if `classname` is missing or blank. |
+| Own outcome | Fail with a `failure` or `error` child, else skip with a `skipped` child, else pass. |
+| Duration | `time`, or 0 without one. |
+| Machine | `{machine}`, or else the nearest `hostname` on or around the testcase. |
+| Start | `{started}`, or else the nearest `timestamp`. Either is UTC if it has no zone. |
+| Extra tries | Each `flakyFailure`, `flakyError`, `rerunFailure` or `rerunError` child. |
+
+An **extra try** failed. It has the testcase's start, and its own `time`, or else the testcase's.
+The overview doesn't count it.
+
+**Tries that are written as separate testcases aren't seen as extra tries.** Two results for one
+test in one run, in either format, are an exact repeat if they agree in everything, extra tries
+included, and then count once. Otherwise they conflict, and are refused.
+
 ## Reading the report
 
-- A **run** is what one machine did in one attempt. A **rerun** is any attempt after the first, and
-  its minutes are the sum of its tests' durations.
+- A **run** is what one machine did in one attempt. A **rerun** is a later attempt (any after the
+  first) or an extra try. An attempt's minutes are the sum of its tests' durations, without their
+  extra tries.
+- Only own outcomes say what a run failed, for the thresholds, retries of failures, a machine's
+  fault and the next attempt's cause. Otherwise, outside the runs set aside, each extra try counts
+  as one more run in which its test failed.
 - A run is a **retry of failures** if every test that it passed or failed had failed in the attempt
   just before, on that revision and in that build, in a run that wasn't set aside. It's never set
   aside, whatever the options. So a machine that dies during such a retry can't be told from tests
   that fail again: the failures count against the tests, and the machine isn't listed.
 - A test is **flaky** if it both passed and failed on one revision, outside the runs set aside.
-- A rerun is charged to flaky tests only if every test that failed in the attempt before it is flaky
-  on that revision, and no run there was set aside. If they're in several groups, those share its
-  minutes.
+- A later attempt is charged to flaky tests only if every test that failed in the attempt before it
+  is flaky on that revision, and no run there was set aside. If they're in several groups, those
+  share its minutes.
+- An extra try in a kept run is charged to its test's group if the test is flaky on that revision,
+  and otherwise to real breakages. In a run set aside, it's charged to failing machines if the
+  machine is at fault for that run, and is otherwise unclear.
 - **Passes since** is a test's streak: its passes since it last failed, on revisions where it never
   failed, all outside the runs set aside.
 - A group **seems to have recovered** once each of its tests has a streak of at least 20, and at
@@ -100,15 +175,19 @@ These are proved, for any results once they've been read and arranged by revisio
 and for any thresholds. The claims use the plain definitions in src/definitions.stet.
 
 - A run is set aside exactly when it meets both thresholds and isn't a retry of failures. Skips
-  count toward none of those. Deciding that alters no result.
+  count toward none of those, and extra tries never change which runs are set aside. Deciding that
+  alters no result and no extra try.
 - The ranking holds just the tests that both passed and failed on one revision, outside the runs set
-  aside. A skip is neither. Each of those tests is in it once, no group is empty, and the groups are
-  in order of their time.
-- The time charged to the groups and the other causes adds up to exactly the time of the reruns.
-- A group is charged for a rerun exactly when one of its tests failed in the attempt just before, in
-  the same build, every test that failed there is flaky on that revision, and no run there was set
-  aside. The groups that caused a rerun share it equally, to within a microsecond. No group pays
-  more than those reruns took.
+  aside. A skip is neither, and here and for recovery an extra try is a failure. Each of those tests
+  is in it once, no group is empty, and the groups are in order of their time.
+- The time charged to the groups and the other causes adds up to exactly the time of the later
+  attempts plus that of the extra tries.
+- A group is charged for a later attempt exactly when one of its tests failed in the attempt just
+  before, in the same build, every test that failed there is flaky on that revision, and no run
+  there was set aside. Only own outcomes say what failed there. The groups that caused it share it
+  equally, to within a microsecond.
+- A group is charged for an extra try exactly when that's in a kept run, and its test is in the
+  group and flaky on that revision. No group pays more than its reruns took.
 - Every other rerun goes to the cause that NOTES.md gives it, and each group's and cause's count of
   reruns is exact.
 - A group's heading says that it seems to have recovered exactly when each of its tests, even one
@@ -116,19 +195,21 @@ and for any thresholds. The claims use the plain definitions in src/definitions.
   streak counts only passes that started after every failure of that test, on revisions where it
   never failed, all outside the runs set aside.
 - A test's counts of flakes, runs, passes and skips, its last failure and its last flaky revision
-  are those of its results outside the runs set aside.
+  are those of its results and extra tries outside the runs set aside.
 
 The proofs stop there. These are only tested:
 
-- Reading the options and the files, and putting each row in its place. Of that, all that's proved
-  is that a revision's attempts come out in order.
+- Reading the options and the files, and putting each result and extra try in its place. Of that,
+  all that's proved is that a revision's attempts come out in order.
+- That results without extra tries give the same report in CSV, XML or both.
 - Which tests share a group, and the order of groups that tie.
 - The lists of breakages and machines.
 - The rest of the report's text: that the proved figures are printed in the right places, the
   totals, rounding to 0.1 minutes, and cutting the lists short for `--top`.
 
 The tests compare the report, apart from its overview and padding, with a slow model's on generated
-results. They also run the built program on a million results with planted faults.
+results, with and without extra tries. They also run the built program on a million results with
+planted faults, and on large JUnit files.
 
 The claims are about calls that return. Overflow, indexes and lookups are checked at run time where
 they aren't proved. The runtime lets the program read its folder and nothing else.

@@ -14,9 +14,16 @@ expect_exit() {
   fi
 }
 
-sed -n '/^```text$/,/^```$/p' "$project/README.md" | grep -v '^```' > expected
+# Prints README.md's blocks in this language.
+blocks() { sed -n '/^```'"$1"'$/,/^```$/p' "$project/README.md" | grep -v '^```'; }
+
 expect_exit 0 "$project/example"
-diff expected out
+mv out reports.txt
+mkdir -p reports/4f1c2aa/try-1/ci-1
+blocks xml > reports/4f1c2aa/try-1/ci-1/shop.xml
+expect_exit 0 --layout '{revision}/try-{attempt}/{machine}' reports
+cat out >> reports.txt
+blocks text | diff - reports.txt
 
 expect_exit 2 missing
 
