@@ -3,7 +3,7 @@ part proofs/evidence
 
 import ./definitions {
   attempt_shows, failed_just_before, failed_nearly_everything, is_at_fault_for, is_attempt_judged,
-  is_flaky, is_flaky_on, is_judged, kept_run_failed, revision_shows, run_has,
+  is_flaky, is_flaky_on, is_judged, revision_shows, run_has,
 }
 import ./history { Attempt, History, Outcome, Result, Revision, Run, TestId, attempt_before }
 

@@ -27,12 +27,6 @@ proof fn first_attempts_agree(
   if count > 0 {
     last = count - 1
     first_attempts_agree(last, revision, other, threshold)
-    prove every at in 0..last {
-      every test_id: TestId {
-        kept_run_failed(revision.attempts[at], test_id)
-          == kept_run_failed(other.attempts[at], test_id)
-      }
-    }
 
     prove every test_id: TestId {
       failed_just_before(revision.attempts[last], test_id, revision)
