@@ -59,8 +59,8 @@ The rest are our own choices:
 - A pattern with an empty part or a stray brace is refused. A `*` beside other text is exact text.
 - A JUnit file's folders have to fit the pattern and hold good values, even if it has no testcase.
 - Spaces around an attribute or a value in a path are dropped. One that's blank isn't missing, so a
-  blank `hostname` or `timestamp` is refused if it's the one to use, and so is a blank `time`, except
-  on a skipped testcase. A testcase needs a `name`, even if it has a `classname`.
+  blank `hostname` or `timestamp` is refused if it's the one to use, and so is a blank `time`,
+  except on a skipped testcase. A testcase needs a `name`, even if it has a `classname`.
 - XML elements are known by their names without any namespace. A testcase is read wherever it is
   below the root, except inside another testcase.
 - A JUnit file has to be UTF-8, like a CSV file, and can't use entities that a DOCTYPE declares.
