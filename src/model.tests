@@ -248,9 +248,9 @@ fn minutes(micros: Int) -> Text {
 
 fn counted(count: Int, noun: Str) -> Text { "{count} {noun}{if count == 1 { "" } else { "s" }}" }
 
-// Of the lines that tie, this is the one on the first revision.
+// Of the lines that tie, this is the one on the first revision by name.
 fn latest(lines: [Line]) -> Line {
-  lines.min_by(line => (-line.day, line.run.revision)) else panic("there's a line")
+  lines.min_by(line => (-line.day, "r{line.run.revision}")) else panic("there's a line")
 }
 
 // Returns who pays for each rerun.
@@ -578,6 +578,14 @@ test "with extra tries, the report matches the model and sets the same runs asid
     expect runs_set_aside(read(lines)) == runs_set_aside(read(plain))
     expect read(lines) == read(lines.reversed())
   }
+}
+
+test "flakes that tie are shown on the first revision by name" {
+  passes = lines_of([], [CalmDay { day: 1, run_count: 11, is_skipped: [false; 4] }])
+  retried = passes.filter(line => line.run.revision is 8 | 12)
+  lines = passes + retried.map(line => Line { ..line, outcome: :failed, is_extra: true })
+  expect real_report(lines).has("flaked in 2 of 13 runs, up to revision r12")
+  expect real_report(lines) == modeled_report(lines)
 }
 
 // Every test gets one more pass, in a build of its own, which changes no other run's standing.
