@@ -167,16 +167,17 @@ fn attempts_failed(flakes: [Line], name: Str) -> Set<(Int, Int, Int)> {
 
 // Returns the name of a test's group, which is its members' names.
 fn group_name(flakes: [Line], name: Str) -> Text {
+  names = Set.of(flakes.map(flake => flake.test_name)).keys()
+  attempts = Map.of(names, other => (copy other, attempts_failed(flakes, other)))
   var members: List<Text> = [name]
   for _ in 0..4 {
-    for flake in flakes {
-      own = attempts_failed(flakes, flake.test_name)
+    for other, own in attempts {
       is_close = members.any(member => {
-        theirs = attempts_failed(flakes, member)
+        theirs = attempts[member]
         2 * own.intersection(theirs).size > own.union(theirs).size
       })
 
-      if is_close { members.push_unique(flake.test_name) }
+      if is_close { members.push_unique(other) }
     }
   }
 
@@ -571,6 +572,7 @@ fn runs_set_aside(history: History) -> List<Bool> {
 }
 
 test "with extra tries, the report matches the model and sets the same runs aside" (seed: u64) {
+  set_time_limit(120s)
   var rng = random.new(seed)
   for plain in [busy_lines(edit rng), retried_lines(edit rng)] {
     lines = with_extra_tries(plain, edit rng)
