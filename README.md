@@ -201,6 +201,8 @@ The proofs stop there. These are only tested:
 
 - Reading the options and the files, and putting each result and extra try in its place. Of that,
   all that's proved is that a revision's attempts come out in order.
+- That malformed XML is refused. What's inside an XML declaration or a DOCTYPE isn't checked, and
+  nor are namespaces, or which characters beyond ASCII a name has.
 - That results without extra tries give the same report in CSV, XML or both.
 - Which tests share a group, and the order of groups that tie.
 - The lists of breakages and machines.

@@ -1,31 +1,29 @@
 // Reads one JUnit XML file of test results.
-import xml
 import ./collector { Collector, Refusal, Row }
 import ./history { Micros, Outcome }
 import ./layout { Place }
+import ./tags { Malformed, Reader }
 import ./values { BadLine, Invalid }
-
-// Suites may nest to any depth. Nothing here recurses, and a DOCTYPE's entities aren't expanded.
-const limits = xml.Limits { max_depth: Int.max_value(), max_attributes: Int.max_value() }
 
 // Whether the root is JUnit's. Other XML is read to its end, since it's refused if it's malformed.
 pub fn is_junit(text: Str) -> Bool {
-  var reader = xml.new_reader(text, limits)
-  _ = reader.next() catch e { fail malformed(e) }
-  if reader.local_name is "testsuites" | "testsuite" { return true }
+  var reader = Reader.new(text) catch e { fail malformed(e, text) }
+  _ = reader.next() catch e { fail malformed(e, text) }
+  if reader.name is "testsuites" | "testsuite" { return true }
 
   {
     while reader.next() is not none {}
   } catch e {
-    may_be_declared = e.kind == :bad_reference and text.contains("<!DOCTYPE")
-    if not may_be_declared { fail malformed(e) }
+    if e.fault != :declared_entity { fail malformed(e, text) }
   }
 
   false
 }
 
-fn malformed(error: xml.ParseError) -> BadLine {
-  BadLine { line: error.line, message: "malformed XML: {error.kind.message}" }
+fn line_at(offset: Size, text: Str) -> Int { 1 + text.first_bytes(offset).count("\n") }
+
+fn malformed(error: Malformed, text: Str) -> BadLine {
+  BadLine { line: line_at(error.offset, text), message: "malformed XML: {error.fault.message}" }
 }
 
 // An attribute that an element passes down to those inside it. `given` has each open element's
@@ -33,7 +31,7 @@ fn malformed(error: xml.ParseError) -> BadLine {
 type Inherited { name: Text, given: List<(Int, Text)> = [] }
 
 // Moves on to the element that the reader has just opened.
-fn Inherited.enter(edit self, reader: xml.Reader) {
+fn Inherited.enter(edit self, reader: Reader) {
   while @given.last() is some((depth, _)) and depth >= reader.depth() { _ = @given.pop() }
   if reader.attribute(@name) is some(value) { @given.push((reader.depth(), value)) }
 }
@@ -44,16 +42,17 @@ fn Inherited.nearest(self) -> Str {
 
 // Adds every testcase of a file. Like a CSV file, it stops at the first bad one.
 pub fn read_into(edit collector: Collector, text: Str, place: Place) {
-  var reader = xml.new_reader(text, limits), offset: Size = 0
+  var offset: Size = 0
   var hostname = Inherited { name: "hostname" }, timestamp = Inherited { name: "timestamp" }
   {
-    while reader.next() is some(event) {
-      if event != :open { continue }
+    var reader = Reader.new(text)
+    while reader.next() is some(tag) {
+      if tag != :open { continue }
       hostname.enter(reader)
       timestamp.enter(reader)
-      if reader.local_name != "testcase" { continue }
+      if reader.name != "testcase" { continue }
 
-      offset = reader.tag_offset()
+      offset = reader.offset
       case = read_case(edit reader)
       collector.add(Row {
         revision: place.revision,
@@ -68,9 +67,9 @@ pub fn read_into(edit collector: Collector, text: Str, place: Place) {
       })
     }
   } catch e {
-    line = 1 + text.first_bytes(offset).count("\n")
+    line = line_at(offset, text)
     fail match e {
-      xml.ParseError(error) => malformed(error)
+      Malformed(error) => malformed(error, text)
       Invalid(invalid) => BadLine { line, message: invalid.message }
       Refusal(refusal) => BadLine { line, message: explain(refusal) }
     }
@@ -87,13 +86,13 @@ fn explain(refusal: Refusal) -> Str {
 data Case { test_name: Text, outcome: Outcome, duration: Micros, extra_tries: List<Micros> }
 
 // Reads the testcase that the reader has just opened, up to its end.
-fn read_case(edit reader: xml.Reader) -> Case {
+fn read_case(edit reader: Reader) -> Case {
   test_name = full_name(reader)
   time: Text? = reader.attribute("time")
   depth = reader.depth()
   var outcome = Outcome.passed, own_times = List<Micros?>()
   while reader.next_child(depth) {
-    match reader.local_name {
+    match reader.name {
       "failure" | "error" => outcome = :failed
       "skipped" => if outcome != :failed { outcome = :skipped }
       "flakyFailure" | "flakyError" | "rerunFailure" | "rerunError" => {
@@ -107,7 +106,7 @@ fn read_case(edit reader: xml.Reader) -> Case {
   Case { test_name, outcome, duration, extra_tries: own_times.map(own => own else duration) }
 }
 
-fn full_name(reader: xml.Reader) -> Text {
+fn full_name(reader: Reader) -> Text {
   given = reader.attribute("name") else fail Invalid { message: "the testcase has no name" }
   name = values.name(given, "testcase's name")
   class_name = (reader.attribute("classname") else "").trim()

@@ -1,7 +1,6 @@
 // flaky [OPTIONS] FOLDER
 //
 // This is the only module that reads files or prints.
-import charset
 import cli
 import io
 import system
@@ -11,6 +10,7 @@ import ./junit
 import ./layout { Layout }
 import ./report
 import ./rows
+import ./tags
 import ./values { BadLine, Invalid }
 
 // Ranks unreliable tests by the build minutes that their reruns wasted.
@@ -45,10 +45,7 @@ fn read_file(entry: io.WalkEntry, xml_layout: Layout?, edit collector: Collector
     bytes = io.read(entry.path)
     text = bytes.utf8() else {
       // Results have to be UTF-8, but other XML is ignored in the other usual encodings too.
-      if charset.decode_text_file(bytes) is some((decoded, _)) and not junit.is_junit(decoded) {
-        return false
-      }
-
+      if not junit.is_junit(tags.decode_roughly(bytes)) { return false }
       fail io.error(entry.path, :not_utf8)
     }
 

@@ -243,3 +243,12 @@ fn Reader.skip_doctype(edit self) {
     }
   }
 }
+
+// Decodes a document that isn't UTF-8, well enough to find its tags.
+pub fn decode_roughly(bytes: [u8]) -> Text {
+  match bytes {
+    [0xff, 0xfe, ..] => Text.from_utf16(bytes.chunks(2).filter_map(pair => pair.le16(0)))
+    [0xfe, 0xff, ..] => Text.from_utf16(bytes.chunks(2).filter_map(pair => pair.be16(0)))
+    else => Text.from_latin1(bytes)
+  }
+}
