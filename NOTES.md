@@ -1,21 +1,24 @@
 # Notes
 
 ## Open questions about the spec
-- **Should malformed XML stop the report if its root isn't JUnit's,** as in a coverage file that was
-  cut short? The ticket ignores XML with another root, and also refuses malformed XML. We refuse it,
-  and name the file. The alternative is to read no further than the root's name.
-- **Does an extra try in a kept run keep a test from showing that a machine was at fault?** Say a
-  run is set aside, and each test that it failed then passes in a kept run, but only after an extra
-  try. Those tests are flaky there, so we don't hold the run against its machine, and the reruns are
-  unclear. The alternative is to look at only own outcomes in the kept runs too.
+- **With `--since`, should earlier results still help to judge later ones on the same revision?**
+  The ticket leaves them out of the report, and doesn't mention a run or a build that crosses
+  midnight. Forgetting them would break rules 1, 2, 5 and 8: a retry of failures at 00:10 would be
+  set aside, and the end of a dead machine's run would make tests flaky. So they add to no figure,
+  but they're still evidence. The alternative is to report as if they had never been read.
+- **Who pays for a later attempt since DATE, if the failures that led to it were all before DATE?**
+  We put it under "No failure on record", since those failures are left out, and a test that flaked
+  only then has no group to charge. The alternative is to give its real cause, and list that test.
 
 ## Rules that must always hold
 1. A test is called flaky if, and only if, it both passed and failed on one revision, outside the
-   runs set aside. An extra try is a failure, here and in rules 7 and 8.
+   runs set aside. An extra try is a failure, here and in rules 7 and 8. With `--since`, the failure
+   has to have started on or after DATE.
 2. A run is set aside exactly when it meets both thresholds and isn't a retry of failures. Extra
-   tries never change which runs are set aside.
+   tries never change which runs are set aside, and nor does `--since`.
 3. Each rerun's time is charged once: no minute is counted twice, and none goes missing. Each extra
-   try is a rerun, so the total is their time plus the later attempts' time.
+   try is a rerun, so the total is their time plus the later attempts' time. With `--since`,
+   that's the time of just those results and extra tries that started on or after DATE.
 4. A skipped test counts as neither a pass nor a failure.
 5. Flaky tests aren't charged for a later attempt that a real breakage or a failing machine would
    have caused anyway, and never for one whose attempt before had a run set aside. A machine that
@@ -27,6 +30,8 @@
 8. No pass on a revision where a test failed, outside the runs set aside, counts toward its streak.
 9. Results without extra tries give the same report, below the overview, whether they come in CSV,
    XML or both.
+10. A DATE at or before the earliest result gives the same report as no `--since`, apart from the
+    overview's last line.
 
 ## Other rules
 The owner has decided these:
@@ -43,6 +48,12 @@ The owner has decided these:
 - A chain of links makes a group, even if partial outages link most of a large suite by chance.
 - A test that passes on one platform and fails on another, on one revision, is flaky. Put the
   platform in the test's name to keep them apart.
+- A test that needed an extra try in a kept run doesn't show that a machine was at fault.
+- Once an XML file's opening root tag has been read, and isn't JUnit's, the file is ignored, even if
+  it's cut short or malformed further on. XML that goes wrong before that point is refused, and so
+  is a malformed JUnit file.
+- `--since DATE` leaves out of the report the results that started before that day's midnight in
+  UTC, with their extra tries. They're still read and checked, and the overview counts them.
 
 The rest are our own choices:
 - Header names and outcomes are read in any case, and spaces around a cell are dropped. Spaces
@@ -90,3 +101,8 @@ The rest are our own choices:
   can be flaky on one revision and broken on another, and is then in both lists.
 - A revision that fails nearly everything on every machine has all its runs set aside. No machine
   is at fault for it, and its reruns are unclear.
+- With `--since`, a run that crosses DATE is judged whole, and so is its machine's fault. If it's
+  set aside, it's listed, and dated by its earliest start since DATE.
+- With `--since`, a later attempt that crosses DATE is one rerun, with the time of its results since
+  then. If flaky tests alone caused it, only the groups whose failures were since DATE share it.
+- With `--since`, a folder that has no results at all is refused with the date too.
