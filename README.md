@@ -119,9 +119,10 @@ The pattern's parts match a file's first folders below the one that's read, and 
 deeper. A part is `*`, for any folder, or exact text with at most one placeholder. `{revision}` and
 `{attempt}` are required, `{build}`, `{machine}` and `{started}` are optional, and none may repeat.
 
-XML whose root isn't `testsuites` or `testsuite` is ignored, wherever it lies. Malformed XML, a
-JUnit file that doesn't fit the pattern, and a missing or bad value are refused. Each `testcase`, in
-suites of any depth, is one result, whose values otherwise follow CSV's rules:
+XML whose root isn't `testsuites` or `testsuite` is ignored, wherever it lies, and even if it's
+damaged after the root's opening tag. Any other malformed XML, a JUnit file that doesn't fit the
+pattern, and a missing or bad value are refused. Each `testcase`, in suites of any depth, is one
+result, whose values otherwise follow CSV's rules:
 
 | Value | |
 |-|-|
@@ -201,7 +202,7 @@ The proofs stop there. These are only tested:
 
 - Reading the options and the files, and putting each result and extra try in its place. Of that,
   all that's proved is that a revision's attempts come out in order.
-- That malformed XML is refused. What's inside an XML declaration or a DOCTYPE isn't checked, and
+- Which malformed XML is refused. What's inside an XML declaration or a DOCTYPE isn't checked, and
   nor are namespaces, or which characters beyond ASCII a name has.
 - That results without extra tries give the same report in CSV, XML or both.
 - Which tests share a group, and the order of groups that tie.

@@ -5,19 +5,10 @@ import ./layout { Place }
 import ./tags { Malformed, Reader }
 import ./values { BadLine, Invalid }
 
-// Whether the root is JUnit's. Other XML is read to its end, since it's refused if it's malformed.
+// Whether the root is JUnit's. Damage after its opening tag isn't seen here.
 pub fn is_junit(text: Str) -> Bool {
-  var reader = Reader.new(text) catch e { fail malformed(e, text) }
-  _ = reader.next() catch e { fail malformed(e, text) }
-  if reader.name is "testsuites" | "testsuite" { return true }
-
-  {
-    while reader.next() is not none {}
-  } catch e {
-    if e.fault != :declared_entity { fail malformed(e, text) }
-  }
-
-  false
+  root = tags.root_name(text) catch e { fail malformed(e, text) }
+  root is "testsuites" | "testsuite"
 }
 
 fn line_at(offset: Size, text: Str) -> Int { 1 + text.first_bytes(offset).count("\n") }

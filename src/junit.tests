@@ -43,11 +43,22 @@ test "only two roots are JUnit's" {
   expect not is_junit("<!DOCTYPE a [<!ENTITY b 'c'>]><a>&b;</a>")
 }
 
-test "malformed XML is refused with its line, whatever its root" {
+test "XML that goes wrong before its root's opening tag ends is refused, whatever that root" {
   root = each("testsuite", "coverage")
-  expect complaint("<{root}>\n<a/>") == "2: malformed XML: the document ends too soon"
-  damaged = each("", "<{root}/><{root}/>", "<{root}><a></{root}>", "<{root}>&b;</{root}>")
-  expect complaint(damaged).starts_with("1: malformed XML: ")
+  expect complaint("\n<{root} a='1'") == "2: malformed XML: the document ends too soon"
+  expect complaint(each("", "text<{root}/>", "<{root} a=1/>")).starts_with("1: malformed XML: ")
+  expect complaint(each("\u{0}<{root}/>", "<!-- \u{0} --><{root}/>", "<{root} a='\u{1b}'/>"))
+    == "1: malformed XML: a character that XML doesn't allow"
+}
+
+fn damaged_further_on(root: Str) -> Text {
+  each("<{root}/><{root}/>", "<{root}><a></{root}>", "<{root}>&b;</{root}>", "<{root}/>\u{0}")
+}
+
+test "further on, malformed XML is refused with its line only if its root is JUnit's" {
+  expect complaint("<testsuite>\n<a/>") == "2: malformed XML: the document ends too soon"
+  expect complaint(damaged_further_on("testsuite")).starts_with("1: malformed XML: ")
+  expect not is_junit("<coverage>\n<a/>") and not is_junit(damaged_further_on("coverage"))
 }
 
 test "a test is its classname, a dot and its name" {

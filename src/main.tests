@@ -562,6 +562,47 @@ test "other XML is ignored in any usual encoding, but results have to be UTF-8" 
   })
 }
 
+test "a coverage file that's damaged after its root's opening tag is ignored" with scenarios {
+  coverage = "<?xml version=\"1.0\"?>\n<coverage line-rate=\"0.8\"><packages><package na"
+  expected = """
+    Read 1 result of 1 test on 1 revision, from 1 file.
+    Ignored 1 file not in CSV or JUnit XML.
+
+    RERUNS
+    Cause        Reruns  Minutes
+    Flaky tests       1      1.5
+    Total             1      1.5
+
+    FLAKY TESTS: 1 in 1 group, the most wasteful first
+    1. 1.5 minutes in 1 rerun
+        a
+          flaked in 1 of 2 runs, up to revision b2
+          last failed 2026-12-03; passes since: 0 (recovery takes 20)
+
+    No breakages were found.
+
+    No runs were set aside.
+    """
+  with_tool(() => {
+    write_file("results/b2/try-1/ci-1/r.xml", flake_in_xml("2026-12-03", 90))
+
+    // It may end in zeros, or halfway through a character, and may have a byte-order mark.
+    for ending in ["".bytes, "\u{0}\u{0}".bytes, "é".bytes[..1]] {
+      for mark in ["", "\u{feff}"] {
+        write_file("results/b2/try-1/ci-1/coverage.xml", concat([mark, coverage, ending]))
+        expect run_command(`--layout {revision}/try-{attempt}/{machine} results`)
+          == CommandResult { stdout: "{expected}\n" }
+      }
+    }
+  })
+}
+
+// A JUnit file in which the test `a` passes after an extra try of this many seconds.
+fn flake_in_xml(date: Str, seconds: Int) -> Text {
+  "<testsuite timestamp=\"{date}T09:00:00\"><testcase name=\"a\" time=\"60\">"
+    + "<flakyFailure time=\"{seconds}\"/></testcase></testsuite>\n"
+}
+
 test "extra tries show the flakes behind green builds" with scenarios {
   files = [
     (

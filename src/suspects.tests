@@ -48,7 +48,6 @@ test "only own outcomes say what a machine failed" {
   expect not is_at_fault(["r 1 bad FFFFF-+", "r 2 m .....P"])
 }
 
-// NOTES.md asks the owner about this.
 test "a test that needed an extra try elsewhere doesn't show that a machine was at fault" {
   expect not is_at_fault(["r 1 bad FFFFF", "r 2 m P+"])
 }

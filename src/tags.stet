@@ -41,11 +41,31 @@ pub type Reader {
 }
 
 pub fn Reader.new(text: Str) -> Reader {
+  check_characters(text)
+  Reader.after_declaration(text)
+}
+
+// Checks the document only as far as the end of the root's opening tag.
+pub fn root_name(text: Str) -> Text {
+  var reader = Reader.after_declaration(text)
+  _ = reader.next() catch e {
+    // A bad character is hard to see, so it's named ahead of the fault that it led to.
+    check_characters(text.first_bytes(e.offset + 1))
+    fail e
+  }
+
+  check_characters(text.first_bytes(reader.input.offset()))
+  reader.name
+}
+
+fn check_characters(text: Str) {
   if (text.find_in(forbidden) else text.find_bytes("\u{fffe}") else text.find_bytes("\u{ffff}"))
       is some(offset) {
     fail Malformed { offset, fault: :bad_character }
   }
+}
 
+fn Reader.after_declaration(text: Str) -> Reader {
   var reader = Reader { input: scan.new(text) }
   _ = reader.input.eat("\u{feff}")
   if reader.input.rest.strip_prefix("<?xml") is some(rest) and rest.skip(0, spaces) > 0 {
@@ -244,11 +264,13 @@ fn Reader.skip_doctype(edit self) {
   }
 }
 
-// Decodes a document that isn't UTF-8, well enough to find its tags.
+// Decodes a document that isn't UTF-8, well enough to find its root. One that's marked as UTF-8 is
+// damaged, and is read up to the damage.
 pub fn decode_roughly(bytes: [u8]) -> Text {
   match bytes {
     [0xff, 0xfe, ..] => Text.from_utf16(bytes.chunks(2).filter_map(pair => pair.le16(0)))
     [0xfe, 0xff, ..] => Text.from_utf16(bytes.chunks(2).filter_map(pair => pair.be16(0)))
+    [0xef, 0xbb, 0xbf, ..] => bytes[..bytes.find_invalid_utf8() else bytes.size].utf8_lossy()
     else => Text.from_latin1(bytes)
   }
 }

@@ -33,6 +33,19 @@ test "a document that's cut short anywhere is refused" {
   expect fault_in(each("", "<a", "<a n='", "<a>", "<a></a", "<a><![CDATA[</a>")) == :truncated
 }
 
+test "the root's name is known once its opening tag ends, whatever comes next" {
+  root_end = (sample.find_bytes("'x'>") else panic("the sample has a root")) + 4
+  ending = each("", "\u{0}>", "\u{ffff}\u{0}<")
+  for size in 0..=sample.size {
+    damaged = sample.first_bytes(size) + ending
+    if size >= root_end {
+      expect root_name(damaged) == "a"
+    } else {
+      expect root_name(damaged) fails Malformed { .. }
+    }
+  }
+}
+
 test "a value's references and line breaks are decoded" {
   expect outline(`<a n="&lt;&gt;&amp;amp;&quot;&apos;'>&#65;&#x1F600;"/>`) == `a1=<>&amp;"''>A😀 /`
   expect outline("<a n='\"1\t2\r\n3\r4\n5&#10;6'/>") == "a1=\"1 2 3 4 5\n6 /"
@@ -69,3 +82,4 @@ test "bad markup is refused" {
 expect decode_roughly([0xff, 0xfe, '<', 0, 0xe9, 0]) == "\u{feff}<é"
 expect decode_roughly([0xfe, 0xff, 0, '<', 0, 0xe9]) == "\u{feff}<é"
 expect decode_roughly(['<', 0xe9]) == "<é"
+expect decode_roughly([0xef, 0xbb, 0xbf, '<', 0xc3, '>']) == "\u{feff}<"
