@@ -36,19 +36,28 @@ type Runs = Map<Text, Gathered>
 type Attempts = Map<(Text, AttemptNumber), Runs>
 
 pub type Collector {
+  since: Moment?,
   test_names: Map<Text, ()> = Map(),  // Until `finish`, a test's id is its position here.
   revisions: Map<Text, Attempts> = Map(),
   total_duration: Micros = 0,  // Since this fits in an Int, so does every later sum of durations.
   pub readonly result_count: Int = 0,
   pub readonly repeat_count: Int = 0,
+  pub readonly left_out_count: Int = 0,  // These are in `result_count` too.
 }
 
-pub fn Collector.new() -> Collector { Collector {} }
+// Results that started before `since` are checked and kept like any other, but marked as left out.
+pub fn Collector.new(since: Moment? = none) -> Collector { Collector { since } }
 
 // An exact repeat, as from two exports that overlap, is only counted in `repeat_count`.
 pub fn Collector.add(edit self, row: Row) {
   test_id = @test_names.position_or_insert(row.test_name, ())
-  added = Result { test_id, outcome: row.outcome, duration: row.duration, started: row.started }
+  added = Result {
+    test_id,
+    outcome: row.outcome,
+    is_left_out: @since is some(since) and row.started < since,
+    duration: row.duration,
+    started: row.started,
+  }
 
   edit attempts = @revisions.get_or_insert(row.revision, Map())
   edit runs = attempts.get_or_insert((copy row.build, row.attempt), Map())
@@ -68,6 +77,7 @@ pub fn Collector.add(edit self, row: Row) {
   run.results[test_id] = added
   if not row.extra_tries.is_empty() { run.extra_tries[test_id] = row.extra_tries.sorted() }
   @result_count += 1
+  if added.is_left_out { @left_out_count += 1 }
 }
 
 pub fn Collector.finish(take self, threshold: Threshold) -> History {
@@ -118,9 +128,9 @@ fn sorted_runs(runs: Runs, sorted_ids: [TestId]) -> List<Run> {
 fn sorted_extra_tries(run: Gathered, sorted_ids: [TestId]) -> List<ExtraTry> {
   var sorted = List<ExtraTry>()
   for test_id, durations in run.extra_tries {
-    started = run.results[test_id].started
+    own = run.results[test_id]
     for duration in durations {
-      sorted.push(Result { test_id: sorted_ids[test_id], outcome: :failed, duration, started })
+      sorted.push(Result { ..own, test_id: sorted_ids[test_id], outcome: :failed, duration })
     }
   }
 

@@ -80,3 +80,17 @@ test "durations that can't be added up are refused" {
   expect collected([endless, row("r", 1, "m", "b")]) fails :too_long
   expect collected([Row { ..endless, extra_tries: [1] }]) fails :too_long
 }
+
+test "a result from before the cut is left out with its extra tries, and counted once" {
+  on_time = Row { ..row("r", 1, "m", "a"), extra_tries: [1] }
+  early = Row { ..on_time, test_name: "b", started: Moment.epoch() - 1us }
+  var collector = Collector.new(Moment.epoch())
+  for next in [early, on_time, early] { collector.add(next) }
+  expect (collector.result_count, collector.repeat_count, collector.left_out_count) == (2, 1, 1)
+  expect collector.add(Row { ..early, outcome: :failed }) fails :conflict
+  expect collector.add(Row { ..early, started: on_time.started }) fails :conflict
+
+  run = collector.finish(usual).revisions[0].attempts[0].runs[0]
+  expect run.results.map(found => found.is_left_out) == [false, true]
+  expect run.extra_tries.map(extra => extra.is_left_out) == [false, true]
+}

@@ -10,7 +10,15 @@ pub type Micros = Int where 0 <= it
 pub type AttemptNumber = Int where 1 <= it
 pub type Outcome = passed | failed | skipped
 
-pub data Result { test_id: TestId, outcome: Outcome, duration: Micros, started: Moment }
+// A result that's left out, because it started too early, adds to no figure in the report. It's
+// still evidence of what its run and its revision did, or a cut through them would shift the blame.
+pub data Result {
+  test_id: TestId,
+  outcome: Outcome,
+  is_left_out: Bool = false,
+  duration: Micros,
+  started: Moment,
+}
 
 // A further try at a test inside its run. It says nothing of what the run failed.
 pub type ExtraTry = Result where it.outcome == :failed

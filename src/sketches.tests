@@ -12,9 +12,12 @@ const test_names = "abcdefghijklmnopqrstuvwxyz"
 // the tests a, b, c and so on passed (P), failed (F), were skipped (-) or weren't there (a dot). A
 // build's name may follow. Each + after an outcome is an extra try. Each result and extra try takes
 // a minute, and each run starts an hour after the last.
-pub fn sketch(lines: [Str]) -> History {
-  var collector = Collector.new()
-  for hour, line in lines {
+pub fn sketch(lines: [Str]) -> History { sketch_since([], lines) }
+
+// The earlier lines are left out. A run crosses the cut if it has a line on each side.
+pub fn sketch_since(earlier: [Str], lines: [Str]) -> History {
+  var collector = Collector.new(Moment.epoch() + 1h * earlier.size)
+  for hour, line in earlier + lines {
     words = line.words().list()
     for (test_name, outcome, extra_count) in outcomes_of(words[3]) {
       collector.add(Row {

@@ -39,7 +39,7 @@ pub fn broken_tests(history: History) -> List<BrokenTest> {
   by_test.values().sorted_by(broken => (Moment.epoch() - broken.last.started, broken.test_id))
 }
 
-// Returns when each test that never passed on this revision failed.
+// Returns when each test that never passed on this revision failed, apart from what's left out.
 fn breakage_times(revision: Revision) -> Map<TestId, List<Moment>> {
   evidence = Evidence.of(revision)
   var times = Map<TestId, List<Moment>>()
@@ -47,7 +47,7 @@ fn breakage_times(revision: Revision) -> Map<TestId, List<Moment>> {
     for run in attempt.runs {
       if run.is_set_aside { continue }
       for found in run.failed_tries() {
-        if evidence.verdict(found.test_id) == :broken {
+        if not found.is_left_out and evidence.verdict(found.test_id) == :broken {
           times.get_or_insert(found.test_id, []).push(found.started)
         }
       }
@@ -65,7 +65,8 @@ pub fn suspect_machines(history: History) -> List<SuspectMachine> {
     for attempt in revision.attempts {
       for run in attempt.runs {
         if not run.is_set_aside { continue }
-        last = Occasion { started: start_of(run), revision: at }
+        started = start_of(run) else continue
+        last = Occasion { started, revision: at }
         edit machine =
           by_name.get_or_insert(run.machine, SuspectMachine { name: run.machine, last })
         machine.aside_count += 1
@@ -79,6 +80,7 @@ pub fn suspect_machines(history: History) -> List<SuspectMachine> {
     .sorted_by(machine => (-machine.at_fault_count, -machine.aside_count, machine.name[..]))
 }
 
-fn start_of(run: Run) -> Moment {
-  run.results.map(found => found.started).min() else panic("a run has at least one result")
+// Returns none if the whole run is left out.
+fn start_of(run: Run) -> Moment? {
+  run.results.filter(found => not found.is_left_out).map(found => found.started).min()
 }

@@ -1,4 +1,4 @@
-import ./sketches { sketch }
+import ./sketches { sketch, sketch_since }
 
 fn occasion(hour: Int, revision: Size) -> Occasion {
   Occasion { started: Moment.epoch() + 1h * hour, revision }
@@ -50,4 +50,24 @@ test "only own outcomes say what a machine failed" {
 
 test "a test that needed an extra try elsewhere doesn't show that a machine was at fault" {
   expect not is_at_fault(["r 1 bad FFFFF", "r 2 m P+"])
+}
+
+test "failures that are left out add nothing to a breakage" {
+  expect broken_tests(sketch_since(["r 1 m FF", "s 1 m F+F"], ["s 2 m F."]))
+    == [BrokenTest { test_id: 0, revision_count: 1, repeated_count: 0, last: occasion(2, 1) }]
+}
+
+test "a pass that's left out still shows that a test wasn't broken" {
+  expect broken_tests(sketch_since(["r 1 m PF"], ["r 2 m FP"])).is_empty()
+}
+
+test "a run set aside is listed unless all of it is left out, and is dated by the rest" {
+  history = sketch_since(["r 1 n FFFFF", "r 1 m FFFFF", "s 1 m FFF"], ["s 1 m ...FF", "s 2 o P"])
+  expect suspect_machines(history)
+    == [SuspectMachine { name: "m", aside_count: 1, at_fault_count: 1, last: occasion(3, 1) }]
+}
+
+test "leaving results out never sets a healthy run aside" {
+  expect suspect_machines(sketch_since(["r 1 m FFFFFPP"], ["r 2 m FFFFF"])).is_empty()
+  expect suspect_machines(sketch_since(["r 1 m PP"], ["r 1 m ..FFFFF"])).is_empty()
 }
