@@ -69,6 +69,13 @@ pub spec fn is_flaky_on(revision: Revision, test_id: TestId) -> Bool {
   revision_shows(revision, test_id, :passed) and revision_shows(revision, test_id, :failed)
 }
 
+// Whether a test failed in one of these results that isn't left out.
+pub spec fn reports_failure(results: [Result], test_id: TestId) -> Bool {
+  any found in results {
+    found.test_id == test_id and found.outcome == :failed and not found.is_left_out
+  }
+}
+
 pub spec fn is_flaky(history: History, test_id: TestId) -> Bool {
   any revision in history.revisions { is_flaky_on(revision, test_id) }
 }
@@ -76,6 +83,10 @@ pub spec fn is_flaky(history: History, test_id: TestId) -> Bool {
 // This includes the runs that are set aside, since their failures made the build red too.
 pub spec fn failed_in(attempt: Attempt, test_id: TestId) -> Bool {
   any run in attempt.runs { run_has(run, test_id, :failed) }
+}
+
+pub spec fn failure_reported_in(attempt: Attempt, test_id: TestId) -> Bool {
+  any run in attempt.runs { reports_failure(run.results, test_id) }
 }
 
 // Whether a test that this run failed only passed in the runs that were kept on its revision.
@@ -87,15 +98,19 @@ pub spec fn is_at_fault_for(run: Run, revision: Revision) -> Bool {
   }
 }
 
+pub spec fn time_of(results: [Result]) -> Int {
+  results.sum(found => if found.is_left_out { 0 } else { found.duration })
+}
+
 // Its extra tries are no part of this.
-pub spec fn run_time(run: Run) -> Int { run.results.sum(found => found.duration) }
+pub spec fn run_time(run: Run) -> Int { time_of(run.results) }
 
 pub spec fn rerun_time_of(attempt: Attempt) -> Int {
   if attempt.number == 1 { 0 } else { attempt.runs.sum(run => run_time(run)) }
 }
 
 pub spec fn extra_time_of(attempt: Attempt) -> Int {
-  attempt.runs.sum(run => run.extra_tries.sum(extra => extra.duration))
+  attempt.runs.sum(run => time_of(run.extra_tries))
 }
 
 pub spec fn rerun_time_on(revision: Revision) -> Int {
@@ -117,14 +132,22 @@ pub spec type Retried = later_attempt(Attempt) | extra_try(Result, Run)
 // A rerun, where it stands in the history.
 pub spec data Retry { revision: Revision, what: Retried }
 
+pub spec fn is_reported(attempt: Attempt) -> Bool {
+  any run in attempt.runs {
+    any found in run.results { not found.is_left_out }
+  }
+}
+
 pub spec fn later_attempts_among(attempts: [Attempt], revision: Revision) -> [Retry] {
   attempts
-    .filter(attempt => attempt.number > 1)
+    .filter(attempt => attempt.number > 1 and is_reported(attempt))
     .map(attempt => Retry { revision, what: :later_attempt(attempt) })
 }
 
 pub spec fn extra_tries_of(run: Run, revision: Revision) -> [Retry] {
-  run.extra_tries.map(extra => Retry { revision, what: :extra_try(extra, run) })
+  run.extra_tries
+    .filter(extra => not extra.is_left_out)
+    .map(extra => Retry { revision, what: :extra_try(extra, run) })
 }
 
 pub spec fn extra_tries_in(attempt: Attempt, revision: Revision) -> [Retry] {
@@ -152,6 +175,16 @@ pub spec fn Retry.follows_failure_of(self, test_id: TestId) -> Bool {
   match @what {
     :later_attempt(attempt) => any before in @revision.attempts {
       is_retried_by(before, attempt) and failed_in(before, test_id)
+    }
+    :extra_try(extra, _) => extra.test_id == test_id
+  }
+}
+
+// The same, for a failure that isn't left out.
+pub spec fn Retry.follows_reported_failure_of(self, test_id: TestId) -> Bool {
+  match @what {
+    :later_attempt(attempt) => any before in @revision.attempts {
+      is_retried_by(before, attempt) and failure_reported_in(before, test_id)
     }
     :extra_try(extra, _) => extra.test_id == test_id
   }
@@ -185,15 +218,15 @@ pub spec fn Retry.other_cause(self) -> OtherCause? {
     return if is_flaky_on(@revision, extra.test_id) { none } else { :breakage }
   }
 
+  if every test_id: TestId { not @follows_reported_failure_of(test_id) } { return :unexplained }
   if @follows(has_passed: false, has_failed: true) { return :breakage }
   if @follows(has_passed: true, has_failed: false) { return :machine }
   if @follows(has_passed: false, has_failed: false) { return :unclear }
-  if not @follows(has_passed: true, has_failed: true) { return :unexplained }
   if @follows_run_set_aside() { :unclear } else { none }
 }
 
 pub spec fn Retry.is_caused_by(self, tests: [TestId]) -> Bool {
-  @other_cause() is none and any test_id in tests { @follows_failure_of(test_id) }
+  @other_cause() is none and any test_id in tests { @follows_reported_failure_of(test_id) }
 }
 
 // What one of these groups owes for a rerun, rounded down to a microsecond.

@@ -3,7 +3,7 @@ part proofs/evidence
 
 import ./definitions {
   attempt_shows, failed_just_before, failed_nearly_everything, is_at_fault_for, is_attempt_judged,
-  is_flaky, is_flaky_on, is_judged, revision_shows, run_has,
+  is_flaky, is_flaky_on, is_judged, reports_failure, revision_shows, run_has,
 }
 import ./history { Attempt, History, Outcome, Result, Revision, Run, TestId, attempt_before }
 
@@ -219,6 +219,17 @@ pub fn add_tests(edit tests: Set<TestId>, outcome: Outcome, results: [Result]) {
 
   for found in results {
     if found.outcome == outcome { tests.add(found.test_id) }
+  }
+}
+
+// Adds the tests that failed here, in results that aren't left out.
+pub fn add_reported_failures(edit tests: Set<TestId>, results: [Result]) {
+  claim every test_id: TestId {
+    tests.has(test_id) == ((old tests).has(test_id) or reports_failure(results, test_id))
+  }
+
+  for found in results {
+    if found.outcome == :failed and not found.is_left_out { tests.add(found.test_id) }
   }
 }
 

@@ -1,10 +1,10 @@
 // Finds each rerun, which is a later attempt or an extra try, and what caused it.
 import ./definitions {
-  Retry, extra_time_of, extra_tries_in, extra_tries_of, failed_in, is_flaky_on, is_retried_by,
-  later_attempts_among, rerun_time, rerun_time_of, rerun_time_on, retries_in, retries_on,
-  revision_shows, run_has, run_time,
+  Retry, extra_time_of, extra_tries_in, extra_tries_of, failed_in, failure_reported_in, is_flaky_on,
+  is_retried_by, later_attempts_among, rerun_time, rerun_time_of, rerun_time_on, retries_in,
+  retries_on, revision_shows, run_has, run_time, time_of,
 }
-import ./evidence { Evidence, add_tests }
+import ./evidence { Evidence, add_reported_failures, add_tests }
 import ./history { Attempt, History, Micros, Revision, Run, TestId, attempt_before }
 
 pub type OtherCause =
@@ -12,7 +12,7 @@ pub type OtherCause =
   | machine   // A run that was set aside failed tests that otherwise only passed.
   // A run was set aside, and no other shows whether its machine or the code was at fault.
   | unclear
-  | unexplained  // The attempt before is missing, or no test failed in it.
+  | unexplained  // The attempt before is missing, or has no failure that isn't left out.
 
 pub type Cause = flaky(tests: List<TestId>) | other(OtherCause)
 
@@ -25,8 +25,9 @@ pub spec fn Rerun.describes(self, retry: Retry) -> Bool {
 
 pub spec fn Cause.explains(self, retry: Retry) -> Bool {
   match self {
-    :flaky(tests) => retry.other_cause() is none
-      and every test_id: TestId { tests.has(test_id) == retry.follows_failure_of(test_id) }
+    :flaky(tests) => retry.other_cause() is none and every test_id: TestId {
+      tests.has(test_id) == retry.follows_reported_failure_of(test_id)
+    }
     :other(cause) => retry.other_cause() == cause
   }
 }
@@ -67,13 +68,13 @@ fn extra_tries(revision: Revision, evidence: Evidence) -> List<Rerun> {
 }
 
 fn extra_tries_in_run(run: Run, evidence: Evidence) -> List<Rerun> {
-  claim result.sum(rerun => rerun.duration) == run.extra_tries.sum(extra => extra.duration)
+  claim result.sum(rerun => rerun.duration) == time_of(run.extra_tries)
   claim every revision: Revision {
     if evidence.is_of(revision) { describe(result, extra_tries_of(run, revision)) }
   }
 
   is_at_fault = run.is_set_aside and evidence.is_machine_at_fault(run)
-  run.extra_tries.map(extra => {
+  run.extra_tries.filter(extra => not extra.is_left_out).map(extra => {
     cause: Cause = if run.is_set_aside {
       :other(if is_at_fault { :machine } else { :unclear })
     } else if evidence.is_flake(extra) {
@@ -96,7 +97,7 @@ fn later_attempts(revision: Revision, evidence: Evidence) -> List<Rerun> {
   for at, attempt in revision.attempts {
     invariant describe(reruns, later_attempts_among(revision.attempts[..at], revision))
 
-    if attempt.number == 1 { continue }
+    if attempt.number == 1 or is_left_out(attempt) { continue }
     reruns.push(Rerun {
       duration: duration_of(attempt),
       cause: cause_of_rerun(revision, at, evidence),
@@ -104,6 +105,10 @@ fn later_attempts(revision: Revision, evidence: Evidence) -> List<Rerun> {
   }
 
   reruns
+}
+
+fn is_left_out(attempt: Attempt) -> Bool {
+  attempt.runs.all(run => run.results.all(found => found.is_left_out))
 }
 
 fn cause_of_rerun(revision: Revision, at: Size, evidence: Evidence) -> Cause {
@@ -123,17 +128,22 @@ fn cause_of_rerun(revision: Revision, at: Size, evidence: Evidence) -> Cause {
 fn duration_of(attempt: Attempt) -> Micros {
   claim result == attempt.runs.sum(run => run_time(run))
 
-  attempt.runs.sum(run => run.results.sum(found => found.duration))
+  attempt.runs.sum(run => run.results.sum(found => if found.is_left_out {
+    0
+  } else {
+    found.duration
+  }))
 }
 
 fn cause_of_failure(attempt: Attempt, evidence: Evidence) -> Cause {
-  // The tests that are blamed are the ones that failed.
+  // The tests that are blamed are the ones that failed, in results that aren't left out.
   claim if result is :flaky(tests) {
     not tests.is_empty()
-      and every test_id: TestId { tests.has(test_id) == failed_in(attempt, test_id) }
+      and every test_id: TestId { tests.has(test_id) == failure_reported_in(attempt, test_id) }
   }
 
-  // They aren't blamed for a build that would have been red without them.
+  // They aren't blamed for a build that would have been red without them, even by a failure that's
+  // left out.
   claim if result is :flaky(_) {
     every test_id: TestId {
       if failed_in(attempt, test_id) {
@@ -149,28 +159,31 @@ fn cause_of_failure(attempt: Attempt, evidence: Evidence) -> Cause {
   }
 
   claim (result == :other(:unexplained))
-    == every test_id: TestId { not failed_in(attempt, test_id) }
+    == every test_id: TestId { not failure_reported_in(attempt, test_id) }
 
   // Of the other causes, a breakage comes first, and then a machine.
-  claim (result == :other(:breakage)) == any test_id: TestId {
-    failed_in(attempt, test_id)
-      and evidence.failed.has(test_id)
-      and not evidence.passed.has(test_id)
-  }
+  claim (result == :other(:breakage))
+    == (result != :other(:unexplained) and any test_id: TestId {
+      failed_in(attempt, test_id)
+        and evidence.failed.has(test_id)
+        and not evidence.passed.has(test_id)
+    })
 
   claim (result == :other(:machine))
-    == (result != :other(:breakage) and any test_id: TestId {
+    == (result is not :other(:unexplained | :breakage) and any test_id: TestId {
       failed_in(attempt, test_id)
         and evidence.passed.has(test_id)
         and not evidence.failed.has(test_id)
     })
 
+  reported = reported_failures(attempt).keys()
+  if reported.is_empty() { return :other(:unexplained) }
+
   failed = failed_tests(attempt).keys()
-  if failed.is_empty() { return :other(:unexplained) }
   if failed.any(test_id => evidence.verdict(test_id) == :broken) { return :other(:breakage) }
   if failed.any(test_id => evidence.verdict(test_id) == :passing) { return :other(:machine) }
   if failed.any(test_id => evidence.verdict(test_id) == :untested) { return :other(:unclear) }
-  :flaky(failed)
+  :flaky(reported)
 }
 
 fn failed_tests(attempt: Attempt) -> Set<TestId> {
@@ -178,5 +191,13 @@ fn failed_tests(attempt: Attempt) -> Set<TestId> {
 
   var failed = Set<TestId>()
   for run in attempt.runs { add_tests(edit failed, :failed, run.results) }
+  failed
+}
+
+fn reported_failures(attempt: Attempt) -> Set<TestId> {
+  claim every test_id: TestId { result.has(test_id) == failure_reported_in(attempt, test_id) }
+
+  var failed = Set<TestId>()
+  for run in attempt.runs { add_reported_failures(edit failed, run.results) }
   failed
 }

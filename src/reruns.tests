@@ -1,4 +1,4 @@
-import ./sketches { minute, sketch }
+import ./sketches { minute, sketch, sketch_since }
 
 fn causes(lines: [Str]) -> List<Cause> { find(sketch(lines)).map(rerun => rerun.cause) }
 
@@ -97,4 +97,34 @@ test "in a run set aside, an extra try goes by that run's fault, and never to a 
   expect causes(["r 1 bad F+FFFF", "r 1 m F"]) == [:other(:unclear)]
   expect causes(["r 1 bad F+FFFF", "r 1 dead .....F+FFFF", "r 1 m .....P"])
     == [:other(:unclear), :other(:machine)]
+}
+
+fn causes_since(earlier: [Str], lines: [Str]) -> List<Cause> {
+  find(sketch_since(earlier, lines)).map(rerun => rerun.cause)
+}
+
+test "what's left out is no rerun, and no part of one" {
+  expect causes_since(["r 1 m FP+", "r 2 m PP+"], ["s 1 m PP"]).is_empty()
+  expect find(sketch_since(["r 1 m PPP", "r 2 m P+P"], ["r 2 m ..P+"])) == [
+    Rerun { duration: minute, cause: :other(:unexplained) },
+    Rerun { duration: minute, cause: :flaky([2]) },
+  ]
+}
+
+test "a rerun is unexplained if all the failures before it are left out" {
+  unexplained: List<Cause> = [:other(:unexplained)]
+  expect causes_since([each("r 1 m FP", "r 1 m PPF", "r 1 m FFFFF")], ["r 2 m PP"]) == unexplained
+  expect causes_since(["r 1 m F"], ["r 1 m .P", "r 2 m PP"]) == unexplained
+}
+
+test "flaky tests aren't blamed beside a breakage or a failing machine that's left out" {
+  flake: List<Str> = ["r 1 m .....F", "r 2 m PPPP.P"]
+  expect causes_since(["r 1 m ....F"], flake) == [:other(:breakage)]
+  expect causes_since(["r 1 bad FFFF..F"], flake) == [:other(:machine)]
+  expect causes_since(["r 1 bad FFFFF", "r 1 m FFFFFP other", "r 1 n PPPPP other"], flake)
+    == [:other(:unclear)]
+}
+
+test "a flake that's left out has no share in a rerun" {
+  expect causes_since(["r 1 m F"], ["r 1 m .F", "r 2 m PP"]) == [:flaky([1])]
 }
