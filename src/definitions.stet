@@ -76,8 +76,20 @@ pub spec fn reports_failure(results: [Result], test_id: TestId) -> Bool {
   }
 }
 
+pub spec fn revision_reports_failure(revision: Revision, test_id: TestId) -> Bool {
+  any attempt in revision.attempts {
+    any run in attempt.runs {
+      not run.is_set_aside and reports_failure(tries_in(run), test_id)
+    }
+  }
+}
+
+pub spec fn flaked_on(revision: Revision, test_id: TestId) -> Bool {
+  is_flaky_on(revision, test_id) and revision_reports_failure(revision, test_id)
+}
+
 pub spec fn is_flaky(history: History, test_id: TestId) -> Bool {
-  any revision in history.revisions { is_flaky_on(revision, test_id) }
+  any revision in history.revisions { flaked_on(revision, test_id) }
 }
 
 // This includes the runs that are set aside, since their failures made the build red too.
@@ -265,7 +277,8 @@ pub spec fn sightings_among(
     outcome: found.outcome,
     started: found.started,
     revision: at,
-    is_flake: is_flaky_there and found.outcome == :failed,
+    is_flake: is_flaky_there and found.outcome == :failed and not found.is_left_out,
+    is_left_out: found.is_left_out,
   })
 }
 
@@ -304,6 +317,7 @@ pub spec fn skips_since_failing(sightings: [Sighting]) -> Int {
 pub spec fn runs_up_to_last_flake(sightings: [Sighting]) -> Int {
   sightings.count(
     seen => seen.outcome != :skipped
+      and not seen.is_left_out
       and any other in sightings { other.is_flake and seen.started <= other.started }
   )
 }

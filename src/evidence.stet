@@ -2,8 +2,9 @@
 part proofs/evidence
 
 import ./definitions {
-  attempt_shows, failed_just_before, failed_nearly_everything, is_at_fault_for, is_attempt_judged,
-  is_flaky, is_flaky_on, is_judged, reports_failure, revision_shows, run_has,
+  attempt_shows, failed_just_before, failed_nearly_everything, flaked_on, is_at_fault_for,
+  is_attempt_judged, is_flaky, is_judged, reports_failure, revision_reports_failure, revision_shows,
+  run_has,
 }
 import ./history { Attempt, History, Outcome, Result, Revision, Run, TestId, attempt_before }
 
@@ -167,9 +168,10 @@ pub fn Evidence.verdict(self, test_id: TestId) -> Verdict {
   verdict_for(@passed.has(test_id), @failed.has(test_id))
 }
 
-// A flake is a failure of a test that also passed on this revision.
+// A flake is a failure of a test that also passed on this revision. The pass may be left out, but
+// not the failure.
 pub fn Evidence.is_flake(self, found: Result) -> Bool {
-  found.outcome == :failed and @verdict(found.test_id) == :flaky
+  found.outcome == :failed and not found.is_left_out and @verdict(found.test_id) == :flaky
 }
 
 // Whether a run that's set aside failed a test that otherwise only passed.
@@ -239,12 +241,28 @@ pub fn flaky_tests(history: History) -> Set<TestId> {
   var flaky = Set<TestId>()
   for at, revision in history.revisions {
     invariant every test_id: TestId {
-      flaky.has(test_id) == any done in history.revisions[..at] { is_flaky_on(done, test_id) }
+      flaky.has(test_id) == any done in history.revisions[..at] { flaked_on(done, test_id) }
     }
 
-    evidence = Evidence.of(revision)
-    flaky.add_all(evidence.failed.intersection(evidence.passed))
+    flaky.add_all(reported_failures(revision).intersection(tests_with(:passed, revision)))
   }
 
   flaky
+}
+
+fn reported_failures(revision: Revision) -> Set<TestId> {
+  claim every test_id: TestId {
+    result.has(test_id) == revision_reports_failure(revision, test_id)
+  }
+
+  var tests = Set<TestId>()
+  for attempt in revision.attempts {
+    for run in attempt.runs {
+      if run.is_set_aside { continue }
+      add_reported_failures(edit tests, run.results)
+      add_reported_failures(edit tests, run.extra_tries)
+    }
+  }
+
+  tests
 }

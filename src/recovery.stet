@@ -14,8 +14,15 @@ const min_passes = 20
 const quiet_factor = 3
 
 // One result or extra try of a test, outside the runs set aside. `revision` is a position in the
-// history.
-pub data Sighting { outcome: Outcome, started: Moment, revision: Size, is_flake: Bool }
+// history. Those that are left out are here too, since a failure among them keeps the passes on its
+// revision out of a streak.
+pub data Sighting {
+  outcome: Outcome,
+  started: Moment,
+  revision: Size,
+  is_flake: Bool,
+  is_left_out: Bool = false,
+}
 
 pub data TrackRecord {
   flake_count: AtLeastOne,
@@ -148,8 +155,13 @@ fn add_results(edit sightings: Sightings, results: [Result], at: Size, evidence:
     invariant gained(old sightings, sightings, results[..done], at, evidence)
 
     edit seen = sightings.get(found.test_id) else continue
-    is_flake = evidence.is_flake(found)
-    seen.push(Sighting { outcome: found.outcome, started: found.started, revision: at, is_flake })
+    seen.push(Sighting {
+      outcome: found.outcome,
+      started: found.started,
+      revision: at,
+      is_flake: evidence.is_flake(found),
+      is_left_out: found.is_left_out,
+    })
   }
 }
 
@@ -170,7 +182,9 @@ fn track_record(sightings: [Sighting]) -> TrackRecord {
   TrackRecord {
     flake_count: flakes.size,
     run_count: sightings.count(
-      seen => seen.outcome != :skipped and seen.started <= last_flake.started
+      seen => seen.outcome != :skipped
+        and not seen.is_left_out
+        and seen.started <= last_flake.started
     ),
     last_flaky_revision: last_flake.revision,
     last_failure,

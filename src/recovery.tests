@@ -1,5 +1,5 @@
 import ./evidence { flaky_tests }
-import ./sketches { sketch }
+import ./sketches { sketch, sketch_since }
 
 // Sketches this many runs, each on a revision of its own.
 fn runs(count: Size, prefix: Str, outcomes: Str) -> List<Text> {
@@ -122,4 +122,18 @@ test "an extra try is one more run that failed, and ends a streak behind a green
   expect (record.flake_count, record.run_count, record.passes_since) == (3, 35, 1)
   expect has_recovered(past) and not has_recovered(past + ["s 1 m PP+"])
   expect has_recovered(past + ["s 1 bad F+F+FFF"])
+}
+
+fn record_since(earlier: [Str], lines: [Str]) -> TrackRecord {
+  track_records([0], sketch_since(earlier, lines))[0]
+}
+
+test "what's left out is in none of a test's counts" {
+  record = record_since(["q 1 m -", "r 1 m F+", "r 2 m P"], ["s 1 m P", "t 1 m F", "t 2 m P"])
+  expect (record.flake_count, record.run_count) == (1, 2)
+  expect (record.passes_since, record.skips_since) == (0, 0)
+}
+
+test "a failure that's left out still keeps its revision's passes out of a streak" {
+  expect record_since(["r 1 m F"], ["s 1 m F", "s 2 m P", "r 2 m P", "t 1 m P"]).passes_since == 1
 }
