@@ -4,6 +4,7 @@
 import cli
 import io
 import system
+import time
 import ./collector { Collector }
 import ./evidence { AtLeastOne, Percent, Threshold }
 import ./junit
@@ -21,15 +22,21 @@ import ./values { BadLine, Invalid }
 // With --layout, it reads JUnit .xml files too. PATTERN matches their first folders below FOLDER,
 // as in {revision}/try-{attempt}/{machine}. It needs {revision} and {attempt}, and may have
 // {build}, {machine}, {started} and * for any folder.
+//
+// With --since, the report leaves out results that started before DATE's midnight in UTC. DATE is
+// written as 2026-12-01. Every file is still read and checked.
 data Options {
   folder: cli.File,
   layout: Text?,                   // read JUnit XML too, from folders that fit PATTERN
+  since: time.Date?,               // report only on results that started on or after DATE
   top: AtLeastOne = 20,            // show at most N entries in each list
   aside_percent: Percent = 90,     // set a run aside if it fails at least N percent of its tests
   aside_failures: AtLeastOne = 5,  // but only if it fails at least N tests
 }
 
-Options is cli.Cli { folder as "FOLDER", layout as "--layout PATTERN" }
+Options is cli.Cli {
+  folder as "FOLDER", layout as "--layout PATTERN", since as "--since DATE"
+}
 
 data BadResults { message: Text }
 
@@ -57,7 +64,12 @@ fn read_file(entry: io.WalkEntry, xml_layout: Layout?, edit collector: Collector
   false
 }
 
-fn read_folder(folder: Path, xml_layout: Layout?, edit collector: Collector) -> report.Sources {
+fn read_folder(
+  folder: Path,
+  xml_layout: Layout?,
+  since: time.Date?,
+  edit collector: Collector,
+) -> report.Sources {
   var file_count = 0, ignored_count = 0
   for entry in io.walk(folder, _ => true) {
     if entry.stat.kind == :folder { continue }
@@ -73,9 +85,10 @@ fn read_folder(folder: Path, xml_layout: Layout?, edit collector: Collector) -> 
   }
 
   reads_xml = xml_layout is not none
-  if collector.result_count == 0 {
+  if collector.result_count == collector.left_out_count {
     kinds = if reads_xml { ".csv or .xml" } else { ".csv" }
-    fail BadResults { message: "the folder has no {kinds} file with test results in it" }
+    which = if since is some(date) { "that started on or after {date}" } else { "in it" }
+    fail BadResults { message: "the folder has no {kinds} file with test results {which}" }
   }
 
   report.Sources {
@@ -84,13 +97,15 @@ fn read_folder(folder: Path, xml_layout: Layout?, edit collector: Collector) -> 
     result_count: collector.result_count,
     repeat_count: collector.repeat_count,
     reads_xml,
+    since,
+    left_out_count: collector.left_out_count,
   }
 }
 
 fn report_for(options: Options) -> Text {
   xml_layout = options.layout.map(pattern => Layout.parse(pattern))
-  var collector = Collector.new()
-  sources = read_folder(options.folder.path(), xml_layout, edit collector)
+  var collector = Collector.new(options.since?.start_of_day())
+  sources = read_folder(options.folder.path(), xml_layout, options.since, edit collector)
   threshold = Threshold { percent: options.aside_percent, failures: options.aside_failures }
   report.render(sources, collector.finish(threshold), threshold, options.top)
 }

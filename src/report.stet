@@ -22,6 +22,8 @@ pub data Sources {
   result_count: Int,
   repeat_count: Int,
   reads_xml: Bool = false,
+  since: time.Date? = none,
+  left_out_count: Int = 0,
 }
 
 // `top` is how many entries each list shows.
@@ -49,6 +51,10 @@ fn overview(sources: Sources, history: History) -> Text {
 
   if sources.repeat_count > 0 {
     text += "Ignored {counted(sources.repeat_count, "exact repeat")} of a result.\n"
+  }
+
+  if sources.since is some(date) {
+    text += "Left out {counted(sources.left_out_count, "result")} from before {date}.\n"
   }
 
   text
