@@ -1,6 +1,7 @@
 // Compares the whole analysis, from CSV or XML on, with a slow model that works on a flat list of
 // rows. The model is written from SPEC.md and NOTES.md, and calls none of the program's code.
 import random
+import time
 import ./collector { Collector }
 import ./evidence { Threshold, flaky_tests }
 import ./history { History, Outcome }
@@ -10,6 +11,7 @@ import ./ranking { Ranking }
 import ./recovery
 import ./report
 import ./rows
+import ./suspects
 
 // Few values, so that generated runs often share a revision, a build or a machine.
 type Bit = Int where 0 <= it <= 1
@@ -49,6 +51,7 @@ data Line {
   seconds: Int,
   day: Day,
   is_extra: Bool = false,
+  is_recent: Bool = true,
 }
 
 // Three failures out of four set a run aside, and two out of two don't.
@@ -130,7 +133,15 @@ fn with_extra_tries(lines: [Line], edit rng: random.Rng) -> List<Line> {
 
 fn is_own_failure(line: Line) -> Bool { line.outcome == :failed and not line.is_extra }
 
-fn is_in_later_attempt(line: Line) -> Bool { line.run.attempt > 1 and not line.is_extra }
+fn is_in_later_attempt(line: Line) -> Bool {
+  line.is_recent and line.run.attempt > 1 and not line.is_extra
+}
+
+fn is_recent_extra(line: Line) -> Bool { line.is_recent and line.is_extra }
+
+fn is_counted_failure(line: Line) -> Bool {
+  line.is_recent and line.is_kept and line.outcome == :failed
+}
 
 fn is_set_aside(run: Run, runs: [Run]) -> Bool {
   if run.outcomes.count(outcome => outcome == :failed) < 3 { return false }
@@ -157,7 +168,7 @@ fn shows(lines: [Line], like: Line, outcome: Outcome) -> Bool {
 }
 
 fn flakes_of(lines: [Line]) -> List<Line> {
-  lines.filter(line => line.is_kept and line.outcome == :failed and shows(lines, line, :passed))
+  lines.filter(line => is_counted_failure(line) and shows(lines, line, :passed))
 }
 
 fn attempts_failed(flakes: [Line], name: Str) -> Set<(Int, Int, Int)> {
@@ -202,12 +213,13 @@ fn payers(lines: [Line], rerun: Run) -> List<Text> {
 
   failures = before.filter(is_own_failure)
   kinds = failures.map(line => (shows(lines, line, :passed), shows(lines, line, :failed)))
-  if kinds.is_empty() { return ["unexplained"] }
+  recent = failures.filter(line => line.is_recent)
+  if recent.is_empty() { return ["unexplained"] }
   if kinds.has((false, true)) { return ["breakage"] }
   if kinds.has((true, false)) { return ["machine"] }
   if kinds.has((false, false)) { return ["unclear"] }
   if before.any(line => not line.is_kept) { return ["unclear"] }
-  Set.of(failures.map(line => group_name(flakes_of(lines), line.test_name))).keys()
+  Set.of(recent.map(line => group_name(flakes_of(lines), line.test_name))).keys()
 }
 
 fn payer_for_extra_try(lines: [Line], extra: Line) -> Text {
@@ -233,7 +245,7 @@ fn modeled_charges(lines: [Line]) -> Map<Text, Int> {
     }
   }
 
-  for extra in lines.filter(line => line.is_extra) {
+  for extra in lines.filter(is_recent_extra) {
     charges.get_or_insert(payer_for_extra_try(lines, extra), 0) += extra.seconds * 1_000_000
   }
 
@@ -262,7 +274,7 @@ fn payers_by_rerun(lines: [Line]) -> List<List<Text>> {
   }
 
   var all = reruns.map(rerun => payers(lines, rerun))
-  for extra in lines.filter(line => line.is_extra) { all.push([payer_for_extra_try(lines, extra)]) }
+  for extra in lines.filter(is_recent_extra) { all.push([payer_for_extra_try(lines, extra)]) }
   all
 }
 
@@ -288,8 +300,9 @@ fn modeled_reruns(lines: [Line]) -> List<Text> {
     section.push("{title} {reruns.count(names => names[0] == cause)} {minutes(time)}")
   }
 
-  seconds =
-    lines.filter(line => line.is_extra or is_in_later_attempt(line)).sum(line => line.seconds)
+  seconds = lines
+    .filter(line => is_recent_extra(line) or is_in_later_attempt(line))
+    .sum(line => line.seconds)
   section + ["Total {reruns.size} {minutes(seconds * 1_000_000)}"]
 }
 
@@ -297,10 +310,11 @@ fn modeled_reruns(lines: [Line]) -> List<Text> {
 fn modeled_test(lines: [Line], name: Str) -> (Bool, List<Text>) {
   own = lines.filter(line => line.test_name == name and line.is_kept)
   flakes = flakes_of(own)
-  failures = own.filter(line => line.outcome == :failed)
+  recent = own.filter(line => line.is_recent)
+  failures = recent.filter(line => line.outcome == :failed)
   last_flake = latest(flakes)
-  run_count = own.count(line => line.outcome != :skipped and line.day <= last_flake.day)
-  since = own.filter(line => failures.all(failure => failure.day < line.day))
+  run_count = recent.count(line => line.outcome != :skipped and line.day <= last_flake.day)
+  since = recent.filter(line => failures.all(failure => failure.day < line.day))
   passes = since.count(line => line.outcome == :passed and not shows(own, line, :failed))
   skip_count = since.count(line => line.outcome == :skipped)
   skips = if skip_count > 0 { "; skips since: {skip_count}" } else { "" }
@@ -338,9 +352,7 @@ fn modeled_groups(lines: [Line]) -> List<Text> {
 }
 
 fn modeled_breakages(lines: [Line]) -> List<Text> {
-  failures = lines.filter(
-    line => line.is_kept and line.outcome == :failed and not shows(lines, line, :passed)
-  )
+  failures = lines.filter(line => is_counted_failure(line) and not shows(lines, line, :passed))
   if failures.is_empty() { return ["No breakages were found."] }
 
   var section: List<Text> = [
@@ -362,7 +374,7 @@ fn modeled_breakages(lines: [Line]) -> List<Text> {
 
 fn modeled_machines(lines: [Line]) -> List<Text> {
   // A run's earliest line stands for the whole run.
-  aside = lines.filter(line => not line.is_kept)
+  aside = lines.filter(line => line.is_recent and not line.is_kept)
   firsts = aside
     .group_by(line => (line.run.revision, line.run.build, line.run.attempt, line.run.machine))
     .values()
@@ -403,6 +415,8 @@ fn csv_of(lines: [Line]) -> Text {
   text
 }
 
+fn midnight_on(day: Day) -> Moment { time.Date { year: 2026, month: 11, day }.start_of_day() }
+
 fn folder_of(run: Run) -> Text { "r{run.revision}/b{run.build}/{run.attempt}/m{run.machine}" }
 
 fn testcase_of(line: Line, extra_tries: [Line]) -> Text {
@@ -424,8 +438,8 @@ fn testcase_of(line: Line, extra_tries: [Line]) -> Text {
     + "{child}{tries.join("")}</testcase>"
 }
 
-fn read_both(in_csv: [Line], in_xml: [Line]) -> History {
-  var collector = Collector.new()
+fn read_both(in_csv: [Line], in_xml: [Line], since: Day? = none) -> History {
+  var collector = Collector.new(since.map(day => midnight_on(day)))
   rows.read_into(edit collector, csv_of(in_csv))
   pattern = Layout.parse(`{revision}/{build}/{attempt}/{machine}`)
   for folder, own in in_xml.group_by(line => folder_of(line.run)) {
@@ -439,8 +453,12 @@ fn read_both(in_csv: [Line], in_xml: [Line]) -> History {
 }
 
 // Only XML can hold extra tries.
-fn read(lines: [Line]) -> History {
-  if lines.any(line => line.is_extra) { read_both([], lines) } else { read_both(lines, []) }
+fn read(lines: [Line], since: Day? = none) -> History {
+  if lines.any(line => line.is_extra) {
+    read_both([], lines, since)
+  } else {
+    read_both(lines, [], since)
+  }
 }
 
 fn real_charges(lines: [Line]) -> Map<Text, Int> {
@@ -456,9 +474,9 @@ fn real_charges(lines: [Line]) -> Map<Text, Int> {
 }
 
 // The report's lines after the overview, without their padding.
-fn real_report(lines: [Line]) -> List<Text> {
+fn real_report(lines: [Line], since: Day? = none) -> List<Text> {
   sources = report.Sources { file_count: 1, ignored_count: 0, result_count: 1, repeat_count: 0 }
-  text = report.render(sources, read(lines), strict, 20)
+  text = report.render(sources, read(lines, since), strict, 20)
   text.lines().filter(line => line != "").map(line => line.words().list().join(" ")).split_off(1)
 }
 
@@ -616,3 +634,56 @@ test "a pass where a test failed adds nothing to its streak" (
     }
   }
 }
+
+// Busy results, whose runs mostly cross any date, and retries, whose attempts are a day apart.
+fn varied_lines(edit rng: random.Rng) -> List<Line> {
+  plain = if rng.below(3) == 0 { retried_lines(edit rng) } else { busy_lines(edit rng) }
+  if rng.below(2) == 0 { plain } else { with_extra_tries(plain, edit rng) }
+}
+
+test "with --since, the report matches the model and sets the same runs aside" (seed: u64) {
+  set_time_limit(120s)
+  var rng = random.new(seed)
+  lines = varied_lines(edit rng)
+  since: Day = 2 + rng.below(4)
+  expect real_report(lines, since)
+    == modeled_report(lines.map(line => Line { ..line, is_recent: line.day >= since }))
+  expect runs_set_aside(read(lines, since)) == runs_set_aside(read(lines))
+}
+
+// Below its overview, a report depends only on the history.
+test "a date at or before the earliest result changes nothing" (seed: u64) {
+  var rng = random.new(seed)
+  lines = varied_lines(edit rng)
+  earliest = lines.map(line => line.day).min() else return
+  expect read(lines, 1 + rng.below(earliest)) == read(lines)
+}
+
+test "if no revision crosses the date, it's as if the earlier results were removed" (seed: u64) {
+  var rng = random.new(seed)
+  earlier = varied_lines(edit rng).map(line => {
+    Line { ..line, run: Run { ..line.run, revision: 1000 + line.run.revision }, day: 1 }
+  })
+
+  recent = varied_lines(edit rng).filter(line => line.day >= 2)
+  expect real_report(earlier + recent, 2) == real_report(recent)
+}
+
+test "--since never blames a test or a machine that the whole report doesn't" (seed: u64) {
+  var rng = random.new(seed)
+  lines = varied_lines(edit rng)
+  whole = read(lines)
+  recent = read(lines, 2 + rng.below(4))
+  expect flaky_tests(whole).has_all(flaky_tests(recent))
+  expect flaky_time(recent) <= flaky_time(whole)
+
+  broken = suspects.broken_tests(whole).map(found => found.test_id)
+  expect suspects.broken_tests(recent).all(found => broken.has(found.test_id))
+
+  faults = Map.of(suspects.suspect_machines(whole), found => (found.name, found.at_fault_count))
+  for found in suspects.suspect_machines(recent) {
+    expect faults.get(found.name) is some(count) and found.at_fault_count <= count
+  }
+}
+
+fn flaky_time(history: History) -> Int { Ranking.of(history).groups.sum(group => group.cost.time) }
