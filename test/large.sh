@@ -52,3 +52,12 @@ expect_line '2\. 300\.0 minutes in 30 reruns - seems to have recovered'
 expect_line '3\. 10\.0 minutes in 1 rerun'
 expect_line 'suite\.test_00004 +9 +9 +2026-11-21 +rev807'
 expect_line 'dead +18 +18 +2026-11-26 +rev855'
+
+# This leaves revisions 440 to 899, by when the mended test had stopped flaking.
+"$PROGRAM" --since 2026-10-15 results > report
+expect_line 'Left out [0-9,]+ results from before 2026-10-15\.'
+expect_line 'FLAKY TESTS: [0-9,]+ in 2 groups, .*'
+expect_line '1\. 460\.0 minutes in 46 reruns'
+expect_line 'Total +60 +600\.0'
+expect_line 'suite\.test_00004 +4 +4 +2026-11-21 +rev807'
+expect_line 'dead +9 +9 +2026-11-26 +rev855'
