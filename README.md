@@ -46,6 +46,7 @@ ci-3        1         1  2026-12-06  0716d97
 | Option | Default | |
 |-|-|-|
 | `--layout PATTERN` | | Read JUnit XML too, from folders that fit PATTERN. |
+| `--since DATE` | | Report only on results that started on or after DATE, such as `2026-12-01`. |
 | `--top N` | 20 | Show at most N entries in each list. Totals still cover everything. |
 | `--aside-percent N` | 90 | Set a run aside if it fails at least N percent of its tests, not counting skips, |
 | `--aside-failures N` | 5 | and at least N of them, unless it's a retry of failures. |
@@ -168,25 +169,48 @@ included, and then count once. Otherwise they conflict, and are refused.
 - A machine is **at fault** for a run set aside if a test that it failed only passed in the runs
   that were kept on that revision. Otherwise the code may be to blame.
 
+## Recent results
+
+`--since 2026-12-01` leaves out the results that started before that day's midnight in UTC, with
+their extra tries. The reruns, the groups, each test's figures, the breakages and the runs set aside
+then cover only the time since, and a test that flaked only earlier isn't listed.
+
+Every file is still read and checked, and the overview still counts all that was read. It ends with
+a line such as "Left out 42 results from before 2026-12-01." If no result started on or after DATE,
+the exit code is 1. A DATE in another form, or one that isn't in the calendar, gives 2.
+
+A revision may have results on both sides of DATE. The earlier ones add to no figure, but they still
+help to judge the later ones:
+
+- A run is set aside, and its machine is at fault, just as without `--since`.
+- A failure since DATE is a flake, and not a breakage, if the test passed on that revision earlier.
+- Flaky tests don't pay for a later attempt that an earlier breakage or machine would have caused
+  anyway. If nothing failed since DATE in the attempt before, it goes to "No failure on record".
+- A pass doesn't count toward a streak if the test failed on that revision earlier.
+
 NOTES.md has the finer rules, and the open questions.
 
 ## What's proved, and what's tested
 
 These are proved, for any results once they've been read and arranged by revision, attempt and run,
-and for any thresholds. The claims use the plain definitions in src/definitions.stet.
+for any thresholds, and whichever results are marked as left out by `--since`. The claims use the
+plain definitions in src/definitions.stet.
 
 - A run is set aside exactly when it meets both thresholds and isn't a retry of failures. Skips
-  count toward none of those, and extra tries never change which runs are set aside. Deciding that
-  alters no result and no extra try.
+  count toward none of those, results that are left out count like any other, and extra tries never
+  change which runs are set aside. Deciding that alters no result and no extra try.
 - The ranking holds just the tests that both passed and failed on one revision, outside the runs set
-  aside. A skip is neither, and here and for recovery an extra try is a failure. Each of those tests
-  is in it once, no group is empty, and the groups are in order of their time.
+  aside, with a failure that isn't left out. A skip is neither, and here and for recovery an extra
+  try is a failure. Each of those tests is in it once, no group is empty, and the groups are in
+  order of their time.
 - The time charged to the groups and the other causes adds up to exactly the time of the later
-  attempts plus that of the extra tries.
-- A group is charged for a later attempt exactly when one of its tests failed in the attempt just
-  before, in the same build, every test that failed there is flaky on that revision, and no run
-  there was set aside. Only own outcomes say what failed there. The groups that caused it share it
-  equally, to within a microsecond.
+  attempts plus that of the extra tries, apart from what's left out.
+- A rerun that's wholly left out is neither counted nor charged. The next three points are about the
+  others.
+- A group is charged for a later attempt exactly when one of its tests has a failure that isn't left
+  out in the attempt just before, in the same build, every test that failed there, left out or not,
+  is flaky on that revision, and no run there was set aside. Only own outcomes say what failed
+  there. The groups that caused it share it equally, to within a microsecond.
 - A group is charged for an extra try exactly when that's in a kept run, and its test is in the
   group and flaky on that revision. No group pays more than its reruns took.
 - Every other rerun goes to the cause that NOTES.md gives it, and each group's and cause's count of
@@ -194,14 +218,18 @@ and for any thresholds. The claims use the plain definitions in src/definitions.
 - A group's heading says that it seems to have recovered exactly when each of its tests, even one
   that `--top` hides, has a streak of at least 20 passes and three times its old runs per flake. The
   streak counts only passes that started after every failure of that test, on revisions where it
-  never failed, all outside the runs set aside.
+  never failed, all outside the runs set aside. That includes failures that are left out.
 - A test's counts of flakes, runs, passes and skips, its last failure and its last flaky revision
-  are those of its results and extra tries outside the runs set aside.
+  are those of its results and extra tries outside the runs set aside. What's left out is never a
+  flake, and isn't among its runs.
 
 The proofs stop there. These are only tested:
 
 - Reading the options and the files, and putting each result and extra try in its place. Of that,
   all that's proved is that a revision's attempts come out in order.
+- That `--since` marks just the results from before DATE as left out. So it's only tested that none
+  of those is among a test's passes or skips since it last failed, and that a DATE at or before the
+  earliest result changes nothing below the overview.
 - Which malformed XML is refused. What's inside an XML declaration or a DOCTYPE isn't checked, and
   nor are namespaces, or which characters beyond ASCII a name has.
 - That results without extra tries give the same report in CSV, XML or both.
@@ -211,8 +239,8 @@ The proofs stop there. These are only tested:
   totals, rounding to 0.1 minutes, and cutting the lists short for `--top`.
 
 The tests compare the report, apart from its overview and padding, with a slow model's on generated
-results, with and without extra tries. They also run the built program on a million results with
-planted faults, and on large JUnit files.
+results, with and without extra tries and `--since`. They also run the built program on a million
+results with planted faults, and on large JUnit files.
 
 The claims are about calls that return. Overflow, indexes and lookups are checked at run time where
 they aren't proved. The runtime lets the program read its folder and nothing else.
