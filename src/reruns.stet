@@ -5,7 +5,7 @@ import ./definitions {
   retries_on, revision_shows, run_has, run_time, time_of,
 }
 import ./evidence { Evidence, add_reported_failures, add_tests }
-import ./history { Attempt, History, Micros, Revision, Run, TestId, attempt_before }
+import ./history { Attempt, History, Micros, Result, Revision, Run, TestId, attempt_before }
 
 pub type OtherCause =
   | breakage  // A test failed, and never passed on this revision.
@@ -128,11 +128,11 @@ fn cause_of_rerun(revision: Revision, at: Size, evidence: Evidence) -> Cause {
 fn duration_of(attempt: Attempt) -> Micros {
   claim result == attempt.runs.sum(run => run_time(run))
 
-  attempt.runs.sum(run => run.results.sum(found => if found.is_left_out {
-    0
-  } else {
-    found.duration
-  }))
+  attempt.runs.sum(run => run.results.sum(found => reported_duration(found)))
+}
+
+fn reported_duration(found: Result) -> Micros {
+  if found.is_left_out { 0 } else { found.duration }
 }
 
 fn cause_of_failure(attempt: Attempt, evidence: Evidence) -> Cause {
