@@ -192,51 +192,66 @@ NOTES.md has the finer rules, and the open questions.
 
 ## What's proved, and what's tested
 
-These are proved, for any results once they've been read and arranged by revision, attempt and run,
-for any thresholds, and whichever results are marked as left out by `--since`. The claims use the
-plain definitions in src/definitions.stet.
+The rules below are proved for any results and any thresholds. The proofs begin once the results
+have been read and arranged by revision, attempt and run, and end at the figures that are handed
+over for printing. The claims use the plain definitions in src/definitions.stet.
 
-- A run is set aside exactly when it meets both thresholds and isn't a retry of failures. Skips
-  count toward none of those, results that are left out count like any other, and extra tries never
-  change which runs are set aside. Deciding that alters no result and no extra try.
-- The ranking holds just the tests that both passed and failed on one revision, outside the runs set
-  aside, with a failure that isn't left out. A skip is neither, and here and for recovery an extra
-  try is a failure. Each of those tests is in it once, no group is empty, and the groups are in
-  order of their time.
+**Runs set aside**
+
+- A run is set aside exactly when it meets both thresholds and isn't a retry of failures. Skips and
+  extra tries make no difference to that, and deciding it changes no result.
+
+**Flaky tests and recovery.** These rules ignore the runs set aside, and count an extra try as a
+failure.
+
+- A test is ranked exactly when it both passed and failed on one revision. A skip is neither.
+- Each flaky test is in just one group, no group is empty, and the groups are in order of the time
+  charged to them, most first.
+- A test's streak counts just the passes that started after its last failure, on revisions where it
+  never failed.
+- A group "seems to have recovered" exactly when each of its tests, even one that `--top` hides, has
+  a streak of at least 20, and at least three times its old average of runs per flake.
+- The other figures under a test's name are exact: its flakes, its runs up to its last flake, that
+  flake's revision, its last failure, its skips since then, and the passes that recovery takes.
+
+**Rerun time**
+
 - The time charged to the groups and the other causes adds up to exactly the time of the later
-  attempts plus that of the extra tries, apart from what's left out.
-- A rerun that's wholly left out is neither counted nor charged. The next three points are about the
-  others.
-- A group is charged for a later attempt exactly when one of its tests has a failure that isn't left
-  out in the attempt just before, in the same build, every test that failed there, left out or not,
-  is flaky on that revision, and no run there was set aside. Only own outcomes say what failed
-  there. The groups that caused it share it equally, to within a microsecond.
-- A group is charged for an extra try exactly when that's in a kept run, and its test is in the
-  group and flaky on that revision. No group pays more than its reruns took.
-- Every other rerun goes to the cause that NOTES.md gives it, and each group's and cause's count of
-  reruns is exact.
-- A group's heading says that it seems to have recovered exactly when each of its tests, even one
-  that `--top` hides, has a streak of at least 20 passes and three times its old runs per flake. The
-  streak counts only passes that started after every failure of that test, on revisions where it
-  never failed, all outside the runs set aside. That includes failures that are left out.
-- A test's counts of flakes, runs, passes and skips, its last failure and its last flaky revision
-  are those of its results and extra tries outside the runs set aside. What's left out is never a
-  flake, and isn't among its runs.
+  attempts and the extra tries.
+- Flaky tests pay for a later attempt exactly when the build's attempt just before had failures, all
+  of them were of tests that are flaky on that revision, and no run there was set aside. Extra tries
+  don't count as failures here. Those tests' groups share the time equally, to a microsecond.
+- A group pays for an extra try exactly when the test is in that group and flaky on that revision,
+  and the run isn't set aside.
+- No group pays more than its reruns took.
+- Every other rerun goes to the cause that "Reading the report" and NOTES.md give it. Each group's
+  and each cause's count of reruns is exact.
+
+**With `--since`,** those rules are proved with these changes, whichever results are left out:
+
+- A result or extra try that's left out adds no time, and isn't counted among a test's flakes or
+  runs. So a test is ranked only if it has a flake that isn't left out, and recovery goes by its
+  runs per flake since DATE.
+- A rerun that's wholly left out is neither counted nor charged.
+- A group pays only for a later attempt that follows a failure of its own that isn't left out.
+- What's left out still counts in deciding which runs are set aside, whether a test passed or failed
+  on a revision, and whether flaky tests alone made a build red.
 
 The proofs stop there. These are only tested:
 
-- Reading the options and the files, and putting each result and extra try in its place. Of that,
-  all that's proved is that a revision's attempts come out in order.
-- That `--since` marks just the results from before DATE as left out. So it's only tested that none
-  of those is among a test's passes or skips since it last failed, and that a DATE at or before the
-  earliest result changes nothing below the overview.
-- Which malformed XML is refused. What's inside an XML declaration or a DOCTYPE isn't checked, and
-  nor are namespaces, or which characters beyond ASCII a name has.
+- Reading the options and the files, and putting each result and extra try in its place. That
+  includes telling a skip from a pass, and finding repeats and conflicts.
+- That `--since` leaves out just the results from before DATE, that none of those counts in a
+  test's "passes since" or "skips since", and that a DATE at or before the earliest result changes
+  nothing below the overview.
+- Which XML is ignored, and which is refused as malformed. What's inside an XML declaration or a
+  DOCTYPE isn't checked, and nor are namespaces, or which characters beyond ASCII a name has.
 - That results without extra tries give the same report in CSV, XML or both.
-- Which tests share a group, and the order of groups that tie.
+- Which tests share a group, and the order of groups that tie. A group's minutes, its rank and its
+  recovery are proved only for the tests that it was given.
 - The lists of breakages and machines.
-- The rest of the report's text: that the proved figures are printed in the right places, the
-  totals, rounding to 0.1 minutes, and cutting the lists short for `--top`.
+- The rest of the report's text: the overview, that the proved figures are printed in the right
+  places, the totals, rounding to 0.1 minutes, and cutting the lists short for `--top`.
 
 The tests compare the report, apart from its overview and padding, with a slow model's on generated
 results, with and without extra tries and `--since`. They also run the built program on a million
