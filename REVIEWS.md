@@ -62,3 +62,53 @@ These are already recorded in NOTES.md, and behave as it says. A machine that di
 a run, or during a retry of failures, has its time charged to flaky tests. A test that fails on just
 one platform is flaky. A revision that fails everything on every machine gives "No breakages were
 found".
+
+## 2027-01-07, of 56d2476
+
+I found no new bug. The code hasn't changed since the review above, so its bug is still open.
+
+### What I tried
+I looked where that review didn't.
+- 60,000 randomly altered JUnit files, against Python's expat parser. Every well-formed one gave the
+  same answer as a plain file of the testcases that expat saw. The malformed ones that were accepted
+  had their faults where README.md says that nothing is checked.
+- The ticket's two "must hold" rules, on 2,000 random histories, against a build from before
+  `--since` (b21cca2). Shuffling, splitting and repeating their results changed nothing below the
+  overview, and the total minutes and the count left out were right.
+- Many ways to name the folder, file names that aren't UTF-8, 600 nested folders, links of several
+  kinds, a file replaced during each of 300 reports, and a report written into its own folder.
+- A row quoted inside a cell, terminal escapes in names, the largest option values, and the 23 cases
+  in examples.jsonl and ticket.jsonl.
+- A CSV file and an XML file of 4.5 GB each, 30 million XML references, and lists 300,000 long.
+
+### For the owner to decide
+None of these breaks a written rule, but each could hurt a user. I ran them all.
+
+1. **Jobs that are rerun one at a time lose their cause.** Some CI services number attempts across
+   all of a pipeline's jobs. `a` (1 minute) and `b` (60 minutes) flake in attempt 1, in two builds.
+   Attempt 2 reruns `a`, and attempt 3 reruns `b`. The 60 minutes go to "No failure on record", and
+   `b` ranks last, with "0.0 minutes in 0 reruns". Without the `build` column, they go there too.
+   Should a rerun's cause come from the last attempt in which its tests ran?
+2. **A flaky group that has a machine to itself is blamed on machines.** Six database tests are one
+   shard, and all fail and then pass on each of 10 revisions, on 10 different machines. The report
+   says "No flaky tests were found", and has each machine at fault. Should it point out runs set
+   aside that failed the same tests on many machines? `--aside-failures 7` would keep these runs.
+3. **A suite's own error isn't seen.** A `testsuite` has an `error` child and no testcase in both
+   attempts, as when it can't be loaded, and a test in another suite flakes. The build was red
+   anyway, but that test pays for the whole rerun, and "No breakages were found". Should such an
+   error count as a failure, or be mentioned in the overview?
+4. **Passes on older code can make a test "recover".** It flakes on the newest revision, and then
+   passes 20 times on one that it had already passed on a month before, as on a release branch. It
+   "seems to have recovered", though no new code was tried. Should a streak count only revisions
+   that were first seen after the last failure?
+5. **A linked folder of results is dropped almost silently.** With the example's November behind a
+   link named `2026-11`, the report has 55 of the 155 results, and `login.expires` is gone. The only
+   sign is "Ignored 1 file not named *.csv." Should the overview name links to folders?
+6. **Hidden files can stop the report.** macOS leaves `._2026-11.csv` in archives and on shared
+   disks, and Emacs leaves a dangling link, `.#2026-11.csv`. Each gives exit code 2, and is named.
+   Should names that begin with a dot be ignored?
+7. **One outage is enough to slow grouping,** though README.md warns only of "many attempts". With
+   200,000 tests, and 4,000 revisions that each run 2,000 of them, of which 5% flake, the report
+   takes 9 seconds. If one full run also fails 80% of the suite, it takes 25. A contrived history,
+   with that outage and exactly two other flakes for each test, takes 74 seconds for 1.3 million
+   results, and 4 minutes for 400,000 tests and 2.6 million results.
