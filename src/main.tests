@@ -1009,3 +1009,90 @@ test "a file is still checked if all its results are left out" with scenarios {
       == refusal(1, `old.csv:2: expected an outcome of pass, fail or skip, but found "maybe"`)
   })
 }
+
+const by_try = `{revision}/try-{attempt}/{machine}`
+
+// A JUnit file on one line, whose suite starts on the hour in November 2026.
+fn suite_at(hour: Str, cases: [Str]) -> Text {
+  "<testsuite name=\"s\" timestamp=\"2026-11-{hour}:00:00\">{cases.join("")}</testsuite>\n"
+}
+
+const flaky_pays = `<testcase classname="shop" name="pays" time="60"><flakyFailure/></testcase>`
+
+test "a test that's disabled after it flaked doesn't recover" with scenarios {
+  disabled = `<testcase classname="shop" name="pays" status="notrun" result="suppressed" time="0"/>`
+  var files: List<(Text, Text)> = [("a0/try-1/ci-1/r.xml", suite_at("02T09", [flaky_pays]))]
+  for n in 0..20 {
+    files.push(("b{n}/try-1/ci-1/r.xml", suite_at("{(3 + n).zero_pad(2)}T09", [disabled])))
+  }
+
+  expected = """
+    Read 21 results of 1 test on 21 revisions, from 21 files.
+
+    RERUNS
+    Cause        Reruns  Minutes
+    Flaky tests       1      1.0
+    Total             1      1.0
+
+    FLAKY TESTS: 1 in 1 group, the most wasteful first
+    1. 1.0 minutes in 1 rerun
+        shop.pays
+          flaked in 1 of 2 runs, up to revision a0
+          last failed 2026-11-02; passes since: 0 (recovery takes 20); skips since: 20
+
+    No breakages were found.
+
+    No runs were set aside.
+    """
+  expect_junit_report(by_try, files.map(file => (file.0[..], file.1[..])), expected)
+}
+
+test "a test that's disabled after it failed isn't flaky, but one marked so can fail"
+    with scenarios {
+  first = suite_at("02T09", [
+    `<testcase name="a" time="60"><failure/></testcase>`,
+    `<testcase name="b" time="60"><failure/></testcase>`,
+    `<testcase name="c" time="60"><failure/></testcase>`,
+    `<testcase name="d" time="60"><failure/></testcase>`,
+    `<testcase name="e" time="60"/>`,
+  ])
+  second = suite_at("02T10", [
+    `<testcase name="a" status="notrun" time="0"/>`,
+    `<testcase name="b" status="Disabled" time="0"/>`,
+    `<testcase name="c" status="run" result="skipped" time="0"/>`,
+    `<testcase name="d" status="run" result="completed" time="60"/>`,
+    `<testcase name="e" status="notrun" time="30"><error/></testcase>`,
+  ])
+  expected = """
+    Read 10 results of 5 tests on 1 revision, from 2 files.
+
+    RERUNS
+    Cause           Reruns  Minutes
+    Flaky tests          0      0.0
+    Real breakages       1      1.5
+    Total                1      1.5
+
+    FLAKY TESTS: 2 in 2 groups, the most wasteful first
+    1. 0.0 minutes in 0 reruns
+        d
+          flaked in 1 of 1 run, up to revision a1
+          last failed 2026-11-02; passes since: 0 (recovery takes 20)
+    2. 0.0 minutes in 0 reruns
+        e
+          flaked in 1 of 2 runs, up to revision a1
+          last failed 2026-11-02; passes since: 0 (recovery takes 20)
+
+    BREAKAGES: failed on a revision and never passed there, the latest first
+    Test  Revisions  Failed again  Last failed  On revision
+    a             1             0  2026-11-02   a1
+    b             1             0  2026-11-02   a1
+    c             1             0  2026-11-02   a1
+
+    No runs were set aside.
+    """
+  expect_junit_report(
+    by_try,
+    [("a1/try-1/ci-1/r.xml", first), ("a1/try-2/ci-1/r.xml", second)],
+    expected,
+  )
+}
