@@ -77,6 +77,29 @@ test "a failure or an error comes before a skip, and only children count" {
     == :passed
 }
 
+const marks: [Str] = ["notrun", "disabled", "skipped", "suppressed", "run", "completed", ""]
+
+test "a mark of not having run is read as a skipped child, and no other mark counts" {
+  children = each("", "<failure/>", "<error/>", "<skipped/>", "<flakyFailure/>")
+  time = each("time='2'", "time=''", "")
+  for status in marks {
+    for result in marks {
+      is_not_run = status is "notrun" | "disabled" | "skipped" or result is "suppressed" | "skipped"
+      skip = if is_not_run { "<skipped/>" } else { "" }
+      plain = suite(["<testcase name='a' {time}>{skip}{children}</testcase>"])
+      for attributes in [
+        "status='{status}' result='{result}'",
+        "status=' {status.upper_ascii()}' result='{result.replace("s", "S")} '",
+        "status='{status}' result='{result}'".replace("status=''", "").replace("result=''", ""),
+      ] {
+        marked = suite(["<testcase name='a' {time} {attributes}>{children}</testcase>"])
+        expect complaint(marked) == complaint(plain)
+        if complaint(plain) == "none" { expect read(marked) == read(plain) }
+      }
+    }
+  }
+}
+
 test "a duration is the time, or 0 without one" {
   expect result_of("<testcase name='a' time=' 1.5 '/>").duration == 1_500_000
   expect result_of("<testcase name='a'><failure time='3'/></testcase>").duration == 0

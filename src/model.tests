@@ -419,12 +419,19 @@ fn midnight_on(day: Day) -> Moment { time.Date { year: 2026, month: 11, day }.st
 
 fn folder_of(run: Run) -> Text { "r{run.revision}/b{run.build}/{run.attempt}/m{run.machine}" }
 
-fn testcase_of(line: Line, extra_tries: [Line]) -> Text {
-  child = match line.outcome {
-    :passed => ""
-    :failed => "<failure/>"
-    :skipped => "<skipped/>"
+// The ways to write an outcome, as a testcase's attributes and its child.
+fn spellings(outcome: Outcome) -> List<(Text, Text)> {
+  match outcome {
+    :passed => [("", ""), ("status='run' result='completed'", "")]
+    :failed => [("", "<failure/>"), ("status='notrun'", "<error/>")]
+    :skipped => [("", "<skipped/>"), ("status='Disabled'", ""), ("result='suppressed'", "")]
   }
+}
+
+fn testcase_of(line: Line, extra_tries: [Line]) -> Text {
+  // Lines mostly differ in their durations, so this takes each spelling in turn.
+  choices = spellings(line.outcome)
+  (marks, child) = choices[line.seconds / 12 % choices.size]
 
   tries = extra_tries.filter(extra => extra.test_name == line.test_name).map(extra => {
     if extra.seconds == line.seconds {
@@ -434,8 +441,8 @@ fn testcase_of(line: Line, extra_tries: [Line]) -> Text {
     }
   })
 
-  "<testcase name='{line.test_name}' time='{line.seconds}' timestamp='{date(line.day)}T12:00:00'>"
-    + "{child}{tries.join("")}</testcase>"
+  "<testcase name='{line.test_name}' time='{line.seconds}' timestamp='{date(line.day)}T12:00:00'"
+    + " {marks}>{child}{tries.join("")}</testcase>"
 }
 
 fn read_both(in_csv: [Line], in_xml: [Line], since: Day? = none) -> History {
