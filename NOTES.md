@@ -19,7 +19,8 @@
 3. Each rerun's time is charged once: no minute is counted twice, and none goes missing. Each extra
    try is a rerun, so the total is their time plus the later attempts' time. With `--since`,
    that's the time of just those results and extra tries that started on or after DATE.
-4. A skipped test counts as neither a pass nor a failure.
+4. A skipped test counts as neither a pass nor a failure. A testcase that's marked as not run, and
+   has no failure, gives the same report as one with a `skipped` child.
 5. Flaky tests aren't charged for a later attempt that a real breakage or a failing machine would
    have caused anyway, and never for one whose attempt before had a run set aside. A machine that
    dies during a retry of failures isn't seen as failing. A group pays for an extra try exactly when
@@ -72,6 +73,7 @@ The rest are our own choices:
 - Spaces around an attribute or a value in a path are dropped. One that's blank isn't missing, so a
   blank `hostname` or `timestamp` is refused if it's the one to use, and so is a blank `time`,
   except on a skipped testcase. A testcase needs a `name`, even if it has a `classname`.
+- Only a testcase's own `status` and `result` mark it as not run, and not its suite's.
 - XML elements are known by their names without any namespace. A testcase is read wherever it is
   below the root, except inside another testcase.
 - A JUnit file has to be UTF-8, like a CSV file, and can't use entities that a DOCTYPE declares.

@@ -128,11 +128,14 @@ result, whose values otherwise follow CSV's rules:
 | Value | |
 |-|-|
 | Test | `classname`, a dot and `name`, or just `name` if `classname` is missing or blank. |
-| Own outcome | Fail with a `failure` or `error` child, else skip with a `skipped` child, else pass. |
+| Own outcome | Fail with a `failure` or `error` child, else skip with a `skipped` child or a mark, else pass. |
 | Duration | `time`, or 0 without one. |
 | Machine | `{machine}`, or else the nearest `hostname` on or around the testcase. |
 | Start | `{started}`, or else the nearest `timestamp`. Either is UTC if it has no zone. |
 | Extra tries | Each `flakyFailure`, `flakyError`, `rerunFailure` or `rerunError` child. |
+
+A testcase is **marked** as not run if its `status` is `notrun`, `disabled` or `skipped`, or its
+`result` is `suppressed` or `skipped`, in any letter case.
 
 An **extra try** failed. It has the testcase's start, and its own `time`, or else the testcase's.
 The overview doesn't count it.

@@ -81,7 +81,8 @@ fn read_case(edit reader: Reader) -> Case {
   test_name = full_name(reader)
   time: Text? = reader.attribute("time")
   depth = reader.depth()
-  var outcome = Outcome.passed, own_times = List<Micros?>()
+  var outcome: Outcome = if is_marked_not_run(reader) { :skipped } else { :passed }
+  var own_times = List<Micros?>()
   while reader.next_child(depth) {
     match reader.name {
       "failure" | "error" => outcome = :failed
@@ -95,6 +96,13 @@ fn read_case(edit reader: Reader) -> Case {
 
   duration = values.duration(time else "0", outcome)
   Case { test_name, outcome, duration, extra_tries: own_times.map(own => own else duration) }
+}
+
+// Some runners, such as GoogleTest, give a disabled test no `skipped` child.
+fn is_marked_not_run(reader: Reader) -> Bool {
+  status = (reader.attribute("status") else "").trim().lower_ascii()
+  result = (reader.attribute("result") else "").trim().lower_ascii()
+  status is "notrun" | "disabled" | "skipped" or result is "suppressed" | "skipped"
 }
 
 fn full_name(reader: Reader) -> Text {
