@@ -234,7 +234,8 @@ test "a run that repeats the failures of a run set aside is set aside too" with 
   expect_report(runs, expected)
 }
 
-test "a run is no retry if its build's attempt before is missing" with scenarios {
+test "a run may be a retry across a gap, but not if its build has no attempt before"
+    with scenarios {
   runs = [
     "r1 ci 1 m1 02T09:00 FFFFFPP",
     "r1 ci 3 m2 02T11:00 FFFFF",
@@ -246,22 +247,22 @@ test "a run is no retry if its build's attempt before is missing" with scenarios
     RERUNS
     Cause                 Reruns  Minutes
     Flaky tests                0      0.0
-    No failure on record       2     10.0
+    Real breakages             1      5.0
+    No failure on record       1      5.0
     Total                      2     10.0
 
     No flaky tests were found.
 
     BREAKAGES: failed on a revision and never passed there, the latest first
     Test  Revisions  Failed again  Last failed  On revision
-    a             1             0  2026-11-02   r1
-    b             1             0  2026-11-02   r1
-    c             1             0  2026-11-02   r1
-    d             1             0  2026-11-02   r1
-    e             1             0  2026-11-02   r1
+    a             1             1  2026-11-02   r1
+    b             1             1  2026-11-02   r1
+    c             1             1  2026-11-02   r1
+    d             1             1  2026-11-02   r1
+    e             1             1  2026-11-02   r1
 
     RUNS SET ASIDE: failed 90% of their tests or more
     Machine  Runs  At fault  Last run    On revision
-    m2          1         0  2026-11-02  r1
     m3          1         0  2026-11-02  r1
     """
   expect_report(runs, expected)
@@ -1095,4 +1096,40 @@ test "a test that's disabled after it failed isn't flaky, but one marked so can 
     [("a1/try-1/ci-1/r.xml", first), ("a1/try-2/ci-1/r.xml", second)],
     expected,
   )
+}
+
+test "builds that are rerun one at a time each keep their cause" with scenarios {
+  results = """
+    revision,build,attempt,machine,test,outcome,duration,started
+    a1,unit,1,ci-1,unit.adds,fail,60,2026-11-02T09:00:00Z
+    a1,browser,1,ci-1,browser.pays,fail,3600,2026-11-02T09:00:00Z
+    a1,unit,2,ci-1,unit.adds,pass,60,2026-11-02T10:10:00Z
+    a1,browser,3,ci-1,browser.pays,pass,3600,2026-11-02T10:20:00Z
+    """
+  expected = """
+    Read 4 results of 2 tests on 1 revision, from 1 file.
+
+    RERUNS
+    Cause        Reruns  Minutes
+    Flaky tests       2     61.0
+    Total             2     61.0
+
+    FLAKY TESTS: 2 in 2 groups, the most wasteful first
+    1. 60.0 minutes in 1 rerun
+        browser.pays
+          flaked in 1 of 1 run, up to revision a1
+          last failed 2026-11-02; passes since: 0 (recovery takes 20)
+    2. 1.0 minutes in 1 rerun
+        unit.adds
+          flaked in 1 of 1 run, up to revision a1
+          last failed 2026-11-02; passes since: 0 (recovery takes 20)
+
+    No breakages were found.
+
+    No runs were set aside.
+    """
+  with_tool(() => {
+    write_file("results/r.csv", results)
+    expect run_command("results") == CommandResult { stdout: "{expected}\n" }
+  })
 }
