@@ -16,7 +16,7 @@ pub spec fn failed_nearly_everything(run: Run, threshold: Threshold) -> Bool {
 // Whether a test failed in the attempt just before this one, in a run that wasn't set aside.
 pub spec fn failed_just_before(attempt: Attempt, test_id: TestId, revision: Revision) -> Bool {
   any before in revision.attempts {
-    is_retried_by(before, attempt) and kept_run_failed(before, test_id)
+    is_retried_by(before, attempt, revision) and kept_run_failed(before, test_id)
   }
 }
 
@@ -134,9 +134,13 @@ pub spec fn rerun_time(history: History) -> Int {
   history.revisions.sum(revision => rerun_time_on(revision))
 }
 
-// Whether `rerun` is the next try at the same build.
-pub spec fn is_retried_by(before: Attempt, rerun: Attempt) -> Bool {
-  before.build == rerun.build and before.number + 1 == rerun.number
+// Whether `rerun` is the next try on record at the same build, however far apart their numbers are.
+pub spec fn is_retried_by(before: Attempt, rerun: Attempt, revision: Revision) -> Bool {
+  before.build == rerun.build
+    and before.number < rerun.number
+    and every other in revision.attempts {
+      not (other.build == rerun.build and before.number < other.number < rerun.number)
+    }
 }
 
 pub spec type Retried = later_attempt(Attempt) | extra_try(Result, Run)
@@ -186,7 +190,7 @@ pub spec fn Retry.time(self) -> Int {
 pub spec fn Retry.follows_failure_of(self, test_id: TestId) -> Bool {
   match @what {
     :later_attempt(attempt) => any before in @revision.attempts {
-      is_retried_by(before, attempt) and failed_in(before, test_id)
+      is_retried_by(before, attempt, @revision) and failed_in(before, test_id)
     }
     :extra_try(extra, _) => extra.test_id == test_id
   }
@@ -196,7 +200,7 @@ pub spec fn Retry.follows_failure_of(self, test_id: TestId) -> Bool {
 pub spec fn Retry.follows_reported_failure_of(self, test_id: TestId) -> Bool {
   match @what {
     :later_attempt(attempt) => any before in @revision.attempts {
-      is_retried_by(before, attempt) and failure_reported_in(before, test_id)
+      is_retried_by(before, attempt, @revision) and failure_reported_in(before, test_id)
     }
     :extra_try(extra, _) => extra.test_id == test_id
   }
@@ -214,7 +218,7 @@ pub spec fn Retry.follows(self, has_passed: Bool, has_failed: Bool) -> Bool {
 pub spec fn Retry.follows_run_set_aside(self) -> Bool {
   match @what {
     :later_attempt(attempt) => any before in @revision.attempts {
-      is_retried_by(before, attempt) and any run in before.runs { run.is_set_aside }
+      is_retried_by(before, attempt, @revision) and any run in before.runs { run.is_set_aside }
     }
     :extra_try(_, run) => run.is_set_aside
   }

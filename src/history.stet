@@ -56,11 +56,18 @@ pub data History { test_names: List<Text>, revisions: List<Revision> }
 pub fn attempt_before(revision: Revision, at: Size) -> read Attempt? {
   require at < revision.attempts.size
   claim if result is some(before) {
-    revision.attempts.has(before) and is_retried_by(before, revision.attempts[at])
+    revision.attempts.has(before) and is_retried_by(before, revision.attempts[at], revision)
   }
 
   claim every other in revision.attempts {
-    if is_retried_by(other, revision.attempts[at]) { result is some(before) and before == other }
+    if is_retried_by(other, revision.attempts[at], revision) {
+      result is some(before) and before == other
+    }
+  }
+
+  // No rerun loses its cause while an earlier attempt of its build is on record.
+  claim result is not none or every other in revision.attempts {
+    other.build != revision.attempts[at].build or other.number >= revision.attempts[at].number
   }
 
   attempt = revision.attempts[at]

@@ -61,6 +61,17 @@ fn is_same_attempt(a: Run, b: Run) -> Bool {
   (a.revision, a.build, a.attempt) == (b.revision, b.build, b.attempt)
 }
 
+fn is_same_build(a: Run, b: Run) -> Bool { (a.revision, a.build) == (b.revision, b.build) }
+
+// Returns the number of the latest earlier attempt that has any result, in the same build.
+fn number_before(run: Run, runs: [Run]) -> Int? {
+  runs
+    .filter(other => is_same_build(other, run) and other.attempt < run.attempt)
+    .filter(other => other.outcomes.any(outcome => outcome is not none))
+    .map(other => other.attempt)
+    .max()
+}
+
 fn is_same_run(a: Run, b: Run) -> Bool { is_same_attempt(a, b) and a.machine == b.machine }
 
 fn runs_of(drawn: [DrawnRun], calm_days: [CalmDay]) -> List<Run> {
@@ -145,9 +156,9 @@ fn is_counted_failure(line: Line) -> Bool {
 
 fn is_set_aside(run: Run, runs: [Run]) -> Bool {
   if run.outcomes.count(outcome => outcome == :failed) < 3 { return false }
+  before = number_before(run, runs)
   kept_before = runs.filter(other => {
-    is_same_attempt(other, Run { ..run, attempt: run.attempt - 1 })
-      and not is_set_aside(other, runs)
+    is_same_build(other, run) and other.attempt == before and not is_set_aside(other, runs)
   })
 
   for number, outcome in run.outcomes {
@@ -206,11 +217,9 @@ fn is_at_fault(lines: [Line], run: Run) -> Bool {
 
 // Returns who pays for the time of one line of a later attempt.
 fn payers(lines: [Line], rerun: Run) -> List<Text> {
-  before = lines.filter(line => {
-    line.run.attempt + 1 == rerun.attempt
-      and (line.run.revision, line.run.build) == (rerun.revision, rerun.build)
-  })
-
+  own = lines.filter(line => is_same_build(line.run, rerun))
+  number = number_before(rerun, own.map(line => line.run))
+  before = own.filter(line => line.run.attempt == number)
   failures = before.filter(is_own_failure)
   kinds = failures.map(line => (shows(lines, line, :passed), shows(lines, line, :failed)))
   recent = failures.filter(line => line.is_recent)
@@ -656,6 +665,29 @@ test "with --since, the report matches the model and sets the same runs aside" (
   expect real_report(lines, since)
     == modeled_report(lines.map(line => Line { ..line, is_recent: line.day >= since }))
   expect runs_set_aside(read(lines, since)) == runs_set_aside(read(lines))
+}
+
+// Spreads out each build's later attempts, by gaps of its own.
+fn renumbered(lines: [Line], edit rng: random.Rng) -> List<Line> {
+  var gaps = Map<(Int, Int), List<Int>>(), spread = copy lines
+  for edit line in spread {
+    edit own = gaps.get_or_insert((line.run.revision, line.run.build), [])
+    while own.size < line.run.attempt - 1 { own.push(rng.below(3) * rng.below(1000)) }
+    line.run.attempt += own[..line.run.attempt - 1].sum()
+  }
+
+  spread
+}
+
+test "renumbering a build's later attempts changes nothing" (seed: u64) {
+  set_time_limit(120s)
+  var rng = random.new(seed)
+  for lines in [retried_lines(edit rng), varied_lines(edit rng)] {
+    spread = renumbered(lines, edit rng)
+    since: Day = 2 + rng.below(4)
+    expect real_report(spread) == real_report(lines)
+    expect real_report(spread, since) == real_report(lines, since)
+  }
 }
 
 // Below its overview, a report depends only on the history.
