@@ -33,6 +33,8 @@
    XML or both.
 10. A DATE at or before the earliest result gives the same report as no `--since`, apart from the
     overview's last line.
+11. Renumbering a build's later attempts, keeping their order and keeping them above 1, never
+    changes the report.
 
 ## Other rules
 The owner has decided these:
@@ -81,8 +83,8 @@ The rest are our own choices:
 - Two flaky tests are grouped if they flaked together in more than half of the attempts in which
   either did, even if that's just once. An attempt counts once, however many extra tries it has. A
   test that's linked to any member joins the group.
-- A later attempt's cause comes from the attempt just before it, in the same build. If several
-  apply, a breakage comes first, then a machine, then an unclear run. If that attempt is missing,
+- A later attempt's cause comes from its attempt before, even one that has only skips. If several
+  apply, a breakage comes first, then a machine, then an unclear run. If it has no attempt before,
   it's unexplained.
 - A run that's set aside is held against its machine only for tests that otherwise just passed on
   that revision. If it failed only flaky tests, the next attempt is unclear, unless a breakage or

@@ -67,12 +67,12 @@ Files, rows and columns may come in any order, and other columns are ignored.
 |-|-|
 | `revision` | The code that was tested, such as a commit's hash. |
 | `machine` | Where it ran. |
-| `attempt` | 1 for the first try at a build, 2 for its first rerun, and so on. |
+| `attempt` | 1 for the first try at a build, and higher for each rerun. There may be gaps. |
 | `test` | The test's full name. |
 | `outcome` | `pass`, `fail` or `skip`. `passed`, `failed`, `error` and `skipped` work too. |
 | `duration` | The test's time, in seconds. |
 | `started` | When the test or its run started, as in `2026-11-02T09:00:00Z`. |
-| `build` | Optional. Tells apart jobs on one revision that count their attempts separately. |
+| `build` | Optional. Tells apart jobs on one revision that are rerun separately. |
 
 ## Results in JUnit XML
 
@@ -149,13 +149,15 @@ included, and then count once. Otherwise they conflict, and are refused.
 - A **run** is what one machine did in one attempt. A **rerun** is a later attempt (any after the
   first) or an extra try. An attempt's minutes are the sum of its tests' durations, without their
   extra tries.
+- An attempt's **attempt before** is the latest earlier one with any result on that revision, in
+  that build, whatever `--since` says.
 - Only own outcomes say what a run failed, for the thresholds, retries of failures, a machine's
   fault and the next attempt's cause. Otherwise, outside the runs set aside, each extra try counts
   as one more run in which its test failed.
 - A run is a **retry of failures** if every test that it passed or failed had failed in the attempt
-  just before, on that revision and in that build, in a run that wasn't set aside. It's never set
-  aside, whatever the options. So a machine that dies during such a retry can't be told from tests
-  that fail again: the failures count against the tests, and the machine isn't listed.
+  before, in a run that wasn't set aside. It's never set aside, whatever the options. So a machine
+  that dies during such a retry can't be told from tests that fail again: the failures count against
+  the tests, and the machine isn't listed.
 - A test is **flaky** if it both passed and failed on one revision, outside the runs set aside.
 - A later attempt is charged to flaky tests only if every test that failed in the attempt before it
   is flaky on that revision, and no run there was set aside. If they're in several groups, those
@@ -221,9 +223,9 @@ failure.
 
 - The time charged to the groups and the other causes adds up to exactly the time of the later
   attempts and the extra tries.
-- Flaky tests pay for a later attempt exactly when the build's attempt just before had failures, all
-  of them were of tests that are flaky on that revision, and no run there was set aside. Extra tries
-  don't count as failures here. Those tests' groups share the time equally, to a microsecond.
+- Flaky tests pay for a later attempt exactly when its attempt before had failures, all of them were
+  of tests that are flaky on that revision, and no run there was set aside. Extra tries don't count
+  as failures here. Those tests' groups share the time equally, to a microsecond.
 - A group pays for an extra try exactly when the test is in that group and flaky on that revision,
   and the run isn't set aside.
 - No group pays more than its reruns took.
@@ -250,6 +252,7 @@ The proofs stop there. These are only tested:
 - Which XML is ignored, and which is refused as malformed. What's inside an XML declaration or a
   DOCTYPE isn't checked, and nor are namespaces, or which characters beyond ASCII a name has.
 - That results without extra tries give the same report in CSV, XML or both.
+- That renumbering a build's later attempts, in the same order, doesn't change the report.
 - Which tests share a group, and the order of groups that tie. A group's minutes, its rank and its
   recovery are proved only for the tests that it was given.
 - The lists of breakages and machines.

@@ -44,8 +44,9 @@ test "a run that passes or fails any other test is no retry of failures" {
 
 test "only the attempt just before counts, in the same build and on the same revision" {
   first = "r 1 m FFFFFPP"
-  elsewhere = each("r 1 n FFFFF", "r 3 n FFFFF", "r 2 n FFFFF nightly", "s 2 n FFFFF")
+  elsewhere = each("r 1 n FFFFF", "r 2 n FFFFF nightly", "s 2 n FFFFF")
   expect machines_set_aside([first, elsewhere]) == "n"
+  expect machines_set_aside([first, "r 3 n FFFFF"]) == ""
   expect machines_set_aside([first, each("r 2 m FFFFP", "r 2 m FFFF-"), "r 3 n FFFFF"]) == "n"
 }
 

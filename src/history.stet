@@ -52,7 +52,8 @@ pub data Revision { name: Text, attempts: List<Attempt> }
 // Everything is sorted by name, so that a report doesn't depend on the order of files or rows.
 pub data History { test_names: List<Text>, revisions: List<Revision> }
 
-// Attempts are sorted by build and number, so the one before is next to this one, if it's there.
+// Returns the build's latest earlier attempt. Attempts are sorted by build and number, so it's next
+// to this one, if there is one.
 pub fn attempt_before(revision: Revision, at: Size) -> read Attempt? {
   require at < revision.attempts.size
   claim if result is some(before) {
@@ -70,7 +71,6 @@ pub fn attempt_before(revision: Revision, at: Size) -> read Attempt? {
     other.build != revision.attempts[at].build or other.number >= revision.attempts[at].number
   }
 
-  attempt = revision.attempts[at]
   before = try revision.attempts.get(at - 1)
-  if before.build == attempt.build and before.number == attempt.number - 1 { before } else { none }
+  if before.build == revision.attempts[at].build { before } else { none }
 }

@@ -12,7 +12,7 @@ pub type OtherCause =
   | machine   // A run that was set aside failed tests that otherwise only passed.
   // A run was set aside, and no other shows whether its machine or the code was at fault.
   | unclear
-  | unexplained  // The attempt before is missing, or has no failure that isn't left out.
+  | unexplained  // There's no attempt before, or it has no failure that isn't left out.
 
 pub type Cause = flaky(tests: List<TestId>) | other(OtherCause)
 

@@ -66,12 +66,16 @@ test "no machine is blamed for a revision that fails everywhere" {
   expect causes(["r 1 m FFFFF", "r 2 n FFFFF"]) == [:other(:unclear)]
 }
 
-test "a rerun is unexplained after a green attempt, a skip, a gap or another build's failure" {
+test "a rerun is unexplained after a green attempt, a skip or another build's failure" {
   unexplained: List<Cause> = [:other(:unexplained)]
   expect causes(["r 1 m P-", "r 2 m FP"]) == unexplained
   expect causes(["r 2 m P"]) == unexplained
-  expect causes(["r 1 m F", "r 3 m P"]) == unexplained
   expect causes(["r 1 m F merge", "r 2 m P nightly"]) == unexplained
+}
+
+test "a gap is passed over, but not an attempt that has only skips" {
+  expect causes(["r 1 m F", "r 3 m P"]) == [:flaky([0])]
+  expect causes(["r 1 m F", "r 3 m -", "r 5 m P"]) == [:flaky([0]), :other(:unexplained)]
 }
 
 test "each extra try is a rerun, and its time is no part of its attempt's" {
@@ -115,6 +119,10 @@ test "a rerun is unexplained if all the failures before it are left out" {
   unexplained: List<Cause> = [:other(:unexplained)]
   expect causes_since([each("r 1 m FP", "r 1 m PPF", "r 1 m FFFFF")], ["r 2 m PP"]) == unexplained
   expect causes_since(["r 1 m F"], ["r 1 m .P", "r 2 m PP"]) == unexplained
+}
+
+test "an attempt that's left out isn't passed over" {
+  expect causes_since(["r 3 m P"], ["r 1 m F", "r 5 m P"]) == [:other(:unexplained)]
 }
 
 test "flaky tests aren't blamed beside a breakage or a failing machine that's left out" {
