@@ -1133,3 +1133,39 @@ test "builds that are rerun one at a time each keep their cause" with scenarios 
     expect run_command("results") == CommandResult { stdout: "{expected}\n" }
   })
 }
+
+test "--since doesn't make a rare flake look mended" with scenarios {
+  var results = ""
+  for n in 0..50 {
+    hour = "11-0{2 + (9 + n) / 24}T{((9 + n) % 24).zero_pad(2)}"
+    results += run_rows("n{n},ci-1,1", hour, "login")
+  }
+
+  results += "f1,ci-1,1,login,fail,60,2026-12-01T09:00:00Z\n"
+  results += "f1,ci-1,2,login,pass,60,2026-12-01T09:10:00Z\n"
+  for n in 0..20 {
+    hour = "12-0{2 + (9 + n) / 24}T{((9 + n) % 24).zero_pad(2)}"
+    results += run_rows("d{n},ci-1,1", hour, "login")
+  }
+
+  expected = """
+    Read 72 results of 1 test on 71 revisions, from 1 file.
+    Left out 50 results from before 2026-12-01.
+
+    RERUNS
+    Cause        Reruns  Minutes
+    Flaky tests       1      1.0
+    Total             1      1.0
+
+    FLAKY TESTS: 1 in 1 group, the most wasteful first
+    1. 1.0 minutes in 1 rerun
+        login
+          flaked in 1 of 1 run, up to revision f1
+          last failed 2026-12-01; passes since: 20 (recovery takes 153)
+
+    No breakages were found.
+
+    No runs were set aside.
+    """
+  expect_since_report("2026-12-01", results, expected)
+}
