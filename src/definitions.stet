@@ -281,7 +281,7 @@ pub spec fn sightings_among(
     outcome: found.outcome,
     started: found.started,
     revision: at,
-    is_flake: is_flaky_there and found.outcome == :failed and not found.is_left_out,
+    is_flake: is_flaky_there and found.outcome == :failed,
     is_left_out: found.is_left_out,
   })
 }
@@ -318,19 +318,32 @@ pub spec fn skips_since_failing(sightings: [Sighting]) -> Int {
   )
 }
 
-pub spec fn runs_up_to_last_flake(sightings: [Sighting]) -> Int {
+pub spec fn is_reported_flake(seen: Sighting) -> Bool { seen.is_flake and not seen.is_left_out }
+
+pub spec fn reported_runs_up_to_last_flake(sightings: [Sighting]) -> Int {
   sightings.count(
     seen => seen.outcome != :skipped
       and not seen.is_left_out
+      and any other in sightings { is_reported_flake(other) and seen.started <= other.started }
+  )
+}
+
+pub spec fn runs_up_to_last_flake(sightings: [Sighting]) -> Int {
+  sightings.count(
+    seen => seen.outcome != :skipped
       and any other in sightings { other.is_flake and seen.started <= other.started }
   )
 }
 
-pub spec fn is_past_flaking(test_id: TestId, history: History) -> Bool {
-  sightings = sightings_of(test_id, history)
-  streak = streak_of(sightings)
+// Like the streak itself, this goes by the whole history, whatever is left out.
+pub spec fn is_long_enough(streak: Int, sightings: [Sighting]) -> Bool {
   streak >= 20
     and streak * sightings.count(seen => seen.is_flake) >= 3 * runs_up_to_last_flake(sightings)
+}
+
+pub spec fn is_past_flaking(test_id: TestId, history: History) -> Bool {
+  sightings = sightings_of(test_id, history)
+  is_long_enough(streak_of(sightings), sightings)
 }
 
 // Whether a test had this outcome at this time, outside the runs set aside.

@@ -315,6 +315,16 @@ fn modeled_reruns(lines: [Line]) -> List<Text> {
   section + ["Total {reruns.size} {minutes(seconds * 1_000_000)}"]
 }
 
+// This goes by all of a test's kept lines, recent or not.
+fn modeled_passes_needed(own: [Line]) -> Int {
+  flakes = own.filter(line => line.outcome == :failed and shows(own, line, :passed))
+  last_day = latest(flakes).day
+  run_count = own.count(line => line.outcome != :skipped and line.day <= last_day)
+  var needed = 20
+  while needed * flakes.size < 3 * run_count { needed += 1 }
+  needed
+}
+
 // Returns whether a flaky test has recovered, and its lines in the report.
 fn modeled_test(lines: [Line], name: Str) -> (Bool, List<Text>) {
   own = lines.filter(line => line.test_name == name and line.is_kept)
@@ -328,9 +338,7 @@ fn modeled_test(lines: [Line], name: Str) -> (Bool, List<Text>) {
   skip_count = since.count(line => line.outcome == :skipped)
   skips = if skip_count > 0 { "; skips since: {skip_count}" } else { "" }
 
-  var needed = 20
-  while needed * flakes.size < 3 * run_count { needed += 1 }
-
+  needed = modeled_passes_needed(own)
   entry: List<Text> = [
     name,
     "flaked in {flakes.size} of {counted(run_count, "run")}, up to revision r{last_flake.run.revision}",
@@ -706,6 +714,26 @@ test "if no revision crosses the date, it's as if the earlier results were remov
 
   recent = varied_lines(edit rng).filter(line => line.day >= 2)
   expect real_report(earlier + recent, 2) == real_report(recent)
+}
+
+// Each listed test's line about its streak and its recovery, by its name.
+fn recovery_lines(printed: [Text]) -> Map<Text, Text> {
+  var found = Map<Text, Text>()
+  for at, line in printed {
+    if line.contains("passes since") { found[printed[at - 2]] = line }
+  }
+
+  found
+}
+
+test "--since changes no test's streak, nor the passes that its recovery takes" (seed: u64) {
+  set_time_limit(120s)
+  var rng = random.new(seed)
+  lines = varied_lines(edit rng)
+  whole = recovery_lines(real_report(lines))
+  for since in 2..=6 {
+    for name, line in recovery_lines(real_report(lines, since)) { expect whole.get(name) == line }
+  }
 }
 
 test "--since never blames a test or a machine that the whole report doesn't" (seed: u64) {

@@ -1,7 +1,8 @@
 // Follows each flaky test through time, to see whether it seems to have recovered.
 import ./definitions {
-  is_in_streak, is_past_flaking, kept_results, kept_results_in, runs_up_to_last_flake,
-  sightings_among, sightings_before, sightings_of, skips_since_failing, streak_of,
+  is_in_streak, is_long_enough, is_past_flaking, is_reported_flake, kept_results, kept_results_in,
+  reported_runs_up_to_last_flake, sightings_among, sightings_before, sightings_of,
+  skips_since_failing, streak_of,
 }
 import ./evidence { AtLeastOne, Evidence }
 import ./history { Attempt, History, Outcome, Result, Run, TestId }
@@ -35,15 +36,17 @@ pub data TrackRecord {
 
 // Whether every figure is the one that these results give.
 pub spec fn TrackRecord.sums_up(self, sightings: [Sighting]) -> Bool {
-  @flake_count == sightings.count(seen => seen.is_flake)
-    and @run_count == runs_up_to_last_flake(sightings)
+  @flake_count == sightings.count(seen => is_reported_flake(seen))
+    and @run_count == reported_runs_up_to_last_flake(sightings)
     and @passes_since == streak_of(sightings)
+    and is_long_enough(@passes_needed(), sightings)
+    and not is_long_enough(@passes_needed() - 1, sightings)
     and @skips_since == skips_since_failing(sightings)
     and is_last_failure(@last_failure, sightings)
     and any last in sightings {
-      last.is_flake
+      is_reported_flake(last)
         and last.revision == @last_flaky_revision
-        and every seen in sightings { not seen.is_flake or seen.started <= last.started }
+        and every seen in sightings { not is_reported_flake(seen) or seen.started <= last.started }
     }
 }
 
