@@ -35,6 +35,7 @@
     overview's last line.
 11. Renumbering a build's later attempts, keeping their order and keeping them above 1, never
     changes the report.
+12. `--since` never changes a listed test's "passes since", or the passes that its recovery takes.
 
 ## Other rules
 The owner has decided these:

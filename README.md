@@ -177,15 +177,16 @@ included, and then count once. Otherwise they conflict, and are refused.
 ## Recent results
 
 `--since 2026-12-01` leaves out the results that started before that day's midnight in UTC, with
-their extra tries. The reruns, the groups, each test's figures, the breakages and the runs set aside
-then cover only the time since, and a test that flaked only earlier isn't listed.
+their extra tries. The reruns, the groups, "flaked in N of M runs", the breakages and the runs set
+aside then cover only the time since, and a test that flaked only earlier isn't listed. A test's
+streak, and the passes that its recovery takes, come from the whole history, and so don't change.
 
 Every file is still read and checked, and the overview still counts all that was read. It ends with
 a line such as "Left out 42 results from before 2026-12-01." If no result started on or after DATE,
 the exit code is 1. A DATE in another form, or one that isn't in the calendar, gives 2.
 
-A revision may have results on both sides of DATE. The earlier ones add to no figure, but they still
-help to judge the later ones:
+A revision may have results on both sides of DATE. The earlier ones still help to judge the later
+ones:
 
 - A run is set aside, and its machine is at fault, just as without `--since`.
 - A failure since DATE is a flake, and not a breakage, if the test passed on that revision earlier.
@@ -234,9 +235,9 @@ failure.
 
 **With `--since`,** those rules are proved with these changes, whichever results are left out:
 
-- A result or extra try that's left out adds no time, and isn't counted among a test's flakes or
-  runs. So a test is ranked only if it has a flake that isn't left out, and recovery goes by its
-  runs per flake since DATE.
+- A result or extra try that's left out adds no time, and isn't counted in "flaked in N of M runs".
+  So a test is ranked only if it has a flake that isn't left out.
+- A test's streak, and the passes that its recovery takes, go by all its results, left out or not.
 - A rerun that's wholly left out is neither counted nor charged.
 - A group pays only for a later attempt that follows a failure of its own that isn't left out.
 - What's left out still counts in deciding which runs are set aside, whether a test passed or failed

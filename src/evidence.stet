@@ -170,7 +170,7 @@ pub fn Evidence.verdict(self, test_id: TestId) -> Verdict {
 
 // A flake is a failure of a test that also passed on this revision. The pass may be left out, but
 // not the failure.
-pub fn Evidence.is_flake(self, found: Result) -> Bool {
+pub fn Evidence.is_reported_flake(self, found: Result) -> Bool {
   found.outcome == :failed and not found.is_left_out and @verdict(found.test_id) == :flaky
 }
 

@@ -60,7 +60,7 @@ fn failure_patterns(history: History) -> List<Pattern> {
       for run in attempt.runs {
         if run.is_set_aside { continue }
         for found in run.failed_tries() {
-          if not evidence.is_flake(found) { continue }
+          if not evidence.is_reported_flake(found) { continue }
           edit pattern = patterns[found.test_id]
           if pattern.last() != attempt_id { pattern.push(attempt_id) }
         }

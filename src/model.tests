@@ -654,7 +654,7 @@ test "a pass where a test failed adds nothing to its streak" (
 
     // A first pass turns a breakage into flakes, which changes the test's rate. See NOTES.md.
     if shows(lines, passes[test_id], :passed) {
-      expect after[test_id].passes_needed() >= before[test_id].passes_needed()
+      expect after[test_id].passes_needed >= before[test_id].passes_needed
     }
   }
 }
@@ -706,14 +706,29 @@ test "a date at or before the earliest result changes nothing" (seed: u64) {
   expect read(lines, 1 + rng.below(earliest)) == read(lines)
 }
 
-test "if no revision crosses the date, it's as if the earlier results were removed" (seed: u64) {
+fn without_recovery(printed: [Text]) -> List<Text> {
+  printed.map(line => {
+    if line.cut_text(" (recovery takes ") is (start, some(rest)) {
+      start + (rest.cut(')').1 else panic("the bracket is closed"))
+    } else {
+      line.trim_suffix(" - seems to have recovered")
+    }
+  })
+}
+
+test "if no revision crosses the date, earlier results change nothing but recovery" (seed: u64) {
+  set_time_limit(120s)
   var rng = random.new(seed)
   earlier = varied_lines(edit rng).map(line => {
     Line { ..line, run: Run { ..line.run, revision: 1000 + line.run.revision }, day: 1 }
   })
 
   recent = varied_lines(edit rng).filter(line => line.day >= 2)
-  expect real_report(earlier + recent, 2) == real_report(recent)
+  printed = real_report(earlier + recent, 2)
+  expect without_recovery(printed) == without_recovery(real_report(recent))
+
+  whole = recovery_lines(real_report(earlier + recent))
+  for name, line in recovery_lines(printed) { expect whole.get(name) == line }
 }
 
 // Each listed test's line about its streak and its recovery, by its name.

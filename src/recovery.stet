@@ -15,8 +15,7 @@ const min_passes = 20
 const quiet_factor = 3
 
 // One result or extra try of a test, outside the runs set aside. `revision` is a position in the
-// history. Those that are left out are here too, since a failure among them keeps the passes on its
-// revision out of a streak.
+// history. Those that are left out are here too, since recovery goes by the whole history.
 pub data Sighting {
   outcome: Outcome,
   started: Moment,
@@ -25,12 +24,16 @@ pub data Sighting {
   is_left_out: Bool = false,
 }
 
+pub type PassesNeeded = Int where min_passes <= it
+
+// The counts of flakes and runs are of those that aren't left out.
 pub data TrackRecord {
   flake_count: AtLeastOne,
   run_count: Int,  // Its passes and failures, up to its last flake.
   last_flaky_revision: Size,
   last_failure: Moment,  // This may be a real breakage, which ends a streak of passes too.
   passes_since: Int,     // Only those on revisions where it never failed.
+  passes_needed: PassesNeeded,
   skips_since: Int,
 }
 
@@ -39,8 +42,8 @@ pub spec fn TrackRecord.sums_up(self, sightings: [Sighting]) -> Bool {
   @flake_count == sightings.count(seen => is_reported_flake(seen))
     and @run_count == reported_runs_up_to_last_flake(sightings)
     and @passes_since == streak_of(sightings)
-    and is_long_enough(@passes_needed(), sightings)
-    and not is_long_enough(@passes_needed() - 1, sightings)
+    and is_long_enough(@passes_needed, sightings)
+    and not is_long_enough(@passes_needed - 1, sightings)
     and @skips_since == skips_since_failing(sightings)
     and is_last_failure(@last_failure, sightings)
     and any last in sightings {
@@ -53,14 +56,6 @@ pub spec fn TrackRecord.sums_up(self, sightings: [Sighting]) -> Bool {
 spec fn is_last_failure(started: Moment, sightings: [Sighting]) -> Bool {
   (any seen in sightings { seen.outcome == :failed and seen.started == started })
     and every seen in sightings { seen.outcome != :failed or seen.started <= started }
-}
-
-pub fn TrackRecord.passes_needed(self) -> Int {
-  claim every streak: Int {
-    (streak >= result) == (streak >= 20 and streak * @flake_count >= 3 * @run_count)
-  }
-
-  max(min_passes, (quiet_factor * @run_count).ceil_div(@flake_count))
 }
 
 pub spec fn are_records_of(
@@ -85,7 +80,7 @@ pub fn seems_recovered(tests: [TestId], records: Map<TestId, TrackRecord>) -> Bo
     }
   }
 
-  tests.all(test_id => records[test_id].passes_since >= records[test_id].passes_needed())
+  tests.all(test_id => records[test_id].passes_since >= records[test_id].passes_needed)
 }
 
 // Returns a record for each of these tests, which have to be flaky.
@@ -162,7 +157,7 @@ fn add_results(edit sightings: Sightings, results: [Result], at: Size, evidence:
       outcome: found.outcome,
       started: found.started,
       revision: at,
-      is_flake: evidence.is_flake(found),
+      is_flake: found.outcome == :failed and evidence.verdict(found.test_id) == :flaky,
       is_left_out: found.is_left_out,
     })
   }
@@ -178,22 +173,35 @@ fn track_record(sightings: [Sighting]) -> TrackRecord {
     seen.outcome != :failed or seen.started <= result.last_failure
   }
 
-  flakes = sightings.filter(seen => seen.is_flake)
+  flakes = sightings.filter(seen => seen.is_flake and not seen.is_left_out)
   last_flake = flakes.max_by(seen => seen.started) else panic("a flaky test has flaked")
   failures = sightings.filter(seen => seen.outcome == :failed)
   last_failure = (failures.max_by(seen => seen.started) else panic("a flake is a failure")).started
+  run_count = sightings.count(
+    seen => seen.outcome != :skipped and not seen.is_left_out and seen.started <= last_flake.started
+  )
+
+  prove run_count == reported_runs_up_to_last_flake(sightings)
   TrackRecord {
     flake_count: flakes.size,
-    run_count: sightings.count(
-      seen => seen.outcome != :skipped
-        and not seen.is_left_out
-        and seen.started <= last_flake.started
-    ),
+    run_count,
     last_flaky_revision: last_flake.revision,
     last_failure,
     passes_since: streak_since(last_failure, sightings),
+    passes_needed: passes_to_recover(sightings),
     skips_since: sightings.count(seen => seen.outcome == :skipped and seen.started > last_failure),
   }
+}
+
+// What's left out counts here, or a rare flake would look frequent, and soon seem mended.
+fn passes_to_recover(sightings: [Sighting]) -> PassesNeeded {
+  claim every streak: Int { (streak >= result) == is_long_enough(streak, sightings) }
+
+  flakes = sightings.filter(seen => seen.is_flake)
+  last_flake = flakes.max_by(seen => seen.started) else panic("a flaky test has flaked")
+  run_count =
+    sightings.count(seen => seen.outcome != :skipped and seen.started <= last_flake.started)
+  max(min_passes, (quiet_factor * run_count).ceil_div(flakes.size))
 }
 
 // A pass on a revision where the test also failed doesn't show that anything was mended.

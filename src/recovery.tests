@@ -61,7 +61,7 @@ fn record_in(lines: [Text]) -> TrackRecord {
 test "a real breakage isn't a flake, so it doesn't shorten the streak that recovery takes" {
   past = runs(3, "y", "FF") + runs(6, "z", "PP") + flake
   record = record_in(past)
-  expect (record.flake_count, record.run_count, record.passes_needed()) == (1, 10, 30)
+  expect (record.flake_count, record.run_count, record.passes_needed) == (1, 10, 30)
   expect not has_recovered(past + runs(29, "a", "PP"))
 }
 
@@ -73,6 +73,7 @@ test "a breakage after the last flake moves only the last failure" {
       last_flaky_revision: 5,
       last_failure: Moment.epoch() + 4h,
       passes_since: 0,
+      passes_needed: 20,
       skips_since: 2,
     }
 }
@@ -80,7 +81,7 @@ test "a breakage after the last flake moves only the last failure" {
 test "the passes that recovery takes are rounded up" {
   // Two flakes in 15 runs call for 22.5 passes.
   past = runs(13, "z", "P") + ["r 1 m F", "r 2 m F", "r 3 m P"]
-  expect record_in(past).passes_needed() == 23
+  expect record_in(past).passes_needed == 23
   expect not has_recovered(past + runs(22, "a", "P"))
   expect has_recovered(past + runs(23, "a", "P"))
 }
@@ -112,8 +113,8 @@ test "a pass that shows a breakage to be a flake changes the rate, but not the s
   past = runs(1, "y", "F") + runs(8, "z", "P") + ["r 1 m F", "r 2 m P"] + runs(25, "a", "P")
   before = record_in(past)
   after = record_in(past + ["y0 2 m P"])
-  expect (before.passes_since, before.passes_needed()) == (25, 30)
-  expect (after.passes_since, after.passes_needed()) == (25, 20)
+  expect (before.passes_since, before.passes_needed) == (25, 30)
+  expect (after.passes_since, after.passes_needed) == (25, 20)
 }
 
 test "an extra try is one more run that failed, and ends a streak behind a green build" {
@@ -132,6 +133,14 @@ test "what's left out is in none of a test's counts" {
   record = record_since(["q 1 m -", "r 1 m F+", "r 2 m P"], ["s 1 m P", "t 1 m F", "t 2 m P"])
   expect (record.flake_count, record.run_count) == (1, 2)
   expect (record.passes_since, record.skips_since) == (0, 0)
+}
+
+test "what's left out may raise or lower the passes that recovery takes" {
+  recent = runs(9, "z", "P") + flake
+  lines = recent.map(line => line[..])
+  expect record_since([], lines).passes_needed == 30
+  expect record_since(["p 1 m P", "q 1 m F"], lines).passes_needed == 36
+  expect record_since(["q 1 m F", "q 2 m P"], lines).passes_needed == 20
 }
 
 test "a failure that's left out still keeps its revision's passes out of a streak" {

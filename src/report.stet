@@ -148,7 +148,7 @@ fn test_entry(test_id: TestId, record: TrackRecord, history: History) -> Text {
   text += " up to revision {printf.replace_control_chars(revision.name)}\n"
   text += "      last failed {time.date(record.last_failure)};"
   text += " passes since: {record.passes_since.with_commas()}"
-  text += " (recovery takes {record.passes_needed().with_commas()})"
+  text += " (recovery takes {record.passes_needed.with_commas()})"
   if record.skips_since > 0 { text += "; skips since: {record.skips_since.with_commas()}" }
   text + "\n"
 }

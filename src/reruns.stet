@@ -77,7 +77,7 @@ fn extra_tries_in_run(run: Run, evidence: Evidence) -> List<Rerun> {
   run.extra_tries.filter(extra => not extra.is_left_out).map(extra => {
     cause: Cause = if run.is_set_aside {
       :other(if is_at_fault { :machine } else { :unclear })
-    } else if evidence.is_flake(extra) {
+    } else if evidence.is_reported_flake(extra) {
       :flaky([extra.test_id])
     } else {
       :other(:breakage)
