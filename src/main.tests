@@ -1169,3 +1169,44 @@ test "--since doesn't make a rare flake look mended" with scenarios {
     """
   expect_since_report("2026-12-01", results, expected)
 }
+
+test "colour codes, commas between thousands and a blank name are read" with scenarios {
+  results = suite_at("02T09", [
+    `<testcase classname="shop" name="pays" time="1,234.5">`,
+    `<flakyFailure message="&#27;[31mno&#x1B;[0m"/>`,
+    "<system-out>\u{1b}[32mok<![CDATA[\u{1b}[0m\u{8}]]></system-out></testcase>",
+    `<testcase classname="db.SetupTest" name="" time="0.5">`,
+    "<error>\u{1b}[31mno database</error></testcase>",
+  ])
+  expected = """
+    Read 2 results of 2 tests on 1 revision, from 1 file.
+
+    RERUNS
+    Cause        Reruns  Minutes
+    Flaky tests       1     20.6
+    Total             1     20.6
+
+    FLAKY TESTS: 1 in 1 group, the most wasteful first
+    1. 20.6 minutes in 1 rerun
+        shop.pays
+          flaked in 1 of 2 runs, up to revision a1
+          last failed 2026-11-02; passes since: 0 (recovery takes 20)
+
+    BREAKAGES: failed on a revision and never passed there, the latest first
+    Test          Revisions  Failed again  Last failed  On revision
+    db.SetupTest          1             0  2026-11-02   a1
+
+    No runs were set aside.
+    """
+  expect_junit_report(by_try, [("a1/try-1/ci-1/r.xml", results)], expected)
+}
+
+test "a time with a comma and no decimal point is refused" with scenarios {
+  with_tool(() => {
+    write_file("in/a1/try-1/ci-1/r.xml", suite_at("02T09", [
+      `<testcase name="pays" time="1,234"/>`,
+    ]))
+    expect run_command(with_layout)
+      == refusal(1, `a1/try-1/ci-1/r.xml:1: expected a duration in seconds, but found "1,234"`)
+  })
+}
