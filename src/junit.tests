@@ -1,5 +1,6 @@
 import tasks
 import ./history { History, Result, Run }
+import ./rows
 import ./sketches { usual }
 
 const bare = Place { revision: "r", build: "", attempt: 1, machine: none, started: none }
@@ -120,6 +121,92 @@ test "an extra try's time has to be good, even in a skipped testcase" {
   time = each("", "-1")
   expect complaint(suite(["<testcase name='a'><skipped/><rerunError time='{time}'/></testcase>"]))
     == "2: expected a duration in seconds, but found \"{time}\""
+}
+
+// The history that CSV gives for a test that passed, or none if it's refused.
+fn as_in_csv(test_name: Str, seconds: Str) -> History? {
+  var collector = Collector.new()
+  rows.read_into(
+    edit collector,
+    "revision,machine,attempt,test,outcome,duration,started\n"
+      + "r,m,1,\"{test_name}\",pass,\"{seconds}\",1970-01-01T00:00:00Z\n",
+  ) catch _ {
+    return none
+  }
+
+  collector.finish(usual)
+}
+
+fn as_in_xml(case: Str) -> History? {
+  read(suite([case])) catch _ { none }
+}
+
+// Each way to write a character in XML.
+fn spellings_of(code: u8) -> List<Text> { ["{Char(code)}", "&#{code};", "&#x{code.hex(2)};"] }
+
+test "a control character other than NUL changes nothing in text, CDATA or an unused value" {
+  for written in spellings_of(u8(each(1..32))) {
+    text = "<testsuites name='{written}'>{written}"
+      + suite([
+        "<testcase name='a' file='{written}' time='1'>{written}<![CDATA[{written}]]>",
+        "<system-out by=\"{written}\">{written}[0m<![CDATA[{written}]]></system-out></testcase>",
+      ])
+      + "</testsuites>"
+    expect complaint(text) == "none" and read(text) == as_in_csv("a", "1")
+  }
+}
+
+test "a control character in a value that's used follows CSV's rules" {
+  code = u8(each(1..32))
+  char = Char(code)
+
+  // XML reads a raw tab or line break in a value as a space.
+  for written in spellings_of(code).filter(text => text is not "\t" | "\n" | "\r") {
+    expect as_in_xml("<testcase name='{written}a{written}b' time='1'/>")
+      == as_in_csv("{char}a{char}b", "1")
+    expect as_in_xml("<testcase name='{written}' time='1'/>") == as_in_csv("{char}", "1")
+    expect as_in_xml("<testcase name='a' time='{written}1'/>") == as_in_csv("a", "{char}1")
+  }
+}
+
+test "commas between thousands change no time, and only XML has them" (whole: u32, fraction: u16) {
+  plain = "{whole}.{fraction}"
+  grouped = "{Int(whole).with_commas()}.{fraction}"
+  case = "<testcase name='a' time='{plain}'><flakyFailure time='{plain}'/></testcase>"
+  expect as_in_xml(case.replace(plain, grouped)) == read(suite([case]))
+  expect (as_in_csv("a", grouped) is none) == (whole >= 1000)
+}
+
+// Of all the ways to put commas and points among these digits, just those in `good` are numbers.
+test "any other comma in a time is refused" {
+  digits = "1234567".first_bytes(each(1..=7))
+  var good = Set<Text>(), times: List<Text> = [""]
+  for size in 1..=digits.size {
+    whole = digits[..size].to_int() else panic("these are digits")
+    good.add("{whole.with_commas()}.{digits[size..]}")
+  }
+
+  for at in 0..=digits.size {
+    digit = digits.slice(at, at + 1) else ""
+    times = times
+      .flat_map(start => ["", ",", "."].map(mark => "{start}{mark}{digit}"))
+      .filter(start => start.count(".") <= 1)
+  }
+
+  for time in times.filter(time => time.has(',')) {
+    expected = if good.has(time) { as_in_csv("a", time.replace(",", "")) } else { none }
+    expect as_in_xml("<testcase name='a' time='{time}'/>") == expected
+  }
+}
+
+test "a test is named by whichever of its classname and its name isn't blank" {
+  class_name = each("", " ", "db.Setup", " db.Setup ")
+  name = each("", " ", "&#9;", "opens", " opens ")
+  parts = [class_name.trim(), name.trim().trim_prefix("&#9;")].filter(part => part != "")
+  expect as_in_xml("<testcase classname='{class_name}' name='{name}'/>")
+    == as_in_csv(parts.join("."), "0")
+  expect as_in_xml("<testcase name='{name}'/>") == as_in_csv(name.trim_prefix("&#9;"), "0")
+  expect as_in_xml("<testcase classname='{class_name}'/>") is none
 }
 
 const nested = """
