@@ -77,6 +77,8 @@ The rest are our own choices:
   blank `hostname` or `timestamp` is refused if it's the one to use, and so is a blank `time`,
   except on a skipped testcase. A testcase needs a `name`, even if it has a `classname`.
 - Only a testcase's own `status` and `result` mark it as not run, and not its suite's.
+- A raw control character other than a tab or a line break is refused in XML outside text, CDATA and
+  attribute values, even in a comment. One in a name that the report shows is printed as U+FFFD.
 - XML elements are known by their names without any namespace. A testcase is read wherever it is
   below the root, except inside another testcase.
 - A JUnit file has to be UTF-8, like a CSV file, and can't use entities that a DOCTYPE declares.

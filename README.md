@@ -137,6 +137,9 @@ result, whose values otherwise follow CSV's rules:
 A testcase is **marked** as not run if its `status` is `notrun`, `disabled` or `skipped`, or its
 `result` is `suppressed` or `skipped`, in any letter case.
 
+Colour codes, and any other control characters but NUL, are accepted in text, CDATA and attribute
+values, raw or as numbered references.
+
 An **extra try** failed. It has the testcase's start, and its own `time`, or else the testcase's.
 The overview doesn't count it.
 

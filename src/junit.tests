@@ -48,8 +48,9 @@ test "XML that goes wrong before its root's opening tag ends is refused, whateve
   root = each("testsuite", "coverage")
   expect complaint("\n<{root} a='1'") == "2: malformed XML: the document ends too soon"
   expect complaint(each("", "text<{root}/>", "<{root} a=1/>")).starts_with("1: malformed XML: ")
-  expect complaint(each("\u{0}<{root}/>", "<!-- \u{0} --><{root}/>", "<{root} a='\u{1b}'/>"))
-    == "1: malformed XML: a character that XML doesn't allow"
+  expect complaint(
+    each("\u{0}<{root}/>", "<!-- \u{0} --><{root}/>", "<{root} a='\u{0}'/>", "<{root}\u{1b}/>")
+  ) == "1: malformed XML: a character that XML doesn't allow"
 }
 
 fn damaged_further_on(root: Str) -> Text {

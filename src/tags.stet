@@ -1,5 +1,6 @@
 // Reads an XML document's tags in order, and checks on the way that it's well formed. Nothing here
-// recurses, so elements may nest to any depth.
+// recurses, so elements may nest to any depth. Unlike XML 1.0, it allows control characters other
+// than NUL in text, CDATA and values, since test runners write colour codes there.
 import scan
 
 pub table Fault      | message: Str {
@@ -18,7 +19,7 @@ pub data Malformed { offset: Size, fault: Fault }
 pub type Tag = open | close
 
 const spaces = ascii_set(" \t\r\n")
-const forbidden = ascii_set_where(byte => byte < ' ' and byte is not '\t' | '\r' | '\n')
+const controls = ascii_set_where(byte => byte < ' ' and byte is not '\t' | '\r' | '\n')
 
 const not_in_name = ascii_set_where(
   byte => not (byte.is_letter() or byte.is_digit() or byte is '_' | ':' | '-' | '.')
@@ -59,7 +60,7 @@ pub fn root_name(text: Str) -> Text {
 }
 
 fn check_characters(text: Str) {
-  if (text.find_in(forbidden) else text.find_bytes("\u{fffe}") else text.find_bytes("\u{ffff}"))
+  if (text.find(0) else text.find_bytes("\u{fffe}") else text.find_bytes("\u{ffff}"))
       is some(offset) {
     fail Malformed { offset, fault: :bad_character }
   }
@@ -71,6 +72,7 @@ fn Reader.after_declaration(text: Str) -> Reader {
   if reader.input.rest.strip_prefix("<?xml") is some(rest) and rest.skip(0, spaces) > 0 {
     _ = reader.input.eat_until_text("?>")
     reader.require_next("?>")
+    reader.check_markup_since(0)
   }
 
   reader
@@ -95,13 +97,16 @@ pub fn Reader.next(edit self) -> Tag? {
     if is_inside { @skip_text() } else { @input.skip_while(spaces) }
     if @input.is_at_end() and not is_inside and @name != "" { return none }
     if not @input.rest.starts_with("<") { fail @error(:outside_root) }
-    if @skip_comment_or_instruction() { continue }
 
-    if is_inside and @input.eat("<![CDATA[") {
+    start = @input.offset()
+    if @skip_comment_or_instruction() {
+      @check_markup_since(start)
+    } else if is_inside and @input.eat("<![CDATA[") {
       _ = @input.eat_until_text("]]>")
       @require_next("]]>")
     } else if @name == "" and not @has_doctype and @input.eat("<!DOCTYPE") {
       @skip_doctype()
+      @check_markup_since(start)
     } else if @input.eat("</") {
       @read_end_tag()
       return :close
@@ -123,7 +128,22 @@ pub fn Reader.next_child(edit self, depth: Size) -> Bool {
 }
 
 fn Reader.error(self, fault: Fault) -> Malformed {
-  Malformed { offset: @input.offset(), fault: if @input.is_at_end() { :truncated } else { fault } }
+  offset = @input.offset()
+  next = @input.peek_byte() else return Malformed { offset, fault: :truncated }
+
+  // A control character is hard to see, so it's named ahead of the bad markup that it makes.
+  is_in_markup = fault is not :bad_reference | :declared_entity
+  Malformed {
+    offset,
+    fault: if is_in_markup and controls.has(next) { :bad_character } else { fault },
+  }
+}
+
+// Refuses any control character in markup that was skipped.
+fn Reader.check_markup_since(self, start: Size) {
+  if @input.text_since(start).find_in(controls) is some(at) {
+    fail Malformed { offset: start + at, fault: :bad_character }
+  }
 }
 
 fn Reader.require_next(edit self, text: Str) {
@@ -221,7 +241,7 @@ fn Reader.read_reference(edit self) -> Char {
 
 fn numbered_char(digits: Str, radix: Int) -> Char? {
   number = try u32.of(try digits.parse_digits(radix))
-  if number is 0..=8 | 11 | 12 | 14..=31 | 0xfffe | 0xffff { none } else { Char.of(number) }
+  if number is 0 | 0xfffe | 0xffff { none } else { Char.of(number) }
 }
 
 // Returns whether one came next.

@@ -59,13 +59,30 @@ test "children are read without their own children" {
 }
 
 test "bad characters and references are refused" {
-  expect fault_in("<a><![CDATA[{each("\u{0}", "\u{1b}", "\u{fffe}", "\u{ffff}")}]]></a>")
-    == :bad_character
+  expect fault_in("<a><![CDATA[{each("\u{0}", "\u{fffe}", "\u{ffff}")}]]></a>") == :bad_character
 
-  reference =
-    each("& ", "&;", "&amp ", "&nbsp;", "&#;", "&#27;", "&#xD800;", "&#x110000;", "&#X41;")
+  reference = each("& ", "&;", "&amp ", "&nbsp;", "&#;", "&#0;", "&#xD800;", "&#x110000;", "&#X41;")
   expect fault_in(each("<a>{reference}</a>", "<a n='{reference}'/>")) == :bad_reference
   expect fault_in("<!DOCTYPE a [<!ENTITY e 'x'>]><a>&e;</a>") == :declared_entity
+}
+
+test "a control character is refused outside text, CDATA and values" {
+  document = each(
+    "<?xml version='1.0'^?><a/>",
+    "<!DOCTYPE a [^]><a/>",
+    "^<a/>",
+    "<a/>^",
+    "<a><!--^--></a>",
+    "<a><?b ^?></a>",
+    "<^a/>",
+    "<a^/>",
+    "<a n^='1'/>",
+    "<a n='1'^/>",
+    "<a></a^>",
+    "<ab></a^b>",
+  )
+  expect fault_in(document.replace("^", each("\u{1}", "\u{c}", "\u{1b}"))) == :bad_character
+  expect fault_in("<a>&nbsp;\u{1b}</a>") == :bad_reference
 }
 
 test "bad markup is refused" {
