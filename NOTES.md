@@ -66,6 +66,8 @@ The rest are our own choices:
   long one are two revisions.
 - Durations are rounded to the microsecond. A skipped test's may be blank, and any that it has
   counts as build time.
+- Commas in an XML `time`, even an extra try's, have to mark off every group of three digits before
+  its decimal point, so `12,34.5` and `1234,567.5` are refused.
 - A result that's repeated exactly counts once. Two different results for one test in one run are
   refused. Extra tries are the same if they have the same times, whatever their order or elements.
 - A link named *.csv, or with `--layout` *.xml, is read if it leads to a file without leaving the

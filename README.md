@@ -129,7 +129,7 @@ result, whose values otherwise follow CSV's rules:
 |-|-|
 | Test | `classname`, a dot and `name`, or just `name` if `classname` is missing or blank. |
 | Own outcome | Fail with a `failure` or `error` child, else skip with a `skipped` child or a mark, else pass. |
-| Duration | `time`, or 0 without one. |
+| Duration | `time`, or 0 without one. `1,234.5` is read, but `1,234` is ambiguous, and refused. |
 | Machine | `{machine}`, or else the nearest `hostname` on or around the testcase. |
 | Start | `{started}`, or else the nearest `timestamp`. Either is UTC if it has no zone. |
 | Extra tries | Each `flakyFailure`, `flakyError`, `rerunFailure` or `rerunError` child. |

@@ -88,13 +88,13 @@ fn read_case(edit reader: Reader) -> Case {
       "failure" | "error" => outcome = :failed
       "skipped" => if outcome != :failed { outcome = :skipped }
       "flakyFailure" | "flakyError" | "rerunFailure" | "rerunError" => {
-        own_times.push(reader.attribute("time").map(own => values.duration(own, :failed)))
+        own_times.push(reader.attribute("time").map(own => values.grouped_duration(own, :failed)))
       }
       else => {}
     }
   }
 
-  duration = values.duration(time else "0", outcome)
+  duration = values.grouped_duration(time else "0", outcome)
   Case { test_name, outcome, duration, extra_tries: own_times.map(own => own else duration) }
 }
 

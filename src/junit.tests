@@ -251,7 +251,7 @@ test "a missing or bad value is refused with its testcase's line" {
   expect complaint_about("name='b' timestamp='today'")
     == `3: expected a start time such as 2026-11-02T09:30:00Z, but found "today"`
 
-  time = each("", "-1", "1,000.5")
+  time = each("", "-1", "1,000", "-1,000.5", "1,000.5s")
   expect complaint_about("name='b' time='{time}'")
     == "3: expected a duration in seconds, but found \"{time}\""
   expect complaint("<testsuite><testcase name='a'/></testsuite>")

@@ -26,6 +26,28 @@ pub fn duration(text: Str, outcome: Outcome) -> Micros {
   parse_duration(text, outcome) else fail unexpected(text, "a duration in seconds")
 }
 
+// In JUnit XML, a duration may have commas between thousands.
+pub fn grouped_duration(text: Str, outcome: Outcome) -> Micros {
+  if without_commas(text) is some(plain) and parse_duration(plain, outcome) is some(micros) {
+    return micros
+  }
+
+  duration(text, outcome)
+}
+
+// Returns none unless the number has commas between its thousands, and a decimal point. Without the
+// point, the comma in 1,234 might stand for one.
+fn without_commas(number: Str) -> Text? {
+  if not number.has(',') { return none }
+  (whole, some(fraction)) = number.trim().cut('.') else return none
+  for at, group in whole.trim_prefix("+").split(',').list() {
+    has_right_size = if at == 0 { 1 <= group.size <= 3 } else { group.size == 3 }
+    if not has_right_size or not group.bytes.all(byte => byte.is_digit()) { return none }
+  }
+
+  "{whole.replace(",", "")}.{fraction}"
+}
+
 // Many test runners give no duration for a test that they skipped.
 fn parse_duration(text: Str, outcome: Outcome) -> Micros? {
   if text.is_blank() and outcome == :skipped { return 0 }
