@@ -77,7 +77,7 @@ The rest are our own choices:
 - A JUnit file's folders have to fit the pattern and hold good values, even if it has no testcase.
 - Spaces around an attribute or a value in a path are dropped. One that's blank isn't missing, so a
   blank `hostname` or `timestamp` is refused if it's the one to use, and so is a blank `time`,
-  except on a skipped testcase. A testcase needs a `name`, even if it has a `classname`.
+  except on a skipped testcase. A testcase needs a `name` attribute, though it may be blank.
 - Only a testcase's own `status` and `result` mark it as not run, and not its suite's.
 - A raw control character other than a tab or a line break is refused in XML outside text, CDATA and
   attribute values, even in a comment. One in a name that the report shows is printed as U+FFFD.

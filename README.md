@@ -127,7 +127,7 @@ result, whose values otherwise follow CSV's rules:
 
 | Value | |
 |-|-|
-| Test | `classname`, a dot and `name`, or just `name` if `classname` is missing or blank. |
+| Test | `classname`, a dot and `name`, or just one of them if the other is blank. Only `classname` may be missing. |
 | Own outcome | Fail with a `failure` or `error` child, else skip with a `skipped` child or a mark, else pass. |
 | Duration | `time`, or 0 without one. `1,234.5` is read, but `1,234` is ambiguous, and refused. |
 | Machine | `{machine}`, or else the nearest `hostname` on or around the testcase. |

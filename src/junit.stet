@@ -106,8 +106,10 @@ fn is_marked_not_run(reader: Reader) -> Bool {
 }
 
 fn full_name(reader: Reader) -> Text {
-  given = reader.attribute("name") else fail Invalid { message: "the testcase has no name" }
-  name = values.name(given, "testcase's name")
+  name = reader.attribute("name") else fail Invalid { message: "the testcase has no name" }
   class_name = (reader.attribute("classname") else "").trim()
-  if class_name.is_empty() { name } else { "{class_name}.{name}" }
+
+  // A class whose setup failed is written as a testcase with a blank name.
+  if name.is_blank() { return values.name(class_name, "testcase's name") }
+  if class_name.is_empty() { name.trim() } else { "{class_name}.{name.trim()}" }
 }

@@ -246,7 +246,7 @@ fn complaint_about(attributes: Str) -> Text {
 
 test "a missing or bad value is refused with its testcase's line" {
   expect complaint_about("classname='a'") == "3: the testcase has no name"
-  expect complaint_about("classname='a' name=' '") == "3: the testcase's name is blank"
+  expect complaint_about("classname=' ' name=' '") == "3: the testcase's name is blank"
   expect complaint_about("name='b' hostname=''") == "3: the hostname is blank"
   expect complaint_about("name='b' timestamp='today'")
     == `3: expected a start time such as 2026-11-02T09:30:00Z, but found "today"`
