@@ -1210,3 +1210,20 @@ test "a time with a comma and no decimal point is refused" with scenarios {
       == refusal(1, `a1/try-1/ci-1/r.xml:1: expected a duration in seconds, but found "1,234"`)
   })
 }
+
+test "a conflict in a one-line file names its test" with scenarios {
+  results = suite_at("02T09", [
+    `<testcase classname="cart" name="adds" time="1"/>`,
+    `<testcase classname="cart" name="empties" time="1"/>`,
+    `<testcase classname="cart" name="empties" time="2"/>`,
+  ])
+  with_tool(() => {
+    write_file("in/a1/try-1/ci-1/r.xml", results)
+    expect run_command(with_layout) == refusal(
+      1,
+      `a1/try-1/ci-1/r.xml:1: the test "cart.empties" already has a different result for this`
+        + " revision, attempt and machine. Tests in one run need different names. If these are"
+        + ` separate builds, put {build} in --layout`,
+    )
+  })
+}
