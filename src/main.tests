@@ -1227,3 +1227,33 @@ test "a conflict in a one-line file names its test" with scenarios {
     )
   })
 }
+
+test "a conflict names just its own test, on one safe line, whichever formats it's in"
+    with scenarios {
+  name = each("cart.empties", "größe 1", "\u{1b}[31mred", "long ".repeat(2000) + "end")
+  (first, second) = each(("csv", "csv"), ("csv", "xml"), ("xml", "csv"), ("xml", "xml"))
+  with_tool(() => {
+    for (file, seconds) in [("a.{first}", 1), ("b.{second}", 2)] {
+      tests = [("earlier", 1), (name[..], seconds), ("later", 1)]
+      lines =
+        tests.map(((each_name, time)) => "r1,m1,1,{each_name},pass,{time},2026-11-02T12:00:00Z\n")
+      cases = tests.map(((each_name, time)) => "<testcase name='{each_name}' time='{time}'/>")
+      write_file(
+        "in/r1/try-1/m1/{file}",
+        if file.ends_with(".csv") {
+          header + lines.join("")
+        } else {
+          suite_at("02T12", [cases.join("")])
+        },
+      )
+    }
+
+    refused = run_command(with_layout)
+    expect refused.exit_code == 1 and refused.stdout == ""
+    message = refused.stderr
+    expect message.starts_with("flaky: r1/try-1/m1/b.{second}:") and message.count("\n") == 1
+    expect message.contains(name.trim_prefix("\u{1b}")) and not message.contains("\u{1b}")
+    expect not message.contains("earlier") and not message.contains("later")
+    expect message.contains("Tests in one run need different names") == (second == "xml")
+  })
+}
