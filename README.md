@@ -145,7 +145,8 @@ The overview doesn't count it.
 
 **Tries that are written as separate testcases aren't seen as extra tries.** Two results for one
 test in one run, in either format, are an exact repeat if they agree in everything, extra tries
-included, and then count once. Otherwise they conflict, and are refused.
+included, and then count once. Otherwise they conflict, and are refused with the test's name. So tests
+in one run need different names.
 
 ## Reading the report
 

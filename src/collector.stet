@@ -18,9 +18,14 @@ pub data Row {
   extra_tries: [Micros] = [],  // Each one's duration.
 }
 
-pub table Refusal | message: Str {
-  conflict        | "this test already has a different result for this revision, attempt and machine. If these are separate builds, name them in a \"build\" column"
-  too_long        | "the durations add up to more than can be counted"
+pub type Refusal = conflict(test_name: Text) | too_long
+
+// `advice` says how to avoid a conflict in the format that's being read.
+pub fn Refusal.message(self, advice: Str) -> Text {
+  match self {
+    :conflict(test_name) => "the test \"{test_name}\" already has a different result for this revision, attempt and machine. {advice}"
+    :too_long => "the durations add up to more than can be counted"
+  }
 }
 
 // One run's results. Few of them have extra tries, so those durations are kept apart, sorted.
@@ -64,7 +69,10 @@ pub fn Collector.add(edit self, row: Row) {
   edit run = runs.get_or_insert(row.machine, Gathered {})
   if run.results.get(test_id) is some(known) {
     known_tries = run.extra_tries.get(test_id) else []
-    if known != added or known_tries != row.extra_tries.sorted() { fail Refusal.conflict }
+    if known != added or known_tries != row.extra_tries.sorted() {
+      fail Refusal.conflict(row.test_name)
+    }
+
     @repeat_count += 1
     return
   }

@@ -48,9 +48,9 @@ test "an exact repeat counts once, and a different result in the same run is ref
   collector.add(first)
   collector.add(first)
   expect (collector.result_count, collector.repeat_count) == (1, 1)
-  expect collector.add(Row { ..first, outcome: :failed }) fails :conflict
-  expect collector.add(Row { ..first, duration: 6 }) fails :conflict
-  expect collector.add(Row { ..first, started: first.started + 1s }) fails :conflict
+  expect collector.add(Row { ..first, outcome: :failed }) fails :conflict("a")
+  expect collector.add(Row { ..first, duration: 6 }) fails :conflict("a")
+  expect collector.add(Row { ..first, started: first.started + 1s }) fails :conflict("a")
 
   collector.add(Row { ..first, outcome: :failed, build: "nightly" })
   expect collector.finish(usual).revisions[0].attempts.size == 2
@@ -60,9 +60,9 @@ test "an exact repeat has the same extra tries, in any order" {
   plain = row("r", 1, "m", "a")
   retried = Row { ..plain, extra_tries: [7, 3] }
   expect collected([retried, Row { ..plain, extra_tries: [3, 7] }]) == collected([retried])
-  expect collected(each([plain, retried], [retried, plain])) fails :conflict
-  expect collected([retried, Row { ..plain, extra_tries: [7, 4] }]) fails :conflict
-  expect collected([retried, Row { ..plain, extra_tries: [7, 3, 3] }]) fails :conflict
+  expect collected(each([plain, retried], [retried, plain])) fails :conflict("a")
+  expect collected([retried, Row { ..plain, extra_tries: [7, 4] }]) fails :conflict("a")
+  expect collected([retried, Row { ..plain, extra_tries: [7, 3, 3] }]) fails :conflict("a")
 }
 
 test "extra tries stay with their tests, and aren't counted as results" {
@@ -87,8 +87,8 @@ test "a result from before the cut is left out with its extra tries, and counted
   var collector = Collector.new(Moment.epoch())
   for next in [early, on_time, early] { collector.add(next) }
   expect (collector.result_count, collector.repeat_count, collector.left_out_count) == (2, 1, 1)
-  expect collector.add(Row { ..early, outcome: :failed }) fails :conflict
-  expect collector.add(Row { ..early, started: on_time.started }) fails :conflict
+  expect collector.add(Row { ..early, outcome: :failed }) fails :conflict("b")
+  expect collector.add(Row { ..early, started: on_time.started }) fails :conflict("b")
 
   run = collector.finish(usual).revisions[0].attempts[0].runs[0]
   expect run.results.map(found => found.is_left_out) == [false, true]

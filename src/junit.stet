@@ -5,6 +5,9 @@ import ./layout { Place }
 import ./tags { Malformed, Reader }
 import ./values { BadLine, Invalid }
 
+const conflict_advice =
+  `Tests in one run need different names. If these are separate builds, put {build} in --layout`
+
 // Whether the root is JUnit's. Damage after its opening tag isn't seen here.
 pub fn is_junit(text: Str) -> Bool {
   root = tags.root_name(text) catch e { fail malformed(e, text) }
@@ -62,15 +65,8 @@ pub fn read_into(edit collector: Collector, text: Str, place: Place) {
     fail match e {
       Malformed(error) => malformed(error, text)
       Invalid(invalid) => BadLine { line, message: invalid.message }
-      Refusal(refusal) => BadLine { line, message: explain(refusal) }
+      Refusal(refusal) => BadLine { line, message: refusal.message(conflict_advice) }
     }
-  }
-}
-
-fn explain(refusal: Refusal) -> Str {
-  match refusal {
-    :conflict => "this test already has a different result for this revision, attempt and machine. If these are separate builds, put \{build} in --layout"
-    :too_long => refusal.message
   }
 }
 

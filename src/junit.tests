@@ -262,7 +262,8 @@ test "a missing or bad value is refused with its testcase's line" {
 
 test "tries that are written as separate testcases are repeats or conflicts" {
   expect complaint_about("name='a'") == "none"
-  expect complaint_about("name='a' time='1'") == "3: {explain(:conflict)}"
+  expect complaint_about("name='a' time='1'")
+    == "3: {Refusal.conflict("a").message(conflict_advice)}"
 }
 
 test "a damaged file is read or refused, without a panic or a hang" (position: u16, byte: u8?) {

@@ -524,7 +524,9 @@ test "a JUnit file that doesn't fit, is cut short or has a conflict exits with 1
     write_file("in/r1/try-1/m1/r.xml", one_case.replace("60", "61"))
     conflict = run_command(with_layout)
     expect conflict.exit_code == 1 and conflict.stdout == ""
-    expect conflict.stderr.starts_with("flaky: r1/try-1/m1/r.xml:1: this test already has a differ")
+    expect conflict.stderr.starts_with(
+      "flaky: r1/try-1/m1/r.xml:1: the test \"login\" already has a differ"
+    )
 
     write_file("in/r1/second/m1/stray.xml", each(one_case, "<testsuites/>"))
     expect run_command(with_layout)

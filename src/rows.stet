@@ -4,6 +4,8 @@ import ./collector { Collector, Refusal, Row }
 import ./history { Outcome }
 import ./values { BadLine, Invalid, unexpected }
 
+const conflict_advice = `If these are separate builds, name them in a "build" column`
+
 // Where each column is in a file's rows.
 data Columns {
   revision: Int,
@@ -85,7 +87,7 @@ pub fn read_into(edit collector: Collector, text: Str) {
     fail match e {
       csv.ParseError(bad) => BadLine { line: bad.line, message: "{bad.kind.message()}" }
       Invalid(invalid) => BadLine { line: reader.line, message: invalid.message }
-      Refusal(refusal) => BadLine { line: reader.line, message: refusal.message }
+      Refusal(refusal) => BadLine { line: reader.line, message: refusal.message(conflict_advice) }
     }
   }
 }

@@ -59,7 +59,8 @@ test "a bad row is refused with its line" {
     == `3: expected a duration in seconds, but found "-1"`
   expect complaint("{start}r,m,1,b,pass,1,today")
     == `3: expected a start time such as 2026-11-02T09:30:00Z, but found "today"`
-  expect complaint("{start}r,m,1,a,fail,1,{noon}") == "3: {Refusal.conflict.message}"
+  expect complaint("{start}r,m,1,a,fail,1,{noon}")
+    == "3: {Refusal.conflict("a").message(conflict_advice)}"
   expect complaint("{start}\"r,m").starts_with("3: ")
 }
 
