@@ -1259,3 +1259,41 @@ test "a conflict names just its own test, on one safe line, whichever formats it
     expect message.contains("Tests in one run need different names") == (second == "xml")
   })
 }
+
+fn utf16(text: Str, order: Str) -> List<u8> {
+  text.to_utf16().flat_map(unit => {
+    bytes = if order == "LE" { unit.le_bytes() } else { unit.be_bytes() }
+    copy bytes[..]
+  })
+}
+
+test "a coverage file in UTF-16 with no byte-order mark is ignored" with scenarios {
+  expected = """
+    Read 1 result of 1 test on 1 revision, from 1 file.
+    Ignored 2 files not in CSV or JUnit XML.
+
+    RERUNS
+    Cause        Reruns  Minutes
+    Flaky tests       1      1.0
+    Total             1      1.0
+
+    FLAKY TESTS: 1 in 1 group, the most wasteful first
+    1. 1.0 minutes in 1 rerun
+        shop.pays
+          flaked in 1 of 2 runs, up to revision a1
+          last failed 2026-11-02; passes since: 0 (recovery takes 20)
+
+    No breakages were found.
+
+    No runs were set aside.
+    """
+  with_tool(() => {
+    write_file("results/a1/try-1/ci-1/r.xml", suite_at("02T09", [flaky_pays]))
+    for (name, order) in [("little", "LE"), ("big", "BE")] {
+      coverage = "<?xml version=\"1.0\" encoding=\"UTF-16{order}\"?><coverage/>"
+      write_file("results/{name}.xml", utf16(coverage, order))
+    }
+
+    expect run_command("--layout {by_try} results") == CommandResult { stdout: "{expected}\n" }
+  })
+}
