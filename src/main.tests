@@ -1297,3 +1297,28 @@ test "a coverage file in UTF-16 with no byte-order mark is ignored" with scenari
     expect run_command("--layout {by_try} results") == CommandResult { stdout: "{expected}\n" }
   })
 }
+
+test "in UTF-16 of any kind, other XML is ignored, and JUnit is refused" with scenarios {
+  order = each("LE", "BE")
+  start = each("", "\u{feff}") + each("", "\n", "<?xml version='1.0'?>", "<!-- é -->")
+
+  // The first two can leave the bytes valid as UTF-8, and the others can't.
+  name = each("a", "中", "é", "😀")
+  with_tool(() => {
+    write_file("in/a.csv", header + one_pass)
+    coverage = utf16("{start}<coverage name='{name}'><a/></coverage>", order)
+    for size in [coverage.size, coverage.size - 5] {
+      write_file("in/r2/try-1/m1/r.xml", coverage[..size])
+      expect run_command(with_layout).stdout.lines().first_items(2) == [
+        "Read 1 result of 1 test on 1 revision, from 1 file.",
+        "Ignored 2 files not in CSV or JUnit XML.",
+      ]
+    }
+
+    results = utf16(start + one_case.replace("login", name), order)
+    write_file("in/r2/try-1/m1/r.xml", results)
+    refused = run_command(with_layout)
+    expect refused.exit_code == if results.utf8() is none { 2 } else { 1 }
+    expect refused.stdout == "" and refused.stderr.contains("r.xml")
+  })
+}
