@@ -84,7 +84,8 @@ The rest are our own choices:
 - XML elements are known by their names without any namespace. A testcase is read wherever it is
   below the root, except inside another testcase.
 - A JUnit file has to be UTF-8, like a CSV file, and can't use entities that a DOCTYPE declares.
-  Other XML is ignored even if it's in UTF-16 or Latin-1, or has such entities below its root.
+  Other XML is ignored even if it's in Latin-1, or has such entities below its root. JUnit in UTF-16
+  gives exit code 2, or 1 if it has no byte-order mark and its bytes pass for UTF-8, as CSV does.
 - Two flaky tests are grouped if they flaked together in more than half of the attempts in which
   either did, even if that's just once. An attempt counts once, however many extra tries it has. A
   test that's linked to any member joins the group.

@@ -121,9 +121,10 @@ deeper. A part is `*`, for any folder, or exact text with at most one placeholde
 `{attempt}` are required, `{build}`, `{machine}` and `{started}` are optional, and none may repeat.
 
 XML whose root isn't `testsuites` or `testsuite` is ignored, wherever it lies, and even if it's
-damaged after the root's opening tag. Any other malformed XML, a JUnit file that doesn't fit the
-pattern, and a missing or bad value are refused. Each `testcase`, in suites of any depth, is one
-result, whose values otherwise follow CSV's rules:
+damaged after the root's opening tag, or is in UTF-16 of either byte order, with or without the
+mark. Any other malformed XML, a JUnit file that isn't UTF-8 or doesn't fit the pattern, and a
+missing or bad value are refused. Each `testcase`, in suites of any depth, is one result, whose
+values otherwise follow CSV's rules:
 
 | Value | |
 |-|-|

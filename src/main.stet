@@ -50,13 +50,18 @@ fn read_file(entry: io.WalkEntry, xml_layout: Layout?, edit collector: Collector
 
   if name.ends_with(".xml") and xml_layout is some(pattern) {
     bytes = io.read(entry.path)
-    text = bytes.utf8() else {
-      // Results have to be UTF-8, but other XML is ignored in the other usual encodings too.
-      if not junit.is_junit(tags.decode_roughly(bytes)) { return false }
-      fail io.error(entry.path, :not_utf8)
+    as_utf8 = bytes.utf8()
+
+    // Results have to be UTF-8, but other XML is ignored in the other usual encodings too. Without
+    // a byte-order mark, UTF-16 can pass for UTF-8.
+    is_junit = if as_utf8 is some(valid) and tags.utf16_order(bytes) is none {
+      junit.is_junit(valid)
+    } else {
+      junit.is_junit(tags.decode_roughly(bytes))
     }
 
-    if not junit.is_junit(text) { return false }
+    if not is_junit { return false }
+    text = as_utf8 else fail io.error(entry.path, :not_utf8)
     junit.read_into(edit collector, text, pattern.place_of(entry.name))
     return true
   }
