@@ -1,14 +1,7 @@
 # Notes
 
 ## Open questions about the spec
-- **With `--since`, should earlier results still help to judge later ones on the same revision?**
-  The ticket leaves them out of the report, and doesn't mention a run or a build that crosses
-  midnight. Forgetting them would break rules 1, 2, 5 and 8: a retry of failures at 00:10 would be
-  set aside, and the end of a dead machine's run would make tests flaky. So they add to no figure,
-  but they're still evidence. The alternative is to report as if they had never been read.
-- **Who pays for a later attempt since DATE, if the failures that led to it were all before DATE?**
-  We put it under "No failure on record", since those failures are left out, and a test that flaked
-  only then has no group to charge. The alternative is to give its real cause, and list that test.
+None.
 
 ## Rules that must always hold
 1. A test is called flaky if, and only if, it both passed and failed on one revision, outside the
@@ -58,6 +51,11 @@ The owner has decided these:
   is a malformed JUnit file.
 - `--since DATE` leaves out of the report the results that started before that day's midnight in
   UTC, with their extra tries. They're still read and checked, and the overview counts them.
+- With `--since`, earlier results still help to judge later ones on the same revision. They add to
+  no figure below the overview but the passes that recovery takes.
+- With `--since`, a later attempt goes to "No failure on record" if all the failures that led to it
+  were before DATE.
+- The limits that README.md lists stay as they are.
 
 The rest are our own choices:
 - Header names and outcomes are read in any case, and spaces around a cell are dropped. Spaces

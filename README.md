@@ -53,10 +53,8 @@ ci-3        1         1  2026-12-06  0716d97
 
 It exits with 0 after a report, 1 for bad results (naming the file) or none, 2 for a wrong option or
 a file that can't be read as UTF-8, and 3 if the output was lost. Ten million results, in either
-format, take about 6 seconds and 800 MB, plus the size of the largest file. Grouping is slower if
-thousands of tests flake in each of many attempts, and seldom the same ones: 25,000 tests, with a
-random 30% failing in each of 100 attempts, take about 10 seconds, and that grows with the square of
-the tests.
+format, take about 6 seconds and 800 MB, plus the size of the largest file. Grouping can be slower, as
+"Limits" says.
 
 ## Results in CSV
 
@@ -199,7 +197,32 @@ ones:
   anyway. If nothing failed since DATE in the attempt before, it goes to "No failure on record".
 - A pass doesn't count toward a streak if the test failed on that revision earlier.
 
-NOTES.md has the finer rules, and the open questions.
+NOTES.md has the finer rules.
+
+## Limits
+
+- **Jobs that are rerun singly need a build,** from the `build` column or `{build}`. Without one, a
+  job's rerun takes its cause from the attempt before it, which may be another job's rerun.
+- **An attempt whose results were lost is passed over.** The next one takes its cause from the last
+  on record, and may count as a retry of that one's failures.
+- Flaky tests that fail together, and have a machine to themselves, are set aside if there are five
+  or more, and the machines are blamed. A higher `--aside-failures` keeps those runs.
+- A machine that dies partway through a run, or during a retry of failures, makes tests look flaky.
+  So does a test that fails on just one platform. A revision that fails everything on every machine
+  shows no breakages.
+- A suite's own `error`, outside any testcase, isn't seen, so a flaky test can pay for a build that
+  was red anyway.
+- A suite's name is no part of a test's. Testcases with one name and no `classname` are one test.
+- Passes on older code, such as a release branch, count toward recovery.
+- A revision that crosses DATE can give "flaked in 1 of 1 run", or "No failure on record".
+- One bad file, however old, stops the report. That includes XML that's empty, is in UTF-32 or has a
+  DOCTYPE's entity in its root's tag, and hidden files such as `._2026-11.csv` and `.#2026-11.csv`.
+- A CSV file that's cut inside its last cell can pass unnoticed.
+- A linked folder isn't read, and only counts as one ignored file.
+- Grouping slows with the square of the tests if thousands flake in one attempt, and otherwise
+  seldom together. One outage is enough. With 200,000 tests, one run that failed 80% of them took a
+  report from 9 seconds to 25, and a contrived history of 400,000 tests took 4 minutes. 25,000
+  tests, with a random 30% failing in each of 100 attempts, take about 10 seconds.
 
 ## What's proved, and what's tested
 
@@ -251,7 +274,8 @@ failure.
 The proofs stop there. These are only tested:
 
 - Reading the options and the files, and putting each result and extra try in its place. That
-  includes telling a skip from a pass, and finding repeats and conflicts.
+  includes telling a skip from a pass, reading marks, names and times, and finding repeats and
+  conflicts.
 - That `--since` leaves out just the results from before DATE, that none of those counts in a
   test's "passes since" or "skips since", and that a DATE at or before the earliest result changes
   nothing below the overview.
