@@ -100,15 +100,5 @@ proof fn kept_in_attempts(attempts: [Attempt], f: fn(Result) -> Bool) {
     any run in attempt.runs { not run.is_set_aside and tries_in(run).any(f) }
   }
 
-  if attempts.last() is some(last) {
-    kept_in_attempts(attempts[..attempts.size - 1], f)
-    kept_in_runs(last.runs, f)
-  }
-}
-
-proof fn kept_in_runs(runs: [Run], f: fn(Result) -> Bool) {
-  claim kept_results(runs).any(f)
-    == any run in runs { not run.is_set_aside and tries_in(run).any(f) }
-
-  if runs.size > 0 { kept_in_runs(runs[..runs.size - 1], f) }
+  if attempts.last() is some(last) { kept_in_attempts(attempts[..attempts.size - 1], f) }
 }
