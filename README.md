@@ -53,8 +53,8 @@ ci-3        1         1  2026-12-06  0716d97
 
 It exits with 0 after a report, 1 for bad results (naming the file) or none, 2 for a wrong option or
 a file that can't be read as UTF-8, and 3 if the output was lost. Ten million results, in either
-format, take about 6 seconds and 800 MB, plus the size of the largest file. Grouping can be slower, as
-"Limits" says.
+format, take about 6 seconds and 800 MB, plus the size of the largest file. Grouping can be slower,
+as "Limits" says.
 
 ## Results in CSV
 
@@ -144,8 +144,8 @@ The overview doesn't count it.
 
 **Tries that are written as separate testcases aren't seen as extra tries.** Two results for one
 test in one run, in either format, are an exact repeat if they agree in everything, extra tries
-included, and then count once. Otherwise they conflict, and are refused with the test's name. So tests
-in one run need different names.
+included, and then count once. Otherwise they conflict, and are refused with the test's name. So
+tests in one run need different names.
 
 ## Reading the report
 
@@ -278,7 +278,8 @@ The proofs stop there. These are only tested:
   conflicts.
 - That `--since` leaves out just the results from before DATE, that none of those counts in a
   test's "passes since" or "skips since", and that a DATE at or before the earliest result changes
-  nothing below the overview.
+  nothing below the overview. That a test's streak, and the passes that its recovery takes, come out
+  the same in two reports, with and without `--since`.
 - Which XML is ignored, and which is refused as malformed. What's inside an XML declaration or a
   DOCTYPE isn't checked, and nor are namespaces, or which characters beyond ASCII a name has.
 - That results without extra tries give the same report in CSV, XML or both.

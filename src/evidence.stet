@@ -168,8 +168,8 @@ pub fn Evidence.verdict(self, test_id: TestId) -> Verdict {
   verdict_for(@passed.has(test_id), @failed.has(test_id))
 }
 
-// A flake is a failure of a test that also passed on this revision. The pass may be left out, but
-// not the failure.
+// A flake is a failure of a test that also passed on this revision. It's reported unless the
+// failure is left out, even if the pass is.
 pub fn Evidence.is_reported_flake(self, found: Result) -> Bool {
   found.outcome == :failed and not found.is_left_out and @verdict(found.test_id) == :flaky
 }
