@@ -174,8 +174,8 @@ tests in one run need different names.
   least three times its old average of runs per flake.
 - Under breakages, **Failed again** counts the revisions on which the test failed more than once,
   outside the runs set aside. On the others, it wasn't tried again, or its retries were set aside.
-- A machine is **at fault** for a run set aside if a test that it failed only passed in the runs
-  that were kept on that revision. Otherwise the code may be to blame.
+- A machine is **at fault** for a run set aside if a test that it failed only passed, with no
+  extra try, in the runs that were kept on that revision. Otherwise the code may be to blame.
 
 ## Recent results
 
@@ -208,8 +208,8 @@ NOTES.md has the finer rules.
 - Flaky tests that fail together, and have a machine to themselves, are set aside if there are five
   or more, and the machines are blamed. A higher `--aside-failures` keeps those runs.
 - A machine that dies partway through a run, or during a retry of failures, makes tests look flaky.
-  So does a test that fails on just one platform. A revision that fails everything on every machine
-  shows no breakages.
+  So does a test that fails on just one platform, unless the platform is in its name. A revision
+  that fails everything on every machine shows no breakages.
 - A suite's own `error`, outside any testcase, isn't seen, so a flaky test can pay for a build that
   was red anyway.
 - A suite's name is no part of a test's. Testcases with one name and no `classname` are one test.
