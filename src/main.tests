@@ -121,9 +121,20 @@ test "--top limits every list, and no total" with scenarios {
   })
 }
 
-// Expects this whole report. Each line is a run, such as "r1 ci 2 m1 02T09:00 PF-": its revision,
-// build, attempt and machine, its start in November 2026, and its outcomes as in a sketch.
-fn expect_report(runs: [Str], expected: Str, options: Str = "") {
+// Each file's path and contents.
+type Files = List<(Str, [u8])>
+
+// Expects this whole report from a folder of these files.
+fn expect_report(files: Files, expected: Str, options: Str = "") {
+  with_tool(() => {
+    for (path, contents) in files { write_file("results/{path}", contents) }
+    expect run_command("{options} results") == CommandResult { stdout: "{expected}\n" }
+  })
+}
+
+// Each line is a run, such as "r1 ci 2 m1 02T09:00 PF-": its revision, build, attempt and machine,
+// its start in November 2026, and its outcomes as in a sketch.
+fn csv_of(runs: [Str]) -> Text {
   var text = "revision,build,attempt,machine,test,outcome,duration,started\n"
   for run in runs {
     words = run.words().list()
@@ -132,10 +143,7 @@ fn expect_report(runs: [Str], expected: Str, options: Str = "") {
     }
   }
 
-  with_tool(() => {
-    write_file("results/r.csv", text)
-    expect run_command("{options} results") == CommandResult { stdout: "{expected}\n" }
-  })
+  text
 }
 
 test "a retry of the failed tests is believed, though nine in ten fail again" with scenarios {
@@ -169,7 +177,7 @@ test "a retry of the failed tests is believed, though nine in ten fail again" wi
 
     No runs were set aside.
     """
-  expect_report(runs, expected)
+  expect_report([("r.csv", csv_of(runs))], expected)
 }
 
 test "so is a retry of that retry, whatever its skips and its machine" with scenarios {
@@ -209,7 +217,7 @@ test "so is a retry of that retry, whatever its skips and its machine" with scen
 
     No runs were set aside.
     """
-  expect_report(runs, expected)
+  expect_report([("r.csv", csv_of(runs))], expected)
 }
 
 test "a run that repeats the failures of a run set aside is set aside too" with scenarios {
@@ -231,7 +239,7 @@ test "a run that repeats the failures of a run set aside is set aside too" with 
     Machine  Runs  At fault  Last run    On revision
     m1          2         2  2026-11-02  r1
     """
-  expect_report(runs, expected)
+  expect_report([("r.csv", csv_of(runs))], expected)
 }
 
 test "a run may be a retry across a gap, but not if its build has no attempt before"
@@ -265,7 +273,7 @@ test "a run may be a retry across a gap, but not if its build has no attempt bef
     Machine  Runs  At fault  Last run    On revision
     m3          1         0  2026-11-02  r1
     """
-  expect_report(runs, expected)
+  expect_report([("r.csv", csv_of(runs))], expected)
 }
 
 test "flaky tests don't pay after a run set aside, even one that failed only their flakes"
@@ -295,7 +303,7 @@ test "flaky tests don't pay after a run set aside, even one that failed only the
     Machine  Runs  At fault  Last run    On revision
     m2          1         0  2026-11-02  r1
     """
-  expect_report(runs, expected, "--aside-percent 60 --aside-failures 2")
+  expect_report([("r.csv", csv_of(runs))], expected, "--aside-percent 60 --aside-failures 2")
 }
 
 test "a test doesn't recover on the revision where it flaked" with scenarios {
@@ -320,7 +328,7 @@ test "a test doesn't recover on the revision where it flaked" with scenarios {
 
     No runs were set aside.
     """
-  expect_report(failure + runs.map(run => run[..]), expected)
+  expect_report([("r.csv", csv_of(failure + runs.map(run => run[..])))], expected)
 }
 
 test "all its passes count on a revision where it never failed" with scenarios {
@@ -353,19 +361,11 @@ test "all its passes count on a revision where it never failed" with scenarios {
 
     No runs were set aside.
     """
-  expect_report(flakes + later.map(run => run[..]), expected)
-}
-
-// Expects this whole report from these files, each of which is a path and its text.
-fn expect_junit_report(pattern: Str, files: [(Str, Str)], expected: Str) {
-  with_tool(() => {
-    for (path, text) in files { write_file("results/{path}", text) }
-    expect run_command("--layout {pattern} results") == CommandResult { stdout: "{expected}\n" }
-  })
+  expect_report([("r.csv", csv_of(flakes + later.map(run => run[..])))], expected)
 }
 
 test "with --layout, JUnit files are read, and other XML is ignored" with scenarios {
-  files = [
+  files: Files = [
     (
       "a1/try-1/ci-1/reports/unit.xml",
       """
@@ -423,11 +423,11 @@ test "with --layout, JUnit files are read, and other XML is ignored" with scenar
 
     No runs were set aside.
     """
-  expect_junit_report(`{revision}/try-{attempt}/{machine}`, files, expected)
+  expect_report(files, expected, by_try)
 }
 
 test "CSV and XML make one history, and repeat each other's results" with scenarios {
-  files = [
+  files: Files = [
     (
       "old.csv",
       """
@@ -485,13 +485,13 @@ test "CSV and XML make one history, and repeat each other's results" with scenar
 
     No runs were set aside.
     """
-  expect_junit_report(`*/{revision}/{build}/{attempt}`, files, expected)
+  expect_report(files, expected, `--layout */{revision}/{build}/{attempt}`)
 }
 
-const with_layout = `--layout {revision}/try-{attempt}/{machine} in`
-const suite_start = `<testsuite name="s" timestamp="2026-11-02T12:00:00">`
+const by_try = `--layout {revision}/try-{attempt}/{machine}`
 const login = `<testcase name="login" time="60"/>`
-const one_case = "{suite_start}{login}</testsuite>"
+const flaky_pays = `<testcase classname="shop" name="pays" time="60"><flakyFailure/></testcase>`
+const flaky_a = `<testcase name="a" time="60"><flakyFailure time="90"/></testcase>`
 
 fn refusal(exit_code: u8, message: Str) -> CommandResult {
   CommandResult { exit_code, stderr: "flaky: {message}\n" }
@@ -500,10 +500,10 @@ fn refusal(exit_code: u8, message: Str) -> CommandResult {
 test "without --layout, no XML is read" with scenarios {
   with_tool(() => {
     write_file("in/a.csv", header + one_pass)
-    write_file("in/r2/try-1/m1/r.XML", one_case)
+    write_file("in/r2/try-1/m1/r.XML", suite_at("11-02T12", [login]))
     expect run_command("in").stdout.lines().first_items(2)
       == ["Read 1 result of 1 test on 1 revision, from 1 file.", "Ignored 2 files not named *.csv."]
-    expect run_command(with_layout).stdout.lines().first_items(2) == [
+    expect run_command("{by_try} in").stdout.lines().first_items(2) == [
       "Read 2 results of 1 test on 2 revisions, from 2 files.",
       "Ignored 1 file not in CSV or JUnit XML.",
     ]
@@ -512,61 +512,69 @@ test "without --layout, no XML is read" with scenarios {
 
 test "a JUnit file that doesn't fit, is cut short or has a conflict exits with 1" with scenarios {
   with_tool(() => {
-    expect run_command(with_layout)
+    expect run_command("{by_try} in")
       == refusal(1, "the folder has no .csv or .xml file with test results in it")
 
     // Each file is read before those above it.
     write_file("in/a.csv", header + one_pass)
-    write_file("in/r1/try-2/m1/cut.xml", "{suite_start}\n{login}")
-    expect run_command(with_layout)
+    cut_short = suite_at("11-02T12", ["\n", login]).trim_suffix("</testsuite>\n")
+    write_file("in/r1/try-2/m1/cut.xml", cut_short)
+    expect run_command("{by_try} in")
       == refusal(1, "r1/try-2/m1/cut.xml:2: malformed XML: the document ends too soon")
 
-    write_file("in/r1/try-1/m1/r.xml", one_case.replace("60", "61"))
-    conflict = run_command(with_layout)
+    write_file("in/r1/try-1/m1/r.xml", suite_at("11-02T12", [login.replace("60", "61")]))
+    conflict = run_command("{by_try} in")
     expect conflict.exit_code == 1 and conflict.stdout == ""
     expect conflict.stderr.starts_with(
       "flaky: r1/try-1/m1/r.xml:1: the test \"login\" already has a differ"
     )
 
-    write_file("in/r1/second/m1/stray.xml", each(one_case, "<testsuites/>"))
-    expect run_command(with_layout)
+    write_file("in/r1/second/m1/stray.xml", each(suite_at("11-02T12", [login]), "<testsuites/>"))
+    expect run_command("{by_try} in")
       == refusal(1, "r1/second/m1/stray.xml: its folders don't fit --layout")
   })
 }
 
 test "a wrong pattern exits with 2" with scenarios {
   with_tool(() => {
-    write_file("in/r1/m1/r.xml", one_case)
+    write_file("in/r1/m1/r.xml", suite_at("11-02T12", [login]))
     refused = run_command(`--layout {revision}/{machine} in`)
     expect refused.exit_code == 2 and refused.stdout == ""
     expect refused.stderr.contains(`--layout needs both {revision} and {attempt}`)
   })
 }
 
-// This is UTF-16 with a byte-order mark, or Latin-1.
-fn not_utf8(root: Str, is_utf16: Bool) -> List<u8> {
-  if is_utf16 {
-    return "\u{feff}<{root}/>".to_utf16().flat_map(unit => copy unit.le_bytes()[..])
-  }
-
+fn latin1_document(root: Str) -> List<u8> {
   concat(["<?xml version='1.0' encoding='ISO-8859-1'?><{root} name='", [0xe9], "'/>"])
 }
 
 test "other XML is ignored in any usual encoding, but results have to be UTF-8" with scenarios {
-  is_utf16 = each(true, false)
+  (coverage, results) = each(
+    (utf16("\u{feff}<coverage/>", "LE"), utf16("\u{feff}<testsuite/>", "LE")),
+    (latin1_document("coverage"), latin1_document("testsuite")),
+  )
   with_tool(() => {
     write_file("in/a.csv", header + one_pass)
-    write_file("in/r1/try-1/m1/r.xml", not_utf8("coverage", is_utf16))
-    expect run_command(with_layout).stdout.contains("Ignored 2 files not in CSV or JUnit XML.")
+    write_file("in/r1/try-1/m1/r.xml", coverage)
+    expect run_command("{by_try} in").stdout.contains("Ignored 2 files not in CSV or JUnit XML.")
 
-    write_file("in/r1/try-1/m1/r.xml", not_utf8("testsuite", is_utf16))
-    refused = run_command(with_layout)
+    write_file("in/r1/try-1/m1/r.xml", results)
+    refused = run_command("{by_try} in")
     expect refused.exit_code == 2 and refused.stderr.contains("r.xml")
   })
 }
 
 test "a coverage file that's damaged after its root's opening tag is ignored" with scenarios {
-  coverage = "<?xml version=\"1.0\"?>\n<coverage line-rate=\"0.8\"><packages><package na"
+  // It may have a byte-order mark, and may end in zeros or halfway through a character.
+  coverage = concat([
+    each("", "\u{feff}"),
+    "<?xml version=\"1.0\"?>\n<coverage line-rate=\"0.8\"><packages><package na",
+    each("".bytes, "\u{0}\u{0}".bytes, "é".bytes[..1]),
+  ])
+  files: Files = [
+    ("b2/try-1/ci-1/r.xml", suite_at("12-03T09", [flaky_a])),
+    ("b2/try-1/ci-1/coverage.xml", coverage),
+  ]
   expected = """
     Read 1 result of 1 test on 1 revision, from 1 file.
     Ignored 1 file not in CSV or JUnit XML.
@@ -586,28 +594,11 @@ test "a coverage file that's damaged after its root's opening tag is ignored" wi
 
     No runs were set aside.
     """
-  with_tool(() => {
-    write_file("results/b2/try-1/ci-1/r.xml", flake_in_xml("2026-12-03", 90))
-
-    // It may end in zeros, or halfway through a character, and may have a byte-order mark.
-    for ending in ["".bytes, "\u{0}\u{0}".bytes, "é".bytes[..1]] {
-      for mark in ["", "\u{feff}"] {
-        write_file("results/b2/try-1/ci-1/coverage.xml", concat([mark, coverage, ending]))
-        expect run_command(`--layout {revision}/try-{attempt}/{machine} results`)
-          == CommandResult { stdout: "{expected}\n" }
-      }
-    }
-  })
-}
-
-// A JUnit file in which the test `a` passes after an extra try of this many seconds.
-fn flake_in_xml(date: Str, seconds: Int) -> Text {
-  "<testsuite timestamp=\"{date}T09:00:00\"><testcase name=\"a\" time=\"60\">"
-    + "<flakyFailure time=\"{seconds}\"/></testcase></testsuite>\n"
+  expect_report(files, expected, by_try)
 }
 
 test "extra tries show the flakes behind green builds" with scenarios {
-  files = [
+  files: Files = [
     (
       "a1/1/ci-1/2026-11-02T09:00:00/r.xml",
       """
@@ -649,11 +640,11 @@ test "extra tries show the flakes behind green builds" with scenarios {
 
     No runs were set aside.
     """
-  expect_junit_report(`{revision}/{attempt}/{machine}/{started}`, files, expected)
+  expect_report(files, expected, `--layout {revision}/{attempt}/{machine}/{started}`)
 }
 
 test "extra tries are charged apart from the later attempts" with scenarios {
-  files = [
+  files: Files = [
     (
       "a1/try-1/ci-1/r.xml",
       """
@@ -722,11 +713,11 @@ test "extra tries are charged apart from the later attempts" with scenarios {
 
     No runs were set aside.
     """
-  expect_junit_report(`{revision}/try-{attempt}/{machine}`, files, expected)
+  expect_report(files, expected, by_try)
 }
 
 test "extra tries in a run set aside go by its machine's fault" with scenarios {
-  files = [
+  files: Files = [
     (
       "a1/try-1/ci-3/r.xml",
       """
@@ -798,7 +789,7 @@ test "extra tries in a run set aside go by its machine's fault" with scenarios {
     ci-3        1         1  2026-11-02  a1
     ci-2        1         0  2026-11-03  b2
     """
-  expect_junit_report(`{revision}/try-{attempt}/{machine}`, files, expected)
+  expect_report(files, expected, by_try)
 }
 
 // One row for each of these tests, in a run that starts on the hour.
@@ -814,13 +805,6 @@ fn run_rows(run: Str, hour: Str, tests: Str, failed: Str = "") -> Text {
 fn retried(revision: Str, day: Str, failed: Str) -> Text {
   run_rows("{revision},ci-1,1", "{day}T09", "cart login search", failed)
     + run_rows("{revision},ci-1,2", "{day}T10", "cart login search")
-}
-
-fn expect_since_report(options: Str, results: Str, expected: Str) {
-  with_tool(() => {
-    write_file("results/r.csv", header + results)
-    expect run_command("--since {options} results") == CommandResult { stdout: "{expected}\n" }
-  })
 }
 
 test "--since ranks the tests by what they've wasted since then" with scenarios {
@@ -852,7 +836,7 @@ test "--since ranks the tests by what they've wasted since then" with scenarios 
 
     No runs were set aside.
     """
-  expect_since_report("2026-12-01", results, expected)
+  expect_report([("r.csv", header + results)], expected, "--since 2026-12-01")
 }
 
 test "--since begins exactly at midnight in UTC" with scenarios {
@@ -877,7 +861,7 @@ test "--since begins exactly at midnight in UTC" with scenarios {
 
     No runs were set aside.
     """
-  expect_since_report("2026-12-01", results, expected)
+  expect_report([("r.csv", header + results)], expected, "--since 2026-12-01")
 }
 
 test "--since leaves out extra tries and runs set aside, and counts only results" with scenarios {
@@ -887,6 +871,12 @@ test "--since leaves out extra tries and runs set aside, and counts only results
     + run_rows("b1,ci-4,1", "12-02T09", suite, failed: suite)
     + run_rows("b1,ci-1,2", "12-02T10", suite)
     + run_rows("a1,ci-3,1", "11-02T09", "a", failed: "a")
+  files: Files = [
+    ("notes.txt", "hello"),
+    ("r.csv", header + results),
+    ("a2/try-1/ci-1/r.xml", suite_at("11-03T09", [flaky_a.replace("90", "600")])),
+    ("b2/try-1/ci-1/r.xml", suite_at("12-03T09", [flaky_a])),
+  ]
   expected = """
     Read 22 results of 5 tests on 4 revisions, from 3 files.
     Ignored 1 file not in CSV or JUnit XML.
@@ -911,13 +901,7 @@ test "--since leaves out extra tries and runs set aside, and counts only results
     Machine  Runs  At fault  Last run    On revision
     ci-4        1         1  2026-12-02  b1
     """
-  with_tool(() => {
-    write_file("in/r.csv", header + results)
-    write_file("in/a2/try-1/ci-1/r.xml", flake_in_xml("2026-11-03", 600))
-    write_file("in/b2/try-1/ci-1/r.xml", flake_in_xml("2026-12-03", 90))
-    expect run_command("--since 2026-12-01 {with_layout}")
-      == CommandResult { stdout: "{expected}\n" }
-  })
+  expect_report(files, expected, "--since 2026-12-01 {by_try}")
 }
 
 test "a date before every result only adds a line to the overview" with scenarios {
@@ -940,7 +924,11 @@ test "a date before every result only adds a line to the overview" with scenario
 
     No runs were set aside.
     """
-  expect_since_report("2026-01-01", retried("b1", "12-02", "search"), expected)
+  expect_report(
+    [("r.csv", header + retried("b1", "12-02", "search"))],
+    expected,
+    "--since 2026-01-01",
+  )
 }
 
 test "a retry of failures just after midnight isn't set aside" with scenarios {
@@ -968,7 +956,11 @@ test "a retry of failures just after midnight isn't set aside" with scenarios {
 
     No runs were set aside.
     """
-  expect_since_report("2026-12-01 --aside-failures 2 --top 1", results, expected)
+  expect_report(
+    [("r.csv", header + results)],
+    expected,
+    "--since 2026-12-01 --aside-failures 2 --top 1",
+  )
 }
 
 test "one result that's left out is singular, however close to midnight" with scenarios {
@@ -1013,20 +1005,16 @@ test "a file is still checked if all its results are left out" with scenarios {
   })
 }
 
-const by_try = `{revision}/try-{attempt}/{machine}`
-
-// A JUnit file on one line, whose suite starts on the hour in November 2026.
+// A JUnit file on one line, whose suite starts at an hour in 2026, such as "11-02T09".
 fn suite_at(hour: Str, cases: [Str]) -> Text {
-  "<testsuite name=\"s\" timestamp=\"2026-11-{hour}:00:00\">{cases.join("")}</testsuite>\n"
+  "<testsuite name=\"s\" timestamp=\"2026-{hour}:00:00\">{cases.join("")}</testsuite>\n"
 }
-
-const flaky_pays = `<testcase classname="shop" name="pays" time="60"><flakyFailure/></testcase>`
 
 test "a test that's disabled after it flaked doesn't recover" with scenarios {
   disabled = `<testcase classname="shop" name="pays" status="notrun" result="suppressed" time="0"/>`
-  var files: List<(Text, Text)> = [("a0/try-1/ci-1/r.xml", suite_at("02T09", [flaky_pays]))]
+  var files: List<(Text, Text)> = [("a0/try-1/ci-1/r.xml", suite_at("11-02T09", [flaky_pays]))]
   for n in 0..20 {
-    files.push(("b{n}/try-1/ci-1/r.xml", suite_at("{(3 + n).zero_pad(2)}T09", [disabled])))
+    files.push(("b{n}/try-1/ci-1/r.xml", suite_at("11-{(3 + n).zero_pad(2)}T09", [disabled])))
   }
 
   expected = """
@@ -1047,19 +1035,19 @@ test "a test that's disabled after it flaked doesn't recover" with scenarios {
 
     No runs were set aside.
     """
-  expect_junit_report(by_try, files.map(file => (file.0[..], file.1[..])), expected)
+  expect_report(files.map(file => (file.0[..], file.1.bytes)), expected, by_try)
 }
 
 test "a test that's disabled after it failed isn't flaky, but one marked so can fail"
     with scenarios {
-  first = suite_at("02T09", [
+  first = suite_at("11-02T09", [
     `<testcase name="a" time="60"><failure/></testcase>`,
     `<testcase name="b" time="60"><failure/></testcase>`,
     `<testcase name="c" time="60"><failure/></testcase>`,
     `<testcase name="d" time="60"><failure/></testcase>`,
     `<testcase name="e" time="60"/>`,
   ])
-  second = suite_at("02T10", [
+  second = suite_at("11-02T10", [
     `<testcase name="a" status="notrun" time="0"/>`,
     `<testcase name="b" status="Disabled" time="0"/>`,
     `<testcase name="c" status="run" result="skipped" time="0"/>`,
@@ -1093,11 +1081,7 @@ test "a test that's disabled after it failed isn't flaky, but one marked so can 
 
     No runs were set aside.
     """
-  expect_junit_report(
-    by_try,
-    [("a1/try-1/ci-1/r.xml", first), ("a1/try-2/ci-1/r.xml", second)],
-    expected,
-  )
+  expect_report([("a1/try-1/ci-1/r.xml", first), ("a1/try-2/ci-1/r.xml", second)], expected, by_try)
 }
 
 test "builds that are rerun one at a time each keep their cause" with scenarios {
@@ -1130,10 +1114,7 @@ test "builds that are rerun one at a time each keep their cause" with scenarios 
 
     No runs were set aside.
     """
-  with_tool(() => {
-    write_file("results/r.csv", results)
-    expect run_command("results") == CommandResult { stdout: "{expected}\n" }
-  })
+  expect_report([("r.csv", results)], expected)
 }
 
 test "--since doesn't make a rare flake look mended" with scenarios {
@@ -1169,11 +1150,11 @@ test "--since doesn't make a rare flake look mended" with scenarios {
 
     No runs were set aside.
     """
-  expect_since_report("2026-12-01", results, expected)
+  expect_report([("r.csv", header + results)], expected, "--since 2026-12-01")
 }
 
 test "colour codes, commas between thousands and a blank name are read" with scenarios {
-  results = suite_at("02T09", [
+  results = suite_at("11-02T09", [
     `<testcase classname="shop" name="pays" time="1,234.5">`,
     `<flakyFailure message="&#27;[31mno&#x1B;[0m"/>`,
     "<system-out>\u{1b}[32mok<![CDATA[\u{1b}[0m\u{8}]]></system-out></testcase>",
@@ -1200,28 +1181,28 @@ test "colour codes, commas between thousands and a blank name are read" with sce
 
     No runs were set aside.
     """
-  expect_junit_report(by_try, [("a1/try-1/ci-1/r.xml", results)], expected)
+  expect_report([("a1/try-1/ci-1/r.xml", results)], expected, by_try)
 }
 
 test "a time with a comma and no decimal point is refused" with scenarios {
   with_tool(() => {
-    write_file("in/a1/try-1/ci-1/r.xml", suite_at("02T09", [
+    write_file("in/a1/try-1/ci-1/r.xml", suite_at("11-02T09", [
       `<testcase name="pays" time="1,234"/>`,
     ]))
-    expect run_command(with_layout)
+    expect run_command("{by_try} in")
       == refusal(1, `a1/try-1/ci-1/r.xml:1: expected a duration in seconds, but found "1,234"`)
   })
 }
 
 test "a conflict in a one-line file names its test" with scenarios {
-  results = suite_at("02T09", [
+  results = suite_at("11-02T09", [
     `<testcase classname="cart" name="adds" time="1"/>`,
     `<testcase classname="cart" name="empties" time="1"/>`,
     `<testcase classname="cart" name="empties" time="2"/>`,
   ])
   with_tool(() => {
     write_file("in/a1/try-1/ci-1/r.xml", results)
-    expect run_command(with_layout) == refusal(
+    expect run_command("{by_try} in") == refusal(
       1,
       `a1/try-1/ci-1/r.xml:1: the test "cart.empties" already has a different result for this`
         + " revision, attempt and machine. Tests in one run need different names. If these are"
@@ -1245,12 +1226,12 @@ test "a conflict names just its own test, on one safe line, whichever formats it
         if file.ends_with(".csv") {
           header + lines.join("")
         } else {
-          suite_at("02T12", [cases.join("")])
+          suite_at("11-02T12", [cases.join("")])
         },
       )
     }
 
-    refused = run_command(with_layout)
+    refused = run_command("{by_try} in")
     expect refused.exit_code == 1 and refused.stdout == ""
     message = refused.stderr
     expect message.starts_with("flaky: r1/try-1/m1/b.{second}:") and message.count("\n") == 1
@@ -1268,6 +1249,11 @@ fn utf16(text: Str, order: Str) -> List<u8> {
 }
 
 test "a coverage file in UTF-16 with no byte-order mark is ignored" with scenarios {
+  files: Files = [
+    ("a1/try-1/ci-1/r.xml", suite_at("11-02T09", [flaky_pays])),
+    ("little.xml", utf16(`<?xml version="1.0" encoding="UTF-16LE"?><coverage/>`, "LE")),
+    ("big.xml", utf16(`<?xml version="1.0" encoding="UTF-16BE"?><coverage/>`, "BE")),
+  ]
   expected = """
     Read 1 result of 1 test on 1 revision, from 1 file.
     Ignored 2 files not in CSV or JUnit XML.
@@ -1287,15 +1273,7 @@ test "a coverage file in UTF-16 with no byte-order mark is ignored" with scenari
 
     No runs were set aside.
     """
-  with_tool(() => {
-    write_file("results/a1/try-1/ci-1/r.xml", suite_at("02T09", [flaky_pays]))
-    for (name, order) in [("little", "LE"), ("big", "BE")] {
-      coverage = "<?xml version=\"1.0\" encoding=\"UTF-16{order}\"?><coverage/>"
-      write_file("results/{name}.xml", utf16(coverage, order))
-    }
-
-    expect run_command("--layout {by_try} results") == CommandResult { stdout: "{expected}\n" }
-  })
+  expect_report(files, expected, by_try)
 }
 
 test "in UTF-16 of any kind, other XML is ignored, and JUnit is refused" with scenarios {
@@ -1309,15 +1287,15 @@ test "in UTF-16 of any kind, other XML is ignored, and JUnit is refused" with sc
     coverage = utf16("{start}<coverage name='{name}'><a/></coverage>", order)
     for size in [coverage.size, coverage.size - 5] {
       write_file("in/r2/try-1/m1/r.xml", coverage[..size])
-      expect run_command(with_layout).stdout.lines().first_items(2) == [
+      expect run_command("{by_try} in").stdout.lines().first_items(2) == [
         "Read 1 result of 1 test on 1 revision, from 1 file.",
         "Ignored 2 files not in CSV or JUnit XML.",
       ]
     }
 
-    results = utf16(start + one_case.replace("login", name), order)
+    results = utf16(start + suite_at("11-02T12", [login.replace("login", name)]), order)
     write_file("in/r2/try-1/m1/r.xml", results)
-    refused = run_command(with_layout)
+    refused = run_command("{by_try} in")
     expect refused.exit_code == if results.utf8() is none { 2 } else { 1 }
     expect refused.stdout == "" and refused.stderr.contains("r.xml")
   })
