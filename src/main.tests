@@ -1,11 +1,12 @@
-// These tests run the real main on a simulated machine.
+// Runs the real main on a simulated machine. The tests of each subject are in command/.
 import server/scenarios { CommandResult, run_command, write_file }
-import ./sketches
+import ./command/helpers {
+  Files, by_try, csv_of, expect_report, flaky_a, flaky_pays, header, login, one_pass, refusal,
+  suite_at,
+}
 
-const header = "revision,machine,attempt,test,outcome,duration,started\n"
-const one_pass = "r1,m1,1,login,pass,60,2026-11-02T12:00:00Z\n"
-
-fn with_tool(scene: fn()) {
+// The machine starts with a folder named "in", which has one file and no results.
+pub fn with_tool(scene: fn()) {
   scenarios.run(main, autostart: false, files: [("in/notes.txt", "hello")], scene)
 }
 
@@ -44,48 +45,6 @@ test "a wrong command line or a folder that can't be read exits with 2" with sce
   })
 }
 
-test "options say when a run is set aside" with scenarios {
-  with_tool(() => {
-    results = [
-      "r1,m1,1,login,fail,60,2026-11-02T12:00:00Z",
-      "r1,m1,1,search,pass,60,2026-11-02T12:01:00Z",
-      "r1,m2,2,login,pass,60,2026-11-02T12:05:00Z",
-    ]
-    write_file("in/a.csv", header + results.join("\n"))
-    expect run_command("in --aside-percent 50").stdout.contains("1. 1.0 minutes in 1 rerun")
-    expect run_command("in --aside-failures 1").stdout.contains("1. 1.0 minutes in 1 rerun")
-    expect run_command("in --aside-percent 50 --aside-failures 1").stdout.contains("No flaky tests")
-    expect run_command(
-      "in {each("--aside-percent 101", "--aside-failures 0", "--top 0")}"
-    ).exit_code == 2
-  })
-}
-
-// One run, in which this many tests failed and this many passed.
-fn run_with(failures: Int, passes: Int) -> Text {
-  var text = copy header
-  for number in 0..failures + passes {
-    outcome = if number < failures { "fail" } else { "pass" }
-    text += "r1,m1,1,t{number},{outcome},60,2026-11-02T12:00:00Z\n"
-  }
-
-  text
-}
-
-test "by default, a run is set aside from 90% and 5 failures" with scenarios {
-  with_tool(() => {
-    for (failures, passes, is_set_aside) in [
-      (4, 0, false),
-      (5, 0, true),
-      (89, 11, false),
-      (90, 10, true),
-    ] {
-      write_file("in/a.csv", run_with(failures, passes))
-      expect run_command("in").stdout.contains("RUNS SET ASIDE: failed 90%") == is_set_aside
-    }
-  })
-}
-
 // Results that give 22 groups, 22 breakages and 22 machines with a run set aside. The first group
 // has 22 tests.
 fn long_lists() -> Text {
@@ -119,161 +78,6 @@ test "--top limits every list, and no total" with scenarios {
       expect lines.any(line => line.words().list() == ["Total", "22", "43.0"])
     }
   })
-}
-
-// Each file's path and contents.
-type Files = List<(Str, [u8])>
-
-// Expects this whole report from a folder of these files.
-fn expect_report(files: Files, expected: Str, options: Str = "") {
-  with_tool(() => {
-    for (path, contents) in files { write_file("results/{path}", contents) }
-    expect run_command("{options} results") == CommandResult { stdout: "{expected}\n" }
-  })
-}
-
-// Each line is a run, such as "r1 ci 2 m1 02T09:00 PF-": its revision, build, attempt and machine,
-// its start in November 2026, and its outcomes as in a sketch.
-fn csv_of(runs: [Str]) -> Text {
-  var text = "revision,build,attempt,machine,test,outcome,duration,started\n"
-  for run in runs {
-    words = run.words().list()
-    for (name, outcome, _) in sketches.outcomes_of(words[5]) {
-      text += "{words[..4].join(",")},{name},{outcome.name},60,2026-11-{words[4]}:00Z\n"
-    }
-  }
-
-  text
-}
-
-test "a retry of the failed tests is believed, though nine in ten fail again" with scenarios {
-  runs = ["r1 ci 1 m1 02T09:00 FFFFFFFFFFPP", "r1 ci 2 m1 02T10:00 FFFFFFFFFP"]
-  expected = """
-    Read 22 results of 12 tests on 1 revision, from 1 file.
-
-    RERUNS
-    Cause           Reruns  Minutes
-    Flaky tests          0      0.0
-    Real breakages       1     10.0
-    Total                1     10.0
-
-    FLAKY TESTS: 1 in 1 group, the most wasteful first
-    1. 0.0 minutes in 0 reruns
-        j
-          flaked in 1 of 1 run, up to revision r1
-          last failed 2026-11-02; passes since: 0 (recovery takes 20)
-
-    BREAKAGES: failed on a revision and never passed there, the latest first
-    Test  Revisions  Failed again  Last failed  On revision
-    a             1             1  2026-11-02   r1
-    b             1             1  2026-11-02   r1
-    c             1             1  2026-11-02   r1
-    d             1             1  2026-11-02   r1
-    e             1             1  2026-11-02   r1
-    f             1             1  2026-11-02   r1
-    g             1             1  2026-11-02   r1
-    h             1             1  2026-11-02   r1
-    i             1             1  2026-11-02   r1
-
-    No runs were set aside.
-    """
-  expect_report([("r.csv", csv_of(runs))], expected)
-}
-
-test "so is a retry of that retry, whatever its skips and its machine" with scenarios {
-  runs = [
-    "r1 ci 1 m1 02T09:00 FFFFFPP",
-    "r1 ci 2 m2 02T10:00 FFFFF--",
-    "r1 ci 3 m3 02T11:00 FFFFF",
-    "r1 ci 4 m1 02T12:00 PPPPP",
-  ]
-  expected = """
-    Read 24 results of 7 tests on 1 revision, from 1 file.
-
-    RERUNS
-    Cause        Reruns  Minutes
-    Flaky tests       3     17.0
-    Total             3     17.0
-
-    FLAKY TESTS: 5 in 1 group, the most wasteful first
-    1. 17.0 minutes in 3 reruns
-        a
-          flaked in 3 of 3 runs, up to revision r1
-          last failed 2026-11-02; passes since: 0 (recovery takes 20)
-        b
-          flaked in 3 of 3 runs, up to revision r1
-          last failed 2026-11-02; passes since: 0 (recovery takes 20)
-        c
-          flaked in 3 of 3 runs, up to revision r1
-          last failed 2026-11-02; passes since: 0 (recovery takes 20)
-        d
-          flaked in 3 of 3 runs, up to revision r1
-          last failed 2026-11-02; passes since: 0 (recovery takes 20)
-        e
-          flaked in 3 of 3 runs, up to revision r1
-          last failed 2026-11-02; passes since: 0 (recovery takes 20)
-
-    No breakages were found.
-
-    No runs were set aside.
-    """
-  expect_report([("r.csv", csv_of(runs))], expected)
-}
-
-test "a run that repeats the failures of a run set aside is set aside too" with scenarios {
-  runs = ["r1 ci 1 m1 02T09:00 FFFFF", "r1 ci 2 m1 02T10:00 FFFFF", "r1 ci 3 m2 02T11:00 PPPPP"]
-  expected = """
-    Read 15 results of 5 tests on 1 revision, from 1 file.
-
-    RERUNS
-    Cause             Reruns  Minutes
-    Flaky tests            0      0.0
-    Failing machines       2     10.0
-    Total                  2     10.0
-
-    No flaky tests were found.
-
-    No breakages were found.
-
-    RUNS SET ASIDE: failed 90% of their tests or more
-    Machine  Runs  At fault  Last run    On revision
-    m1          2         2  2026-11-02  r1
-    """
-  expect_report([("r.csv", csv_of(runs))], expected)
-}
-
-test "a run may be a retry across a gap, but not if its build has no attempt before"
-    with scenarios {
-  runs = [
-    "r1 ci 1 m1 02T09:00 FFFFFPP",
-    "r1 ci 3 m2 02T11:00 FFFFF",
-    "r1 nightly 2 m3 02T10:00 FFFFF",
-  ]
-  expected = """
-    Read 17 results of 7 tests on 1 revision, from 1 file.
-
-    RERUNS
-    Cause                 Reruns  Minutes
-    Flaky tests                0      0.0
-    Real breakages             1      5.0
-    No failure on record       1      5.0
-    Total                      2     10.0
-
-    No flaky tests were found.
-
-    BREAKAGES: failed on a revision and never passed there, the latest first
-    Test  Revisions  Failed again  Last failed  On revision
-    a             1             1  2026-11-02   r1
-    b             1             1  2026-11-02   r1
-    c             1             1  2026-11-02   r1
-    d             1             1  2026-11-02   r1
-    e             1             1  2026-11-02   r1
-
-    RUNS SET ASIDE: failed 90% of their tests or more
-    Machine  Runs  At fault  Last run    On revision
-    m3          1         0  2026-11-02  r1
-    """
-  expect_report([("r.csv", csv_of(runs))], expected)
 }
 
 test "flaky tests don't pay after a run set aside, even one that failed only their flakes"
@@ -486,15 +290,6 @@ test "CSV and XML make one history, and repeat each other's results" with scenar
     No runs were set aside.
     """
   expect_report(files, expected, `--layout */{revision}/{build}/{attempt}`)
-}
-
-const by_try = `--layout {revision}/try-{attempt}/{machine}`
-const login = `<testcase name="login" time="60"/>`
-const flaky_pays = `<testcase classname="shop" name="pays" time="60"><flakyFailure/></testcase>`
-const flaky_a = `<testcase name="a" time="60"><flakyFailure time="90"/></testcase>`
-
-fn refusal(exit_code: u8, message: Str) -> CommandResult {
-  CommandResult { exit_code, stderr: "flaky: {message}\n" }
 }
 
 test "without --layout, no XML is read" with scenarios {
@@ -1003,11 +798,6 @@ test "a file is still checked if all its results are left out" with scenarios {
     expect run_command("--since 2026-12-01 in")
       == refusal(1, `old.csv:2: expected an outcome of pass, fail or skip, but found "maybe"`)
   })
-}
-
-// A JUnit file on one line, whose suite starts at an hour in 2026, such as "11-02T09".
-fn suite_at(hour: Str, cases: [Str]) -> Text {
-  "<testsuite name=\"s\" timestamp=\"2026-{hour}:00:00\">{cases.join("")}</testsuite>\n"
 }
 
 test "a test that's disabled after it flaked doesn't recover" with scenarios {
