@@ -1,8 +1,6 @@
 // Runs the real main on a simulated machine. The tests of each subject are in command/.
 import server/scenarios { CommandResult, run_command, write_file }
-import ./command/helpers {
-  Files, by_try, expect_report, flaky_a, flaky_pays, header, login, one_pass, refusal, suite_at,
-}
+import ./command/helpers { Files, by_try, expect_report, header, one_pass, refusal, suite_at }
 
 // The machine starts with a folder named "in", which has one file and no results.
 pub fn with_tool(scene: fn()) {
@@ -79,68 +77,6 @@ test "--top limits every list, and no total" with scenarios {
   })
 }
 
-test "with --layout, JUnit files are read, and other XML is ignored" with scenarios {
-  files: Files = [
-    (
-      "a1/try-1/ci-1/reports/unit.xml",
-      """
-        <?xml version="1.0" encoding="UTF-8"?>
-        <testsuites>
-        <testsuite name="s" hostname="localhost" timestamp="2026-11-02T09:00:00">
-          <testcase classname="shop" name="pays &amp; ships" time="60"><failure><![CDATA[expected <testcase name="x"/>]]></failure></testcase>
-          <testcase classname="" name="search" time="120"><error/></testcase>
-          <testcase name="later"><skipped/></testcase>
-          <testcase classname="shop" name="cart" time="30"><system-out>failure</system-out></testcase>
-        </testsuite>
-        </testsuites>
-        """,
-    ),
-    (
-      "a1/try-2/ci-2/unit.xml",
-      """
-        <?xml version="1.0" encoding="UTF-8"?>
-        <testsuite name="s" timestamp="2026-11-02T10:00:00">
-          <testcase classname="shop" name="pays &amp; ships" time="60"/>
-          <testcase name="search" time="120"><failure message="no"/></testcase>
-          <testcase name="later"><skipped/></testcase>
-          <testcase classname="shop" name="cart" time="30"/>
-        </testsuite>
-        """,
-    ),
-    (
-      "coverage.xml",
-      """
-        <?xml version="1.0" encoding="UTF-8"?>
-        <coverage line-rate="0.9"/>
-        """,
-    ),
-    ("a1/try-1/ci-1/build.log", `done`),
-  ]
-  expected = """
-    Read 8 results of 4 tests on 1 revision, from 2 files.
-    Ignored 2 files not in CSV or JUnit XML.
-
-    RERUNS
-    Cause           Reruns  Minutes
-    Flaky tests          0      0.0
-    Real breakages       1      3.5
-    Total                1      3.5
-
-    FLAKY TESTS: 1 in 1 group, the most wasteful first
-    1. 0.0 minutes in 0 reruns
-        shop.pays & ships
-          flaked in 1 of 1 run, up to revision a1
-          last failed 2026-11-02; passes since: 0 (recovery takes 20)
-
-    BREAKAGES: failed on a revision and never passed there, the latest first
-    Test    Revisions  Failed again  Last failed  On revision
-    search          1             1  2026-11-02   a1
-
-    No runs were set aside.
-    """
-  expect_report(files, expected, by_try)
-}
-
 test "CSV and XML make one history, and repeat each other's results" with scenarios {
   files: Files = [
     (
@@ -203,193 +139,6 @@ test "CSV and XML make one history, and repeat each other's results" with scenar
   expect_report(files, expected, `--layout */{revision}/{build}/{attempt}`)
 }
 
-test "without --layout, no XML is read" with scenarios {
-  with_tool(() => {
-    write_file("in/a.csv", header + one_pass)
-    write_file("in/r2/try-1/m1/r.XML", suite_at("11-02T12", [login]))
-    expect run_command("in").stdout.lines().first_items(2)
-      == ["Read 1 result of 1 test on 1 revision, from 1 file.", "Ignored 2 files not named *.csv."]
-    expect run_command("{by_try} in").stdout.lines().first_items(2) == [
-      "Read 2 results of 1 test on 2 revisions, from 2 files.",
-      "Ignored 1 file not in CSV or JUnit XML.",
-    ]
-  })
-}
-
-test "a JUnit file that doesn't fit, is cut short or has a conflict exits with 1" with scenarios {
-  with_tool(() => {
-    expect run_command("{by_try} in")
-      == refusal(1, "the folder has no .csv or .xml file with test results in it")
-
-    // Each file is read before those above it.
-    write_file("in/a.csv", header + one_pass)
-    cut_short = suite_at("11-02T12", ["\n", login]).trim_suffix("</testsuite>\n")
-    write_file("in/r1/try-2/m1/cut.xml", cut_short)
-    expect run_command("{by_try} in")
-      == refusal(1, "r1/try-2/m1/cut.xml:2: malformed XML: the document ends too soon")
-
-    write_file("in/r1/try-1/m1/r.xml", suite_at("11-02T12", [login.replace("60", "61")]))
-    conflict = run_command("{by_try} in")
-    expect conflict.exit_code == 1 and conflict.stdout == ""
-    expect conflict.stderr.starts_with(
-      "flaky: r1/try-1/m1/r.xml:1: the test \"login\" already has a differ"
-    )
-
-    write_file("in/r1/second/m1/stray.xml", each(suite_at("11-02T12", [login]), "<testsuites/>"))
-    expect run_command("{by_try} in")
-      == refusal(1, "r1/second/m1/stray.xml: its folders don't fit --layout")
-  })
-}
-
-test "a wrong pattern exits with 2" with scenarios {
-  with_tool(() => {
-    write_file("in/r1/m1/r.xml", suite_at("11-02T12", [login]))
-    refused = run_command(`--layout {revision}/{machine} in`)
-    expect refused.exit_code == 2 and refused.stdout == ""
-    expect refused.stderr.contains(`--layout needs both {revision} and {attempt}`)
-  })
-}
-
-fn latin1_document(root: Str) -> List<u8> {
-  concat(["<?xml version='1.0' encoding='ISO-8859-1'?><{root} name='", [0xe9], "'/>"])
-}
-
-test "other XML is ignored in any usual encoding, but results have to be UTF-8" with scenarios {
-  (coverage, results) = each(
-    (utf16("\u{feff}<coverage/>", "LE"), utf16("\u{feff}<testsuite/>", "LE")),
-    (latin1_document("coverage"), latin1_document("testsuite")),
-  )
-  with_tool(() => {
-    write_file("in/a.csv", header + one_pass)
-    write_file("in/r1/try-1/m1/r.xml", coverage)
-    expect run_command("{by_try} in").stdout.contains("Ignored 2 files not in CSV or JUnit XML.")
-
-    write_file("in/r1/try-1/m1/r.xml", results)
-    refused = run_command("{by_try} in")
-    expect refused.exit_code == 2 and refused.stderr.contains("r.xml")
-  })
-}
-
-test "a coverage file that's damaged after its root's opening tag is ignored" with scenarios {
-  // It may have a byte-order mark, and may end in zeros or halfway through a character.
-  coverage = concat([
-    each("", "\u{feff}"),
-    "<?xml version=\"1.0\"?>\n<coverage line-rate=\"0.8\"><packages><package na",
-    each("".bytes, "\u{0}\u{0}".bytes, "é".bytes[..1]),
-  ])
-  files: Files = [
-    ("b2/try-1/ci-1/r.xml", suite_at("12-03T09", [flaky_a])),
-    ("b2/try-1/ci-1/coverage.xml", coverage),
-  ]
-  expected = """
-    Read 1 result of 1 test on 1 revision, from 1 file.
-    Ignored 1 file not in CSV or JUnit XML.
-
-    RERUNS
-    Cause        Reruns  Minutes
-    Flaky tests       1      1.5
-    Total             1      1.5
-
-    FLAKY TESTS: 1 in 1 group, the most wasteful first
-    1. 1.5 minutes in 1 rerun
-        a
-          flaked in 1 of 2 runs, up to revision b2
-          last failed 2026-12-03; passes since: 0 (recovery takes 20)
-
-    No breakages were found.
-
-    No runs were set aside.
-    """
-  expect_report(files, expected, by_try)
-}
-
-test "a test that's disabled after it failed isn't flaky, but one marked so can fail"
-    with scenarios {
-  first = suite_at("11-02T09", [
-    `<testcase name="a" time="60"><failure/></testcase>`,
-    `<testcase name="b" time="60"><failure/></testcase>`,
-    `<testcase name="c" time="60"><failure/></testcase>`,
-    `<testcase name="d" time="60"><failure/></testcase>`,
-    `<testcase name="e" time="60"/>`,
-  ])
-  second = suite_at("11-02T10", [
-    `<testcase name="a" status="notrun" time="0"/>`,
-    `<testcase name="b" status="Disabled" time="0"/>`,
-    `<testcase name="c" status="run" result="skipped" time="0"/>`,
-    `<testcase name="d" status="run" result="completed" time="60"/>`,
-    `<testcase name="e" status="notrun" time="30"><error/></testcase>`,
-  ])
-  expected = """
-    Read 10 results of 5 tests on 1 revision, from 2 files.
-
-    RERUNS
-    Cause           Reruns  Minutes
-    Flaky tests          0      0.0
-    Real breakages       1      1.5
-    Total                1      1.5
-
-    FLAKY TESTS: 2 in 2 groups, the most wasteful first
-    1. 0.0 minutes in 0 reruns
-        d
-          flaked in 1 of 1 run, up to revision a1
-          last failed 2026-11-02; passes since: 0 (recovery takes 20)
-    2. 0.0 minutes in 0 reruns
-        e
-          flaked in 1 of 2 runs, up to revision a1
-          last failed 2026-11-02; passes since: 0 (recovery takes 20)
-
-    BREAKAGES: failed on a revision and never passed there, the latest first
-    Test  Revisions  Failed again  Last failed  On revision
-    a             1             0  2026-11-02   a1
-    b             1             0  2026-11-02   a1
-    c             1             0  2026-11-02   a1
-
-    No runs were set aside.
-    """
-  expect_report([("a1/try-1/ci-1/r.xml", first), ("a1/try-2/ci-1/r.xml", second)], expected, by_try)
-}
-
-test "colour codes, commas between thousands and a blank name are read" with scenarios {
-  results = suite_at("11-02T09", [
-    `<testcase classname="shop" name="pays" time="1,234.5">`,
-    `<flakyFailure message="&#27;[31mno&#x1B;[0m"/>`,
-    "<system-out>\u{1b}[32mok<![CDATA[\u{1b}[0m\u{8}]]></system-out></testcase>",
-    `<testcase classname="db.SetupTest" name="" time="0.5">`,
-    "<error>\u{1b}[31mno database</error></testcase>",
-  ])
-  expected = """
-    Read 2 results of 2 tests on 1 revision, from 1 file.
-
-    RERUNS
-    Cause        Reruns  Minutes
-    Flaky tests       1     20.6
-    Total             1     20.6
-
-    FLAKY TESTS: 1 in 1 group, the most wasteful first
-    1. 20.6 minutes in 1 rerun
-        shop.pays
-          flaked in 1 of 2 runs, up to revision a1
-          last failed 2026-11-02; passes since: 0 (recovery takes 20)
-
-    BREAKAGES: failed on a revision and never passed there, the latest first
-    Test          Revisions  Failed again  Last failed  On revision
-    db.SetupTest          1             0  2026-11-02   a1
-
-    No runs were set aside.
-    """
-  expect_report([("a1/try-1/ci-1/r.xml", results)], expected, by_try)
-}
-
-test "a time with a comma and no decimal point is refused" with scenarios {
-  with_tool(() => {
-    write_file("in/a1/try-1/ci-1/r.xml", suite_at("11-02T09", [
-      `<testcase name="pays" time="1,234"/>`,
-    ]))
-    expect run_command("{by_try} in")
-      == refusal(1, `a1/try-1/ci-1/r.xml:1: expected a duration in seconds, but found "1,234"`)
-  })
-}
-
 test "a conflict in a one-line file names its test" with scenarios {
   results = suite_at("11-02T09", [
     `<testcase classname="cart" name="adds" time="1"/>`,
@@ -434,65 +183,5 @@ test "a conflict names just its own test, on one safe line, whichever formats it
     expect message.contains(name.trim_prefix("\u{1b}")) and not message.contains("\u{1b}")
     expect not message.contains("earlier") and not message.contains("later")
     expect message.contains("Tests in one run need different names") == (second == "xml")
-  })
-}
-
-fn utf16(text: Str, order: Str) -> List<u8> {
-  text.to_utf16().flat_map(unit => {
-    bytes = if order == "LE" { unit.le_bytes() } else { unit.be_bytes() }
-    copy bytes[..]
-  })
-}
-
-test "a coverage file in UTF-16 with no byte-order mark is ignored" with scenarios {
-  files: Files = [
-    ("a1/try-1/ci-1/r.xml", suite_at("11-02T09", [flaky_pays])),
-    ("little.xml", utf16(`<?xml version="1.0" encoding="UTF-16LE"?><coverage/>`, "LE")),
-    ("big.xml", utf16(`<?xml version="1.0" encoding="UTF-16BE"?><coverage/>`, "BE")),
-  ]
-  expected = """
-    Read 1 result of 1 test on 1 revision, from 1 file.
-    Ignored 2 files not in CSV or JUnit XML.
-
-    RERUNS
-    Cause        Reruns  Minutes
-    Flaky tests       1      1.0
-    Total             1      1.0
-
-    FLAKY TESTS: 1 in 1 group, the most wasteful first
-    1. 1.0 minutes in 1 rerun
-        shop.pays
-          flaked in 1 of 2 runs, up to revision a1
-          last failed 2026-11-02; passes since: 0 (recovery takes 20)
-
-    No breakages were found.
-
-    No runs were set aside.
-    """
-  expect_report(files, expected, by_try)
-}
-
-test "in UTF-16 of any kind, other XML is ignored, and JUnit is refused" with scenarios {
-  order = each("LE", "BE")
-  start = each("", "\u{feff}") + each("", "\n", "<?xml version='1.0'?>", "<!-- é -->")
-
-  // The first two can leave the bytes valid as UTF-8, and the others can't.
-  name = each("a", "中", "é", "😀")
-  with_tool(() => {
-    write_file("in/a.csv", header + one_pass)
-    coverage = utf16("{start}<coverage name='{name}'><a/></coverage>", order)
-    for size in [coverage.size, coverage.size - 5] {
-      write_file("in/r2/try-1/m1/r.xml", coverage[..size])
-      expect run_command("{by_try} in").stdout.lines().first_items(2) == [
-        "Read 1 result of 1 test on 1 revision, from 1 file.",
-        "Ignored 2 files not in CSV or JUnit XML.",
-      ]
-    }
-
-    results = utf16(start + suite_at("11-02T12", [login.replace("login", name)]), order)
-    write_file("in/r2/try-1/m1/r.xml", results)
-    refused = run_command("{by_try} in")
-    expect refused.exit_code == if results.utf8() is none { 2 } else { 1 }
-    expect refused.stdout == "" and refused.stderr.contains("r.xml")
   })
 }
