@@ -1,7 +1,9 @@
 // How the files in a folder make one history, with their repeats and conflicts.
 import server/scenarios { CommandResult, run_command, write_file }
 import ../main { with_tool }
-import ./helpers { Files, by_try, expect_report, header, one_pass, refusal, suite_at }
+import ./helpers {
+  Files, by_try, csv_of, expect_report, header, login, one_pass, refusal, suite_at,
+}
 
 test "every .csv file below the folder is read, and the report says what was ignored"
     with scenarios {
@@ -135,5 +137,51 @@ test "a conflict names just its own test, on one safe line, whichever formats it
     expect message.contains(name.trim_prefix("\u{1b}")) and not message.contains("\u{1b}")
     expect not message.contains("earlier") and not message.contains("later")
     expect message.contains("Tests in one run need different names") == (second == "xml")
+  })
+}
+
+test "an untidy CSV export is read, and repeats a tidy one" with scenarios {
+  untidy = "\u{feff}Test, Outcome ,log,STARTED,duration,attempt,machine,revision\r\n"
+    + "\"adds(1, 2)\",ERROR,\"said \"\"no\"\"\r\ntwice\","
+    + "2026-11-03T00:30:00+02:00,90.5,1,m1,r1\r\n"
+    + " later ,Skipped,,2026-11-02T22:30:00Z,,1,m1,r1\r\n"
+  tidy = """
+    r1,m1,2,"adds(1, 2)",Passed,87,2026-11-02T23:00:00Z
+    r1,m1,2,later,skip,3,2026-11-02T23:00:00Z
+    r1,m1,1,"adds(1, 2)",failed,90.50,2026-11-02T22:30:00Z
+    """
+  files: Files = [
+    ("a.csv", untidy),
+    ("2026/november/b.CSV", header + tidy),
+    ("notes.txt", "hello\n"),
+  ]
+  expected = """
+    Read 4 results of 2 tests on 1 revision, from 2 files.
+    Ignored 1 file not named *.csv.
+    Ignored 1 exact repeat of a result.
+
+    RERUNS
+    Cause        Reruns  Minutes
+    Flaky tests       1      1.5
+    Total             1      1.5
+
+    FLAKY TESTS: 1 in 1 group, the most wasteful first
+    1. 1.5 minutes in 1 rerun
+        adds(1, 2)
+          flaked in 1 of 1 run, up to revision r1
+          last failed 2026-11-02; passes since: 0 (recovery takes 20)
+
+    No breakages were found.
+
+    No runs were set aside.
+    """
+  expect_report(files, expected)
+}
+
+test "a header alone is no result, and nor is JUnit XML without --layout" with scenarios {
+  with_tool(() => {
+    write_file("in/r.csv", csv_of([]))
+    write_file("in/a1/try-2/ci-1/r.xml", suite_at("11-02T10", [login]))
+    expect run_command("in") == refusal(1, "the folder has no .csv file with test results in it")
   })
 }

@@ -198,3 +198,31 @@ test "a wrong pattern exits with 2" with scenarios {
     expect refused.stderr.contains(`--layout needs both {revision} and {attempt}`)
   })
 }
+
+test "a class whose setup fails once is a breakage, even if the rerun is green" with scenarios {
+  first = suite_at("11-02T09", [
+    `<testcase classname="db.OrdersTest" name="" time="5"><error message="no database"/></testcase>`,
+  ])
+  second = suite_at("11-02T10", [
+    `<testcase classname="db.OrdersTest" name="saves" time="60"/>`,
+    `<testcase classname="db.OrdersTest" name="loads" time="30"/>`,
+  ])
+  expected = """
+    Read 3 results of 3 tests on 1 revision, from 2 files.
+
+    RERUNS
+    Cause           Reruns  Minutes
+    Flaky tests          0      0.0
+    Real breakages       1      1.5
+    Total                1      1.5
+
+    No flaky tests were found.
+
+    BREAKAGES: failed on a revision and never passed there, the latest first
+    Test           Revisions  Failed again  Last failed  On revision
+    db.OrdersTest          1             0  2026-11-02   a1
+
+    No runs were set aside.
+    """
+  expect_report([("a1/try-1/ci-1/r.xml", first), ("a1/try-2/ci-1/r.xml", second)], expected, by_try)
+}

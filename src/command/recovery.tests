@@ -87,3 +87,41 @@ test "a test that's disabled after it flaked doesn't recover" with scenarios {
     """
   expect_report(files.map(file => (file.0[..], file.1.bytes)), expected, by_try)
 }
+
+test "the passes that recovery takes are rounded up" with scenarios {
+  earlier = List.filled_by(13, n => "p{n} ci 1 m1 02T{n.zero_pad(2)}:00 PP")
+  flakes: List<Text> = [
+    "f1 ci 1 m1 03T09:00 F",
+    "f1 ci 2 m1 03T10:00 F",
+    "f1 ci 3 m1 03T11:00 P",
+    "f2 ci 1 m1 04T09:00 .F",
+    "f2 ci 2 m1 04T10:00 .F",
+    "f2 ci 3 m1 04T11:00 .P",
+  ]
+  later =
+    List.filled_by(23, n => "q{n} ci 1 m1 05T{n.zero_pad(2)}:00 {if n < 22 { "PP" } else { "P" }}")
+  runs = earlier + flakes + later
+  expected = """
+    Read 77 results of 2 tests on 38 revisions, from 1 file.
+
+    RERUNS
+    Cause        Reruns  Minutes
+    Flaky tests       4      4.0
+    Total             4      4.0
+
+    FLAKY TESTS: 2 in 2 groups, the most wasteful first
+    1. 2.0 minutes in 2 reruns - seems to have recovered
+        a
+          flaked in 2 of 15 runs, up to revision f1
+          last failed 2026-11-03; passes since: 23 (recovery takes 23)
+    2. 2.0 minutes in 2 reruns
+        b
+          flaked in 2 of 15 runs, up to revision f2
+          last failed 2026-11-04; passes since: 22 (recovery takes 23)
+
+    No breakages were found.
+
+    No runs were set aside.
+    """
+  expect_report([("r.csv", csv_of(runs.map(run => run[..])))], expected)
+}

@@ -174,3 +174,36 @@ test "a run may be a retry across a gap, but not if its build has no attempt bef
     """
   expect_report([("r.csv", csv_of(runs))], expected)
 }
+
+test "machines are listed by their runs at fault, then by their runs, then by name" with scenarios {
+  runs = [
+    "r1 ci 1 m4 02T09:00 FFFFF",
+    "r1 ci 2 m0 02T10:00 PPPPP",
+    "r2 ci 1 m3 03T09:00 FFFFF",
+    "r2 ci 2 m3 03T10:00 FFFFF",
+    "r2 ci 3 m2 03T11:00 FFFFF",
+    "r3 ci 1 m1 04T09:00 FFFFF",
+  ]
+  expected = """
+    Read 30 results of 5 tests on 3 revisions, from 1 file.
+
+    RERUNS
+    Cause                     Reruns  Minutes
+    Flaky tests                    0      0.0
+    Failing machines               1      5.0
+    Machine or code, unclear       2     10.0
+    Total                          3     15.0
+
+    No flaky tests were found.
+
+    No breakages were found.
+
+    RUNS SET ASIDE: failed 90% of their tests or more
+    Machine  Runs  At fault  Last run    On revision
+    m4          1         1  2026-11-02  r1
+    m3          2         0  2026-11-03  r2
+    m1          1         0  2026-11-04  r3
+    m2          1         0  2026-11-03  r2
+    """
+  expect_report([("r.csv", csv_of(runs))], expected)
+}

@@ -1,9 +1,7 @@
 // What --since leaves out, and which dates it takes.
 import server/scenarios { run_command, write_file }
 import ../main { with_tool }
-import ./helpers {
-  Files, by_try, expect_report, flaky_a, header, login, one_pass, refusal, suite_at,
-}
+import ./helpers { Files, by_try, expect_report, flaky_a, header, one_pass, refusal, suite_at }
 
 // One row for each of these tests, in a run that starts on the hour.
 fn run_rows(run: Str, hour: Str, tests: Str, failed: Str = "") -> Text {

@@ -1,7 +1,7 @@
 // How --top cuts the lists short.
 import server/scenarios { run_command, write_file }
 import ../main { with_tool }
-import ./helpers { header }
+import ./helpers { csv_of, expect_report, header }
 
 // Results that give 22 groups, 22 breakages and 22 machines with a run set aside. The first group
 // has 22 tests.
@@ -36,4 +36,46 @@ test "--top limits every list, and no total" with scenarios {
       expect lines.any(line => line.words().list() == ["Total", "22", "43.0"])
     }
   })
+}
+
+test "each list that --top cuts short says how much is hidden" with scenarios {
+  runs = [
+    "r1 ci 1 m1 02T09:00 FFPPP",
+    "r1 ci 2 m1 02T10:00 PPPPP",
+    "r2 ci 1 m1 03T09:00 PPFPP",
+    "r2 ci 2 m1 03T10:00 ..P",
+    "r3 ci 1 m1 04T09:00 PPPFP",
+    "r4 ci 1 m1 05T09:00 PPPPF",
+    "r5 ci 1 m2 06T09:00 FFFFF",
+    "r5 ci 2 m3 06T10:00 FFFFF",
+    "r5 ci 3 m1 06T11:00 PPPPP",
+  ]
+  expected = """
+    Read 41 results of 5 tests on 5 revisions, from 1 file.
+
+    RERUNS
+    Cause             Reruns  Minutes
+    Flaky tests            2      6.0
+    Failing machines       2     10.0
+    Total                  4     16.0
+
+    FLAKY TESTS: 3 in 2 groups, the most wasteful first
+    1. 5.0 minutes in 1 rerun
+        a
+          flaked in 1 of 1 run, up to revision r1
+          last failed 2026-11-02; passes since: 4 (recovery takes 20)
+        ... and 1 more test (see --top)
+    ... and 1 more group (see --top)
+
+    BREAKAGES: failed on a revision and never passed there, the latest first
+    Test  Revisions  Failed again  Last failed  On revision
+    e             1             0  2026-11-05   r4
+    ... and 1 more test (see --top)
+
+    RUNS SET ASIDE: failed 90% of their tests or more
+    Machine  Runs  At fault  Last run    On revision
+    m2          1         1  2026-11-06  r5
+    ... and 1 more machine (see --top)
+    """
+  expect_report([("r.csv", csv_of(runs))], expected, "--top 1")
 }
