@@ -1,106 +1,14 @@
 // Compares the whole analysis, from CSV or XML on, with the slow model and with itself.
 import random
-import time
-import ../collector { Collector }
-import ../evidence { Threshold, flaky_tests }
-import ../history { History }
-import ../junit
-import ../layout { Layout }
-import ../ranking { Ranking }
+import ../evidence { flaky_tests }
 import ../recovery
-import ../report
-import ../rows
 import ../suspects
+import ./driver { flaky_time, read, read_both, real_charges, real_report, runs_set_aside }
 import ./generators {
   Bit, CalmDay, CalmDays, DrawnRun, busy_lines, lines_of, renumbered, retried_lines, varied_lines,
   with_extra_tries,
 }
-import ./slow_model { Day, Line, Outcome, Run, date, modeled_charges, modeled_report, shows }
-
-// Three failures out of four set a run aside, and two out of two don't.
-const strict = Threshold { percent: 75, failures: 3 }
-
-fn csv_of(lines: [Line]) -> Text {
-  var text = "revision,build,attempt,machine,test,outcome,duration,started\n"
-  for line in lines {
-    text += "r{line.run.revision},b{line.run.build},{line.run.attempt},m{line.run.machine},"
-    text += "{line.test_name},{line.outcome.name},{line.seconds},{date(line.day)}T12:00:00Z\n"
-  }
-
-  text
-}
-
-fn midnight_on(day: Day) -> Moment { time.Date { year: 2026, month: 11, day }.start_of_day() }
-
-fn folder_of(run: Run) -> Text { "r{run.revision}/b{run.build}/{run.attempt}/m{run.machine}" }
-
-// The ways to write an outcome, as a testcase's attributes and its child.
-fn spellings(outcome: Outcome) -> List<(Text, Text)> {
-  match outcome {
-    :passed => [("", ""), ("status='run' result='completed'", "")]
-    :failed => [("", "<failure/>"), ("status='notrun'", "<error/>")]
-    :skipped => [("", "<skipped/>"), ("status='Disabled'", ""), ("result='suppressed'", "")]
-  }
-}
-
-fn testcase_of(line: Line, extra_tries: [Line]) -> Text {
-  // Lines mostly differ in their durations, so this takes each spelling in turn.
-  choices = spellings(line.outcome)
-  (marks, child) = choices[line.seconds / 12 % choices.size]
-
-  tries = extra_tries.filter(extra => extra.test_name == line.test_name).map(extra => {
-    if extra.seconds == line.seconds {
-      "<flakyFailure/>"
-    } else {
-      "<rerunError time='{extra.seconds}'/>"
-    }
-  })
-
-  "<testcase name='{line.test_name}' time='{line.seconds}' timestamp='{date(line.day)}T12:00:00'"
-    + " {marks}>{child}{tries.join("")}</testcase>"
-}
-
-fn read_both(in_csv: [Line], in_xml: [Line], since: Day? = none) -> History {
-  var collector = Collector.new(since.map(day => midnight_on(day)))
-  rows.read_into(edit collector, csv_of(in_csv))
-  pattern = Layout.parse(`{revision}/{build}/{attempt}/{machine}`)
-  for folder, own in in_xml.group_by(line => folder_of(line.run)) {
-    extra_tries = own.filter(line => line.is_extra)
-    cases = own.filter(line => not line.is_extra).map(line => testcase_of(line, extra_tries))
-    text = "<testsuite>{cases.join("")}</testsuite>"
-    junit.read_into(edit collector, text, pattern.place_of("{folder}/r.xml"))
-  }
-
-  collector.finish(strict)
-}
-
-// Only XML can hold extra tries.
-fn read(lines: [Line], since: Day? = none) -> History {
-  if lines.any(line => line.is_extra) {
-    read_both([], lines, since)
-  } else {
-    read_both(lines, [], since)
-  }
-}
-
-fn real_charges(lines: [Line]) -> Map<Text, Int> {
-  history = read(lines)
-  ranking = Ranking.of(history)
-  var charges = Map<Text, Int>()
-  for group in ranking.groups {
-    charges[group.tests.map(test_id => history.test_names[test_id]).join("+")] = group.cost.time
-  }
-
-  for cause, cost in ranking.other_costs { charges[cause.name] = cost.time }
-  charges
-}
-
-// The report's lines after the overview, without their padding.
-fn real_report(lines: [Line], since: Day? = none) -> List<Text> {
-  sources = report.Sources { file_count: 1, ignored_count: 0, result_count: 1, repeat_count: 0 }
-  text = report.render(sources, read(lines, since), strict, 20)
-  text.lines().filter(line => line != "").map(line => line.words().list().join(" ")).split_off(1)
-}
+import ./slow_model { Day, Line, Run, modeled_charges, modeled_report, shows }
 
 test "groups and charges match the model" (runs: List<DrawnRun>) {
   lines = lines_of(runs)
@@ -142,11 +50,6 @@ test "the whole report matches the model when failed tests are retried" (seed: u
   var rng = random.new(seed)
   lines = retried_lines(edit rng)
   expect real_report(lines) == modeled_report(lines)
-}
-
-fn runs_set_aside(history: History) -> List<Bool> {
-  attempts = history.revisions.flat_map(revision => revision.attempts)
-  attempts.flat_map(attempt => attempt.runs.map(run => run.is_set_aside))
 }
 
 test "with extra tries, the report matches the model and sets the same runs aside" (seed: u64) {
@@ -285,5 +188,3 @@ test "--since never blames a test or a machine that the whole report doesn't" (s
     expect faults.get(found.name) is some(count) and found.at_fault_count <= count
   }
 }
-
-fn flaky_time(history: History) -> Int { Ranking.of(history).groups.sum(group => group.cost.time) }
