@@ -7,9 +7,7 @@ import ./definitions {
   run_has,
 }
 import ./history { Attempt, History, Outcome, Result, Revision, Run, TestId, attempt_before }
-
-pub type Percent = Int where 1 <= it <= 100
-pub type AtLeastOne = Int where 1 <= it
+import ./numbers { AtLeastOne, Percent }
 
 // How much a run has to fail before it's set aside: this share of its tests, and this many.
 pub data Threshold { percent: Percent, failures: AtLeastOne }

@@ -6,9 +6,10 @@ import io
 import system
 import time
 import ./collector { Collector }
-import ./evidence { AtLeastOne, Percent, Threshold }
+import ./evidence { Threshold }
 import ./junit
 import ./layout { Layout }
+import ./numbers { AtLeastOne, Percent }
 import ./report
 import ./rows
 import ./tags

@@ -4,8 +4,9 @@ import ./definitions {
   reported_runs_up_to_last_flake, sightings_among, sightings_before, sightings_of,
   skips_since_failing, streak_of,
 }
-import ./evidence { AtLeastOne, Evidence }
+import ./evidence { Evidence }
 import ./history { Attempt, History, Outcome, Result, Run, TestId }
+import ./numbers { AtLeastOne }
 
 // However often a test used to flake, it needs this many passes in a row.
 const min_passes = 20

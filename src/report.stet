@@ -5,9 +5,10 @@ import unicode
 import ./definitions {
   is_past_flaking, passed_since_on_other_code, recovery_follows_every_failure, sightings_of,
 }
-import ./evidence { AtLeastOne, Threshold }
+import ./evidence { Threshold }
 import ./history { History, Micros, TestId }
 import ./ledger { Cost }
+import ./numbers { AtLeastOne }
 import ./ranking { Group, Ranking }
 import ./recovery { TrackRecord }
 import ./reruns { OtherCause }
