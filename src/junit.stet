@@ -8,15 +8,9 @@ import ./values { BadLine, Invalid }
 const conflict_advice =
   `Tests in one run need different names. If these are separate builds, put {build} in --layout`
 
-// Whether the root is JUnit's. Damage after its opening tag isn't seen here.
-pub fn is_junit(text: Str) -> Bool {
-  root = tags.root_name(text) catch e { fail malformed(e, text) }
-  root is "testsuites" | "testsuite"
-}
-
 fn line_at(offset: Size, text: Str) -> Int { 1 + text.first_bytes(offset).count("\n") }
 
-fn malformed(error: Malformed, text: Str) -> BadLine {
+pub fn malformed(error: Malformed, text: Str) -> BadLine {
   BadLine { line: line_at(error.offset, text), message: "malformed XML: {error.fault.message}" }
 }
 

@@ -12,8 +12,8 @@ import ./layout { Layout }
 import ./numbers { AtLeastOne, Percent }
 import ./report
 import ./rows
-import ./tags
 import ./values { BadLine, Invalid }
+import ./xml_files
 
 // Ranks unreliable tests by the build minutes that their reruns wasted.
 //
@@ -51,19 +51,12 @@ fn read_file(entry: io.WalkEntry, xml_layout: Layout?, edit collector: Collector
 
   if name.ends_with(".xml") and xml_layout is some(pattern) {
     bytes = io.read(entry.path)
-    as_utf8 = bytes.utf8()
-
-    // Results have to be UTF-8, but other XML is ignored in the other usual encodings too. Without
-    // a byte-order mark, UTF-16 can pass for UTF-8.
-    is_junit = if as_utf8 is some(valid) and tags.utf16_order(bytes) is none {
-      junit.is_junit(valid)
-    } else {
-      junit.is_junit(tags.decode_roughly(bytes))
+    match xml_files.kind_of(bytes) {
+      :junit(text) => junit.read_into(edit collector, text, pattern.place_of(entry.name))
+      :junit_not_utf8 => fail io.error(entry.path, :not_utf8)
+      :other => return false
     }
 
-    if not is_junit { return false }
-    text = as_utf8 else fail io.error(entry.path, :not_utf8)
-    junit.read_into(edit collector, text, pattern.place_of(entry.name))
     return true
   }
 

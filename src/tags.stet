@@ -283,27 +283,3 @@ fn Reader.skip_doctype(edit self) {
     }
   }
 }
-
-pub type ByteOrder = little_endian | big_endian
-
-// Returns none unless the document is in UTF-16. Without a byte-order mark, it begins with a `<` or
-// a space, and so with one zero byte.
-pub fn utf16_order(bytes: [u8]) -> ByteOrder? {
-  match bytes {
-    [0xff, 0xfe, ..] | [1..=127, 0, ..] => :little_endian
-    [0xfe, 0xff, ..] | [0, 1..=127, ..] => :big_endian
-    else => none
-  }
-}
-
-// Decodes a document that isn't UTF-8, well enough to find its root. One that's marked as UTF-8 is
-// damaged, and is read up to the damage.
-pub fn decode_roughly(bytes: [u8]) -> Text {
-  match utf16_order(bytes) {
-    some(:little_endian) => Text.from_utf16(bytes.chunks(2).filter_map(pair => pair.le16(0)))
-    some(:big_endian) => Text.from_utf16(bytes.chunks(2).filter_map(pair => pair.be16(0)))
-    none if bytes.starts_with("\u{feff}") =>
-      bytes[..bytes.find_invalid_utf8() else bytes.size].utf8_lossy()
-    none => Text.from_latin1(bytes)
-  }
-}

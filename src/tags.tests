@@ -95,8 +95,3 @@ test "bad markup is refused" {
   expect fault_in(each("<a></b>", "<a><b></a></b>", "<x:a></y:a>", "<a/></a>")) == :mismatched_tag
   expect fault_in(each("text", "<a/>text", "<a/><a/>", "<a/><![CDATA[]]>")) == :outside_root
 }
-
-expect decode_roughly([0xff, 0xfe, '<', 0, 0xe9, 0]) == "\u{feff}<é"
-expect decode_roughly([0xfe, 0xff, 0, '<', 0, 0xe9]) == "\u{feff}<é"
-expect decode_roughly(['<', 0xe9]) == "<é"
-expect decode_roughly([0xef, 0xbb, 0xbf, '<', 0xc3, '>']) == "\u{feff}<"
