@@ -58,11 +58,11 @@ test "an exact repeat counts once, and a different result in the same run is ref
 
 test "an exact repeat has the same extra tries, in any order" {
   plain = row("r", 1, "m", "a")
-  retried = Row { ..plain, extra_tries: [7, 3] }
-  expect collected([retried, Row { ..plain, extra_tries: [3, 7] }]) == collected([retried])
-  expect collected(each([plain, retried], [retried, plain])) fails :conflict("a")
-  expect collected([retried, Row { ..plain, extra_tries: [7, 4] }]) fails :conflict("a")
-  expect collected([retried, Row { ..plain, extra_tries: [7, 3, 3] }]) fails :conflict("a")
+  with_tries = Row { ..plain, extra_tries: [7, 3] }
+  expect collected([with_tries, Row { ..plain, extra_tries: [3, 7] }]) == collected([with_tries])
+  expect collected(each([plain, with_tries], [with_tries, plain])) fails :conflict("a")
+  expect collected([with_tries, Row { ..plain, extra_tries: [7, 4] }]) fails :conflict("a")
+  expect collected([with_tries, Row { ..plain, extra_tries: [7, 3, 3] }]) fails :conflict("a")
 }
 
 test "extra tries stay with their tests, and aren't counted as results" {

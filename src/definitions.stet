@@ -16,7 +16,7 @@ pub spec fn failed_nearly_everything(run: Run, threshold: Threshold) -> Bool {
 // Whether a test failed in the attempt just before this one, in a run that wasn't set aside.
 pub spec fn failed_just_before(attempt: Attempt, test_id: TestId, revision: Revision) -> Bool {
   any before in revision.attempts {
-    is_retried_by(before, attempt, revision) and kept_run_failed(before, test_id)
+    is_attempt_before(before, attempt, revision) and kept_run_failed(before, test_id)
   }
 }
 
@@ -134,8 +134,8 @@ pub spec fn rerun_time(history: History) -> Int {
   history.revisions.sum(revision => rerun_time_on(revision))
 }
 
-// Whether `rerun` is the next try on record at the same build, however far apart their numbers are.
-pub spec fn is_retried_by(before: Attempt, rerun: Attempt, revision: Revision) -> Bool {
+// Whether `before` is the latest earlier attempt of the build, however far apart their numbers are.
+pub spec fn is_attempt_before(before: Attempt, rerun: Attempt, revision: Revision) -> Bool {
   before.build == rerun.build
     and before.number < rerun.number
     and every other in revision.attempts {
@@ -143,10 +143,10 @@ pub spec fn is_retried_by(before: Attempt, rerun: Attempt, revision: Revision) -
     }
 }
 
-pub spec type Retried = later_attempt(Attempt) | extra_try(Result, Run)
+pub spec type RerunKind = later_attempt(Attempt) | extra_try(Result, Run)
 
-// A rerun, where it stands in the history.
-pub spec data Retry { revision: Revision, what: Retried }
+// A rerun, where it stands in the history. The code's `Rerun` has only its time and its cause.
+pub spec data DefinedRerun { revision: Revision, kind: RerunKind }
 
 pub spec fn is_reported(attempt: Attempt) -> Bool {
   any run in attempt.runs {
@@ -154,60 +154,60 @@ pub spec fn is_reported(attempt: Attempt) -> Bool {
   }
 }
 
-pub spec fn later_attempts_among(attempts: [Attempt], revision: Revision) -> [Retry] {
+pub spec fn later_attempts_among(attempts: [Attempt], revision: Revision) -> [DefinedRerun] {
   attempts
     .filter(attempt => attempt.number > 1 and is_reported(attempt))
-    .map(attempt => Retry { revision, what: :later_attempt(attempt) })
+    .map(attempt => DefinedRerun { revision, kind: :later_attempt(attempt) })
 }
 
-pub spec fn extra_tries_of(run: Run, revision: Revision) -> [Retry] {
+pub spec fn extra_tries_of(run: Run, revision: Revision) -> [DefinedRerun] {
   run.extra_tries
     .filter(extra => not extra.is_left_out)
-    .map(extra => Retry { revision, what: :extra_try(extra, run) })
+    .map(extra => DefinedRerun { revision, kind: :extra_try(extra, run) })
 }
 
-pub spec fn extra_tries_in(attempt: Attempt, revision: Revision) -> [Retry] {
+pub spec fn extra_tries_in(attempt: Attempt, revision: Revision) -> [DefinedRerun] {
   attempt.runs.flat_map(run => extra_tries_of(run, revision))
 }
 
-pub spec fn retries_on(revision: Revision) -> [Retry] {
+pub spec fn reruns_on(revision: Revision) -> [DefinedRerun] {
   later_attempts_among(revision.attempts, revision)
     + revision.attempts.flat_map(attempt => extra_tries_in(attempt, revision))
 }
 
-pub spec fn retries_in(revisions: [Revision]) -> [Retry] {
-  revisions.flat_map(revision => retries_on(revision))
+pub spec fn reruns_in(revisions: [Revision]) -> [DefinedRerun] {
+  revisions.flat_map(revision => reruns_on(revision))
 }
 
-pub spec fn Retry.time(self) -> Int {
-  match @what {
+pub spec fn DefinedRerun.time(self) -> Int {
+  match @kind {
     :later_attempt(attempt) => attempt.runs.sum(run => run_time(run))
     :extra_try(extra, _) => extra.duration
   }
 }
 
 // An extra try is owed to its own test alone, whatever else failed.
-pub spec fn Retry.follows_failure_of(self, test_id: TestId) -> Bool {
-  match @what {
+pub spec fn DefinedRerun.follows_failure_of(self, test_id: TestId) -> Bool {
+  match @kind {
     :later_attempt(attempt) => any before in @revision.attempts {
-      is_retried_by(before, attempt, @revision) and failed_in(before, test_id)
+      is_attempt_before(before, attempt, @revision) and failed_in(before, test_id)
     }
     :extra_try(extra, _) => extra.test_id == test_id
   }
 }
 
 // The same, for a failure that isn't left out.
-pub spec fn Retry.follows_reported_failure_of(self, test_id: TestId) -> Bool {
-  match @what {
+pub spec fn DefinedRerun.follows_reported_failure_of(self, test_id: TestId) -> Bool {
+  match @kind {
     :later_attempt(attempt) => any before in @revision.attempts {
-      is_retried_by(before, attempt, @revision) and failure_reported_in(before, test_id)
+      is_attempt_before(before, attempt, @revision) and failure_reported_in(before, test_id)
     }
     :extra_try(extra, _) => extra.test_id == test_id
   }
 }
 
 // Whether a test failed in the attempt before, whose results on this revision were of this kind.
-pub spec fn Retry.follows(self, has_passed: Bool, has_failed: Bool) -> Bool {
+pub spec fn DefinedRerun.follows(self, has_passed: Bool, has_failed: Bool) -> Bool {
   any test_id: TestId {
     @follows_failure_of(test_id)
       and revision_shows(@revision, test_id, :passed) == has_passed
@@ -215,18 +215,18 @@ pub spec fn Retry.follows(self, has_passed: Bool, has_failed: Bool) -> Bool {
   }
 }
 
-pub spec fn Retry.follows_run_set_aside(self) -> Bool {
-  match @what {
+pub spec fn DefinedRerun.follows_run_set_aside(self) -> Bool {
+  match @kind {
     :later_attempt(attempt) => any before in @revision.attempts {
-      is_retried_by(before, attempt, @revision) and any run in before.runs { run.is_set_aside }
+      is_attempt_before(before, attempt, @revision) and any run in before.runs { run.is_set_aside }
     }
     :extra_try(_, run) => run.is_set_aside
   }
 }
 
 // This is none if flaky tests alone caused the rerun.
-pub spec fn Retry.other_cause(self) -> OtherCause? {
-  if @what is :extra_try(extra, run) {
+pub spec fn DefinedRerun.other_cause(self) -> OtherCause? {
+  if @kind is :extra_try(extra, run) {
     if run.is_set_aside {
       return if is_at_fault_for(run, @revision) { :machine } else { :unclear }
     }
@@ -241,12 +241,12 @@ pub spec fn Retry.other_cause(self) -> OtherCause? {
   if @follows_run_set_aside() { :unclear } else { none }
 }
 
-pub spec fn Retry.is_caused_by(self, tests: [TestId]) -> Bool {
+pub spec fn DefinedRerun.is_caused_by(self, tests: [TestId]) -> Bool {
   @other_cause() is none and any test_id in tests { @follows_reported_failure_of(test_id) }
 }
 
 // What one of these groups owes for a rerun, rounded down to a microsecond.
-pub spec fn Retry.share_for(self, tests: [TestId], groups: [List<TestId>]) -> Int {
+pub spec fn DefinedRerun.share_for(self, tests: [TestId], groups: [List<TestId>]) -> Int {
   if not @is_caused_by(tests) { return 0 }
   @time() / max(1, groups.count(other => @is_caused_by(other)))
 }
@@ -254,7 +254,7 @@ pub spec fn Retry.share_for(self, tests: [TestId], groups: [List<TestId>]) -> In
 // Whether mending these tests could have helped to save a rerun: one of them failed in the attempt
 // before, no run was set aside there, and nothing failed there but flaky tests. An extra try has
 // to be in a kept run, and of one of these tests that's flaky on that revision.
-pub spec fn Retry.could_be_saved_by(self, tests: [TestId]) -> Bool {
+pub spec fn DefinedRerun.could_be_saved_by(self, tests: [TestId]) -> Bool {
   (any test_id in tests { @follows_failure_of(test_id) })
     and not @follows_run_set_aside()
     and every test_id: TestId {

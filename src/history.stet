@@ -1,5 +1,5 @@
 // The test results, arranged by revision, attempt and machine.
-import ./definitions { is_retried_by }
+import ./definitions { is_attempt_before }
 
 // A position in `History.test_names`.
 pub type TestId = Size
@@ -58,11 +58,11 @@ pub data History { test_names: List<Text>, revisions: List<Revision> }
 pub fn attempt_before(revision: Revision, at: Size) -> read Attempt? {
   require at < revision.attempts.size
   claim if result is some(before) {
-    revision.attempts.has(before) and is_retried_by(before, revision.attempts[at], revision)
+    revision.attempts.has(before) and is_attempt_before(before, revision.attempts[at], revision)
   }
 
   claim every other in revision.attempts {
-    if is_retried_by(other, revision.attempts[at], revision) {
+    if is_attempt_before(other, revision.attempts[at], revision) {
       result is some(before) and before == other
     }
   }

@@ -1,7 +1,7 @@
 // Ranks the groups of flaky tests by the time that they wasted.
 part proofs/ranking
 
-import ./definitions { Retry, is_flaky, rerun_time, retries_in }
+import ./definitions { DefinedRerun, is_flaky, rerun_time, reruns_in }
 import ./evidence { flaky_tests }
 import ./groups { are_disjoint, is_well_formed }
 import ./history { History, TestId }
@@ -36,22 +36,22 @@ pub fn Ranking.of(history: History) -> Ranking {
       group.cost,
       group.tests,
       result.groups.map(other => other.tests),
-      retries_in(history.revisions),
+      reruns_in(history.revisions),
     )
   }
 
   // So nobody is sent to mend a group for time that mending it couldn't have saved.
   claim every group in result.groups {
-    group.cost.time <= time_to_save(group.tests, retries_in(history.revisions))
+    group.cost.time <= time_to_save(group.tests, reruns_in(history.revisions))
   }
 
   // Every other cause pays for just its own reruns.
   claim every cause: OtherCause {
-    is_total_for(cost_for(result.other_costs, cause), cause, retries_in(history.revisions))
+    is_total_for(cost_for(result.other_costs, cause), cause, reruns_in(history.revisions))
   }
 
   claim result.flaky_rerun_count
-    == retries_in(history.revisions).count(retry => retry.other_cause() is none)
+    == reruns_in(history.revisions).count(rerun => rerun.other_cause() is none)
 
   claim is_costliest_first(result.groups)
 
@@ -60,23 +60,23 @@ pub fn Ranking.of(history: History) -> Ranking {
   ledger = Ledger.of(all_reruns, members)
   ranked_groups = ranked(members, ledger.by_group)
 
-  spec retries = retries_in(history.revisions)
+  spec defined = reruns_in(history.revisions)
   spec listed = ranked_groups.map(group => group.tests)
-  prove every group in ranked_groups { is_share(group.cost, group.tests, listed, retries) } by {
-    shares_agree(group.cost, group.tests, members, listed, all_reruns, retries)
+  prove every group in ranked_groups { is_share(group.cost, group.tests, listed, defined) } by {
+    shares_agree(group.cost, group.tests, members, listed, all_reruns, defined)
   }
 
-  prove every group in ranked_groups { group.cost.time <= time_to_save(group.tests, retries) } by {
-    savings_agree(group.tests, all_reruns, retries)
+  prove every group in ranked_groups { group.cost.time <= time_to_save(group.tests, defined) } by {
+    savings_agree(group.tests, all_reruns, defined)
   }
 
   prove every cause: OtherCause {
-    is_total_for(cost_for(ledger.by_other_cause, cause), cause, retries)
+    is_total_for(cost_for(ledger.by_other_cause, cause), cause, defined)
   } by {
-    totals_agree(cost_for(ledger.by_other_cause, cause), cause, all_reruns, retries)
+    totals_agree(cost_for(ledger.by_other_cause, cause), cause, all_reruns, defined)
   }
 
-  proof flaky_counts_agree(all_reruns, retries)
+  proof flaky_counts_agree(all_reruns, defined)
   Ranking {
     groups: ranked_groups,
     other_costs: ledger.by_other_cause,
@@ -89,21 +89,21 @@ spec fn is_share(
   cost: Cost,
   tests: [TestId],
   all_groups: [List<TestId>],
-  retries: [Retry],
+  defined: [DefinedRerun],
 ) -> Bool {
-  owed = retries.sum(retry => retry.share_for(tests, all_groups))
-  cost.rerun_count == retries.count(retry => retry.is_caused_by(tests))
+  owed = defined.sum(rerun => rerun.share_for(tests, all_groups))
+  cost.rerun_count == defined.count(rerun => rerun.is_caused_by(tests))
     and owed <= cost.time <= owed + cost.rerun_count
 }
 
-spec fn time_to_save(tests: [TestId], retries: [Retry]) -> Int {
-  retries.sum(retry => if retry.could_be_saved_by(tests) { retry.time() } else { 0 })
+spec fn time_to_save(tests: [TestId], defined: [DefinedRerun]) -> Int {
+  defined.sum(rerun => if rerun.could_be_saved_by(tests) { rerun.time() } else { 0 })
 }
 
-spec fn is_total_for(cost: Cost, cause: OtherCause, retries: [Retry]) -> Bool {
-  cost.rerun_count == retries.count(retry => retry.other_cause() == cause)
+spec fn is_total_for(cost: Cost, cause: OtherCause, defined: [DefinedRerun]) -> Bool {
+  cost.rerun_count == defined.count(rerun => rerun.other_cause() == cause)
     and cost.time
-      == retries.sum(retry => if retry.other_cause() == cause { retry.time() } else { 0 })
+      == defined.sum(rerun => if rerun.other_cause() == cause { rerun.time() } else { 0 })
 }
 
 spec fn is_costliest_first(ranked_groups: [Group]) -> Bool {

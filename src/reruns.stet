@@ -1,8 +1,8 @@
 // Finds each rerun, which is a later attempt or an extra try, and what caused it.
 import ./definitions {
-  Retry, extra_time_of, extra_tries_in, extra_tries_of, failed_in, failure_reported_in, is_flaky_on,
-  is_retried_by, later_attempts_among, rerun_time, rerun_time_of, rerun_time_on, retries_in,
-  retries_on, revision_shows, run_has, run_time, time_of,
+  DefinedRerun, extra_time_of, extra_tries_in, extra_tries_of, failed_in, failure_reported_in,
+  is_flaky_on, is_attempt_before, later_attempts_among, rerun_time, rerun_time_of, rerun_time_on,
+  reruns_in, reruns_on, revision_shows, run_has, run_time, time_of,
 }
 import ./evidence { Evidence, add_reported_failures, add_tests }
 import ./history { Attempt, History, Micros, Result, Revision, Run, TestId, attempt_before }
@@ -19,25 +19,25 @@ pub type Cause = flaky(tests: List<TestId>) | other(OtherCause)
 pub data Rerun { duration: Micros, cause: Cause }
 
 // Whether this has the time and the cause that the definitions give.
-pub spec fn Rerun.describes(self, retry: Retry) -> Bool {
-  @duration == retry.time() and @cause.explains(retry)
+pub spec fn Rerun.describes(self, defined: DefinedRerun) -> Bool {
+  @duration == defined.time() and @cause.explains(defined)
 }
 
-pub spec fn Cause.explains(self, retry: Retry) -> Bool {
+pub spec fn Cause.explains(self, defined: DefinedRerun) -> Bool {
   match self {
-    :flaky(tests) => retry.other_cause() is none and every test_id: TestId {
-      tests.has(test_id) == retry.follows_reported_failure_of(test_id)
+    :flaky(tests) => defined.other_cause() is none and every test_id: TestId {
+      tests.has(test_id) == defined.follows_reported_failure_of(test_id)
     }
-    :other(cause) => retry.other_cause() == cause
+    :other(cause) => defined.other_cause() == cause
   }
 }
 
-pub spec fn describe(reruns: [Rerun], retries: [Retry]) -> Bool {
-  reruns.size == retries.size and every i in 0..reruns.size { reruns[i].describes(retries[i]) }
+pub spec fn describe(reruns: [Rerun], defined: [DefinedRerun]) -> Bool {
+  reruns.size == defined.size and every i in 0..reruns.size { reruns[i].describes(defined[i]) }
 }
 
 pub fn find(history: History) -> List<Rerun> {
-  claim describe(result, retries_in(history.revisions))
+  claim describe(result, reruns_in(history.revisions))
   claim result.sum(rerun => rerun.duration) == rerun_time(history)
 
   var reruns = List<Rerun>()
@@ -47,7 +47,7 @@ pub fn find(history: History) -> List<Rerun> {
 
 fn find_on(revision: Revision) -> List<Rerun> {
   claim result.sum(rerun => rerun.duration) == rerun_time_on(revision)
-  claim describe(result, retries_on(revision))
+  claim describe(result, reruns_on(revision))
 
   evidence = Evidence.of(revision)
   later_attempts(revision, evidence) + extra_tries(revision, evidence)
@@ -114,7 +114,7 @@ fn is_left_out(attempt: Attempt) -> Bool {
 fn cause_of_rerun(revision: Revision, at: Size, evidence: Evidence) -> Cause {
   require at < revision.attempts.size
   claim if evidence.is_of(revision) {
-    result.explains(Retry { revision, what: :later_attempt(revision.attempts[at]) })
+    result.explains(DefinedRerun { revision, kind: :later_attempt(revision.attempts[at]) })
   }
 
   before = attempt_before(revision, at) else return :other(:unexplained)

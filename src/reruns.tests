@@ -42,7 +42,7 @@ test "flaky tests never pay for the rerun after a run set aside" {
   unclear: Cause = :other(:unclear)
   elsewhere: List<Str> = ["r 1 m FFFFFPP daily", "r 1 m FFFFFPP nightly"]
 
-  // It repeated their flakes, but the attempt between skipped them or retried only another shard.
+  // It repeated their flakes, but the attempt between skipped them or reran only another shard.
   expect causes([
     "r 1 m FFFFFPF",
     each("r 2 m -----.F", "r 2 m ......F"),

@@ -13,17 +13,17 @@ fn run_rows(run: Str, hour: Str, tests: Str, failed: Str = "") -> Text {
 }
 
 // These tests fail at 9:00, and the whole suite passes at 10:00.
-fn retried(revision: Str, day: Str, failed: Str) -> Text {
+fn flake_rows(revision: Str, day: Str, failed: Str) -> Text {
   run_rows("{revision},ci-1,1", "{day}T09", "cart login search", failed)
     + run_rows("{revision},ci-1,2", "{day}T10", "cart login search")
 }
 
 test "--since ranks the tests by what they've wasted since then" with scenarios {
   var results = ""
-  for n in 1..=3 { results += retried("a{n}", "10-0{n + 4}", "login") }
-  for n in 4..=7 { results += retried("a{n}", "11-0{n - 2}", "cart search") }
-  results += retried("b1", "12-02", "search") + retried("b2", "12-03", "cart")
-  results += retried("b3", "12-04", "search")
+  for n in 1..=3 { results += flake_rows("a{n}", "10-0{n + 4}", "login") }
+  for n in 4..=7 { results += flake_rows("a{n}", "11-0{n - 2}", "cart search") }
+  results += flake_rows("b1", "12-02", "search") + flake_rows("b2", "12-03", "cart")
+  results += flake_rows("b3", "12-04", "search")
   expected = """
     Read 60 results of 3 tests on 10 revisions, from 1 file.
     Left out 42 results from before 2026-12-01.
@@ -145,7 +145,7 @@ test "a date before every result only adds a line to the overview" with scenario
     No runs were set aside.
     """
   expect_report(
-    [("r.csv", header + retried("b1", "12-02", "search"))],
+    [("r.csv", header + flake_rows("b1", "12-02", "search"))],
     expected,
     "--since 2026-01-01",
   )
@@ -221,7 +221,7 @@ test "--since doesn't make a rare flake look mended" with scenarios {
 
 test "a file is still checked if all its results are left out" with scenarios {
   with_tool(() => {
-    write_file("in/r.csv", header + retried("b1", "12-02", "search"))
+    write_file("in/r.csv", header + flake_rows("b1", "12-02", "search"))
     write_file("in/old.csv", header + "a1,ci-1,1,cart,maybe,60,2026-10-05T09:00:00Z\n")
     expect run_command("--since 2026-12-01 in")
       == refusal(1, `old.csv:2: expected an outcome of pass, fail or skip, but found "maybe"`)
@@ -230,7 +230,7 @@ test "a file is still checked if all its results are left out" with scenarios {
 
 test "with no result since the date, it exits with 1 and names the date" with scenarios {
   with_tool(() => {
-    write_file("in/r.csv", header + each("", retried("b1", "12-02", "search")))
+    write_file("in/r.csv", header + each("", flake_rows("b1", "12-02", "search")))
     expect run_command("--since 2026-12-03 in") == refusal(
       1,
       "the folder has no .csv file with test results that started on or after 2026-12-03",
@@ -240,7 +240,7 @@ test "with no result since the date, it exits with 1 and names the date" with sc
 
 test "a date in another form, or not in the calendar, exits with 2" with scenarios {
   with_tool(() => {
-    write_file("in/r.csv", header + retried("b1", "12-02", "search"))
+    write_file("in/r.csv", header + flake_rows("b1", "12-02", "search"))
     expect run_command("--since 2024-02-29 in").exit_code == 0
     for date in [
       "2026-02-30", "2026-02-29", "2026-13-01", "2026-12-1", "20261201", "2026/12/01", "+026-12-01",

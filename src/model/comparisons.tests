@@ -65,8 +65,8 @@ test "with extra tries, the report matches the model and sets the same runs asid
 
 test "flakes that tie are shown on the first revision by name" {
   passes = lines_of([], [CalmDay { day: 1, run_count: 11, is_skipped: [false; 4] }])
-  retried = passes.filter(line => line.run.revision is 8 | 12)
-  lines = passes + retried.map(line => Line { ..line, outcome: :failed, is_extra: true })
+  flaked = passes.filter(line => line.run.revision is 8 | 12)
+  lines = passes + flaked.map(line => Line { ..line, outcome: :failed, is_extra: true })
   expect real_report(lines).has("flaked in 2 of 13 runs, up to revision r12")
   expect real_report(lines) == modeled_report(lines)
 }

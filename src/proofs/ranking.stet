@@ -7,24 +7,24 @@ proof fn shares_agree(
   members: [List<TestId>],
   listed: [List<TestId>],
   found: [Rerun],
-  retries: [Retry],
+  defined: [DefinedRerun],
 ) {
-  require describe(found, retries), is_permutation(listed, members)
+  require describe(found, defined), is_permutation(listed, members)
   require cost.is_owed_by(tests, found, members)
-  claim is_share(cost, tests, listed, retries)
+  claim is_share(cost, tests, listed, defined)
 
   prove every i in 0..found.size {
-    blames(found[i], tests) == retries[i].is_caused_by(tests)
-      and share_of(found[i], tests, members) == retries[i].share_for(tests, listed)
+    blames(found[i], tests) == defined[i].is_caused_by(tests)
+      and share_of(found[i], tests, members) == defined[i].share_for(tests, listed)
   } by {
-    share_agrees(tests, members, listed, found[i], retries[i])
+    share_agrees(tests, members, listed, found[i], defined[i])
   }
 
   sums_agree(
     found,
     rerun => share_of(rerun, tests, members),
-    retries,
-    retry => retry.share_for(tests, listed),
+    defined,
+    rerun => rerun.share_for(tests, listed),
   )
 }
 
@@ -32,54 +32,59 @@ proof fn share_agrees(
   tests: [TestId],
   members: [List<TestId>],
   listed: [List<TestId>],
-  rerun: Rerun,
-  retry: Retry,
+  found: Rerun,
+  defined: DefinedRerun,
 ) {
-  require rerun.describes(retry), is_permutation(listed, members)
-  claim blames(rerun, tests) == retry.is_caused_by(tests)
-  claim share_of(rerun, tests, members) == retry.share_for(tests, listed)
+  require found.describes(defined), is_permutation(listed, members)
+  claim blames(found, tests) == defined.is_caused_by(tests)
+  claim share_of(found, tests, members) == defined.share_for(tests, listed)
 
-  count_same(members, other => blames(rerun, other), other => retry.is_caused_by(other))
+  count_same(members, other => blames(found, other), other => defined.is_caused_by(other))
 }
 
-proof fn savings_agree(tests: [TestId], found: [Rerun], retries: [Retry]) {
-  require describe(found, retries)
-  claim blamed_time(tests, found) <= time_to_save(tests, retries)
+proof fn savings_agree(tests: [TestId], found: [Rerun], defined: [DefinedRerun]) {
+  require describe(found, defined)
+  claim blamed_time(tests, found) <= time_to_save(tests, defined)
 
   prove every i in 0..found.size {
-    if blames(found[i], tests) { retries[i].could_be_saved_by(tests) }
+    if blames(found[i], tests) { defined[i].could_be_saved_by(tests) }
   }
 }
 
-proof fn totals_agree(cost: Cost, cause: OtherCause, found: [Rerun], retries: [Retry]) {
-  require describe(found, retries), cost.is_due_to(cause, found)
-  claim is_total_for(cost, cause, retries)
+proof fn totals_agree(cost: Cost, cause: OtherCause, found: [Rerun], defined: [DefinedRerun]) {
+  require describe(found, defined), cost.is_due_to(cause, found)
+  claim is_total_for(cost, cause, defined)
 
   counts_agree(
     found,
     rerun => rerun.cause == :other(cause),
-    retries,
-    retry => retry.other_cause() == cause,
+    defined,
+    rerun => rerun.other_cause() == cause,
   )
 }
 
-proof fn flaky_counts_agree(found: [Rerun], retries: [Retry]) {
-  require describe(found, retries)
+proof fn flaky_counts_agree(found: [Rerun], defined: [DefinedRerun]) {
+  require describe(found, defined)
   claim found.count(rerun => rerun.cause is :flaky(_))
-    == retries.count(retry => retry.other_cause() is none)
+    == defined.count(rerun => rerun.other_cause() is none)
 }
 
-proof fn sums_agree(found: [Rerun], f: fn(Rerun) -> Int, retries: [Retry], g: fn(Retry) -> Int) {
-  require found.size == retries.size, every i in 0..found.size { f(found[i]) == g(retries[i]) }
-  claim found.sum(f) == retries.sum(g)
+proof fn sums_agree(
+  found: [Rerun],
+  f: fn(Rerun) -> Int,
+  defined: [DefinedRerun],
+  g: fn(DefinedRerun) -> Int,
+) {
+  require found.size == defined.size, every i in 0..found.size { f(found[i]) == g(defined[i]) }
+  claim found.sum(f) == defined.sum(g)
 }
 
 proof fn counts_agree(
   found: [Rerun],
   f: fn(Rerun) -> Bool,
-  retries: [Retry],
-  g: fn(Retry) -> Bool,
+  defined: [DefinedRerun],
+  g: fn(DefinedRerun) -> Bool,
 ) {
-  require found.size == retries.size, every i in 0..found.size { f(found[i]) == g(retries[i]) }
-  claim found.count(f) == retries.count(g)
+  require found.size == defined.size, every i in 0..found.size { f(found[i]) == g(defined[i]) }
+  claim found.count(f) == defined.count(g)
 }
