@@ -50,7 +50,8 @@ pub type Collector {
   pub readonly left_out_count: Int = 0,  // These are in `result_count` too.
 }
 
-// Results that started before `since` are checked and kept like any other, but marked as left out.
+// Results that started before `since` are checked and stored like any other, but marked as left
+// out.
 pub fn Collector.new(since: Moment? = none) -> Collector { Collector { since } }
 
 // An exact repeat, as from two exports that overlap, is only counted in `repeat_count`.

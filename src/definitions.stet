@@ -56,7 +56,7 @@ pub spec fn run_shows(run: Run, test_id: TestId, outcome: Outcome) -> Bool {
   any found in tries_in(run) { found.test_id == test_id and found.outcome == outcome }
 }
 
-// This, and all that follows from it, leaves out the runs that are set aside.
+// This, and all that follows from it, ignores the runs that are set aside.
 pub spec fn attempt_shows(attempt: Attempt, test_id: TestId, outcome: Outcome) -> Bool {
   any run in attempt.runs { not run.is_set_aside and run_shows(run, test_id, outcome) }
 }
@@ -69,23 +69,22 @@ pub spec fn is_flaky_on(revision: Revision, test_id: TestId) -> Bool {
   revision_shows(revision, test_id, :passed) and revision_shows(revision, test_id, :failed)
 }
 
-// Whether a test failed in one of these results that isn't left out.
-pub spec fn reports_failure(results: [Result], test_id: TestId) -> Bool {
+pub spec fn has_recent_failure(results: [Result], test_id: TestId) -> Bool {
   any found in results {
     found.test_id == test_id and found.outcome == :failed and not found.is_left_out
   }
 }
 
-pub spec fn revision_reports_failure(revision: Revision, test_id: TestId) -> Bool {
+pub spec fn revision_shows_recent_failure(revision: Revision, test_id: TestId) -> Bool {
   any attempt in revision.attempts {
     any run in attempt.runs {
-      not run.is_set_aside and reports_failure(tries_in(run), test_id)
+      not run.is_set_aside and has_recent_failure(tries_in(run), test_id)
     }
   }
 }
 
 pub spec fn flaked_on(revision: Revision, test_id: TestId) -> Bool {
-  is_flaky_on(revision, test_id) and revision_reports_failure(revision, test_id)
+  is_flaky_on(revision, test_id) and revision_shows_recent_failure(revision, test_id)
 }
 
 pub spec fn is_flaky(history: History, test_id: TestId) -> Bool {
@@ -97,8 +96,8 @@ pub spec fn failed_in(attempt: Attempt, test_id: TestId) -> Bool {
   any run in attempt.runs { run_has(run, test_id, :failed) }
 }
 
-pub spec fn failure_reported_in(attempt: Attempt, test_id: TestId) -> Bool {
-  any run in attempt.runs { reports_failure(run.results, test_id) }
+pub spec fn recent_failure_in(attempt: Attempt, test_id: TestId) -> Bool {
+  any run in attempt.runs { has_recent_failure(run.results, test_id) }
 }
 
 // Whether a test that this run failed only passed in the runs that were kept on its revision.
@@ -148,7 +147,7 @@ pub spec type RerunKind = later_attempt(Attempt) | extra_try(Result, Run)
 // A rerun, where it stands in the history. The code's `Rerun` has only its time and its cause.
 pub spec data DefinedRerun { revision: Revision, kind: RerunKind }
 
-pub spec fn is_reported(attempt: Attempt) -> Bool {
+pub spec fn has_recent_result(attempt: Attempt) -> Bool {
   any run in attempt.runs {
     any found in run.results { not found.is_left_out }
   }
@@ -156,7 +155,7 @@ pub spec fn is_reported(attempt: Attempt) -> Bool {
 
 pub spec fn later_attempts_among(attempts: [Attempt], revision: Revision) -> [DefinedRerun] {
   attempts
-    .filter(attempt => attempt.number > 1 and is_reported(attempt))
+    .filter(attempt => attempt.number > 1 and has_recent_result(attempt))
     .map(attempt => DefinedRerun { revision, kind: :later_attempt(attempt) })
 }
 
@@ -196,11 +195,10 @@ pub spec fn DefinedRerun.follows_failure_of(self, test_id: TestId) -> Bool {
   }
 }
 
-// The same, for a failure that isn't left out.
-pub spec fn DefinedRerun.follows_reported_failure_of(self, test_id: TestId) -> Bool {
+pub spec fn DefinedRerun.follows_recent_failure_of(self, test_id: TestId) -> Bool {
   match @kind {
     :later_attempt(attempt) => any before in @revision.attempts {
-      is_attempt_before(before, attempt, @revision) and failure_reported_in(before, test_id)
+      is_attempt_before(before, attempt, @revision) and recent_failure_in(before, test_id)
     }
     :extra_try(extra, _) => extra.test_id == test_id
   }
@@ -234,7 +232,7 @@ pub spec fn DefinedRerun.other_cause(self) -> OtherCause? {
     return if is_flaky_on(@revision, extra.test_id) { none } else { :breakage }
   }
 
-  if every test_id: TestId { not @follows_reported_failure_of(test_id) } { return :unexplained }
+  if every test_id: TestId { not @follows_recent_failure_of(test_id) } { return :unexplained }
   if @follows(has_passed: false, has_failed: true) { return :breakage }
   if @follows(has_passed: true, has_failed: false) { return :machine }
   if @follows(has_passed: false, has_failed: false) { return :unclear }
@@ -242,7 +240,7 @@ pub spec fn DefinedRerun.other_cause(self) -> OtherCause? {
 }
 
 pub spec fn DefinedRerun.is_caused_by(self, tests: [TestId]) -> Bool {
-  @other_cause() is none and any test_id in tests { @follows_reported_failure_of(test_id) }
+  @other_cause() is none and any test_id in tests { @follows_recent_failure_of(test_id) }
 }
 
 // What one of these groups owes for a rerun, rounded down to a microsecond.
@@ -318,13 +316,13 @@ pub spec fn skips_since_failing(sightings: [Sighting]) -> Int {
   )
 }
 
-pub spec fn is_reported_flake(seen: Sighting) -> Bool { seen.is_flake and not seen.is_left_out }
+pub spec fn is_recent_flake(seen: Sighting) -> Bool { seen.is_flake and not seen.is_left_out }
 
-pub spec fn reported_runs_up_to_last_flake(sightings: [Sighting]) -> Int {
+pub spec fn recent_runs_up_to_last_flake(sightings: [Sighting]) -> Int {
   sightings.count(
     seen => seen.outcome != :skipped
       and not seen.is_left_out
-      and any other in sightings { is_reported_flake(other) and seen.started <= other.started }
+      and any other in sightings { is_recent_flake(other) and seen.started <= other.started }
   )
 }
 

@@ -3,8 +3,8 @@ part proofs/evidence
 
 import ./definitions {
   attempt_shows, failed_just_before, failed_nearly_everything, flaked_on, is_at_fault_for,
-  is_attempt_judged, is_flaky, is_judged, reports_failure, revision_reports_failure, revision_shows,
-  run_has,
+  is_attempt_judged, is_flaky, is_judged, has_recent_failure, revision_shows_recent_failure,
+  revision_shows, run_has,
 }
 import ./history { Attempt, History, Outcome, Result, Revision, Run, TestId, attempt_before }
 import ./numbers { AtLeastOne, Percent }
@@ -166,9 +166,9 @@ pub fn Evidence.verdict(self, test_id: TestId) -> Verdict {
   verdict_for(@passed.has(test_id), @failed.has(test_id))
 }
 
-// A flake is a failure of a test that also passed on this revision. It's reported unless the
-// failure is left out, even if the pass is.
-pub fn Evidence.is_reported_flake(self, found: Result) -> Bool {
+// A flake is a failure of a test that also passed on this revision. It's recent if the failure is,
+// even if the pass is left out.
+pub fn Evidence.is_recent_flake(self, found: Result) -> Bool {
   found.outcome == :failed and not found.is_left_out and @verdict(found.test_id) == :flaky
 }
 
@@ -222,10 +222,9 @@ pub fn add_tests(edit tests: Set<TestId>, outcome: Outcome, results: [Result]) {
   }
 }
 
-// Adds the tests that failed here, in results that aren't left out.
-pub fn add_reported_failures(edit tests: Set<TestId>, results: [Result]) {
+pub fn add_recent_failures(edit tests: Set<TestId>, results: [Result]) {
   claim every test_id: TestId {
-    tests.has(test_id) == ((old tests).has(test_id) or reports_failure(results, test_id))
+    tests.has(test_id) == ((old tests).has(test_id) or has_recent_failure(results, test_id))
   }
 
   for found in results {
@@ -242,23 +241,23 @@ pub fn flaky_tests(history: History) -> Set<TestId> {
       flaky.has(test_id) == any done in history.revisions[..at] { flaked_on(done, test_id) }
     }
 
-    flaky.add_all(reported_failures(revision).intersection(tests_with(:passed, revision)))
+    flaky.add_all(recent_failures(revision).intersection(tests_with(:passed, revision)))
   }
 
   flaky
 }
 
-fn reported_failures(revision: Revision) -> Set<TestId> {
+fn recent_failures(revision: Revision) -> Set<TestId> {
   claim every test_id: TestId {
-    result.has(test_id) == revision_reports_failure(revision, test_id)
+    result.has(test_id) == revision_shows_recent_failure(revision, test_id)
   }
 
   var tests = Set<TestId>()
   for attempt in revision.attempts {
     for run in attempt.runs {
       if run.is_set_aside { continue }
-      add_reported_failures(edit tests, run.results)
-      add_reported_failures(edit tests, run.extra_tries)
+      add_recent_failures(edit tests, run.results)
+      add_recent_failures(edit tests, run.extra_tries)
     }
   }
 

@@ -50,8 +50,8 @@ fn split_by_label(members: [TestId], labels: [Size]) -> List<List<TestId>> {
   members.group_by(test_id => labels[test_id]).values()
 }
 
-// Returns each test's pattern. A failure on a revision where the test never passed is left out, or
-// one real breakage would tie unrelated tests together.
+// Returns each test's pattern. A failure on a revision where the test never passed doesn't count,
+// or one real breakage would tie unrelated tests together.
 fn failure_patterns(history: History) -> List<Pattern> {
   var patterns = List.filled(history.test_names.size, Pattern()), attempt_id: AttemptId = 0
   for revision in history.revisions {
@@ -60,7 +60,7 @@ fn failure_patterns(history: History) -> List<Pattern> {
       for run in attempt.runs {
         if run.is_set_aside { continue }
         for found in run.failed_tries() {
-          if not evidence.is_reported_flake(found) { continue }
+          if not evidence.is_recent_flake(found) { continue }
           edit pattern = patterns[found.test_id]
           if pattern.last() != attempt_id { pattern.push(attempt_id) }
         }

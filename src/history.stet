@@ -10,9 +10,9 @@ pub type Micros = Int where 0 <= it
 pub type AttemptNumber = Int where 1 <= it
 pub type Outcome = passed | failed | skipped
 
-// A result that's left out, because it started too early, adds to no figure in the report but the
-// passes that recovery takes. It's still evidence of what its run and its revision did, or a cut
-// through them would shift the blame.
+// A result is *left out* if it started before the date of --since, and otherwise it's *recent*. One
+// that's left out adds to no figure in the report but the passes that recovery takes. It's still
+// evidence of what its run and its revision did, or a cut through them would shift the blame.
 pub data Result {
   test_id: TestId,
   outcome: Outcome,

@@ -21,7 +21,7 @@ fn listed_since(earlier: [Str], lines: [Str]) -> List<List<TestId>> {
   Ranking.of(sketch_since(earlier, lines)).groups.map(group => group.tests)
 }
 
-test "a test is listed only for a failure that isn't left out, wherever its pass is" {
+test "a test is listed only for a recent failure, wherever its pass is" {
   expect listed_since(["r 1 m FPP+F"], ["r 2 m PFPP", "s 1 m PPPF"]) == [[1]]
 }
 

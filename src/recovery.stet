@@ -1,7 +1,7 @@
 // Follows each flaky test through time, to see whether it seems to have recovered.
 import ./definitions {
-  is_in_streak, is_long_enough, is_past_flaking, is_reported_flake, kept_results, kept_results_in,
-  reported_runs_up_to_last_flake, sightings_among, sightings_before, sightings_of,
+  is_in_streak, is_long_enough, is_past_flaking, is_recent_flake, kept_results, kept_results_in,
+  recent_runs_up_to_last_flake, sightings_among, sightings_before, sightings_of,
   skips_since_failing, streak_of,
 }
 import ./evidence { Evidence }
@@ -27,7 +27,7 @@ pub data Sighting {
 
 pub type PassesNeeded = Int where min_passes <= it
 
-// The counts of flakes and runs are of those that aren't left out.
+// The counts of flakes and runs are of the recent ones.
 pub data TrackRecord {
   flake_count: AtLeastOne,
   run_count: Int,  // Its passes and failures, up to its last flake.
@@ -40,17 +40,17 @@ pub data TrackRecord {
 
 // Whether every figure is the one that these results give.
 pub spec fn TrackRecord.sums_up(self, sightings: [Sighting]) -> Bool {
-  @flake_count == sightings.count(seen => is_reported_flake(seen))
-    and @run_count == reported_runs_up_to_last_flake(sightings)
+  @flake_count == sightings.count(seen => is_recent_flake(seen))
+    and @run_count == recent_runs_up_to_last_flake(sightings)
     and @passes_since == streak_of(sightings)
     and is_long_enough(@passes_needed, sightings)
     and not is_long_enough(@passes_needed - 1, sightings)
     and @skips_since == skips_since_failing(sightings)
     and is_last_failure(@last_failure, sightings)
     and any last in sightings {
-      is_reported_flake(last)
+      is_recent_flake(last)
         and last.revision == @last_flaky_revision
-        and every seen in sightings { not is_reported_flake(seen) or seen.started <= last.started }
+        and every seen in sightings { not is_recent_flake(seen) or seen.started <= last.started }
     }
 }
 
@@ -182,7 +182,7 @@ fn track_record(sightings: [Sighting]) -> TrackRecord {
     seen => seen.outcome != :skipped and not seen.is_left_out and seen.started <= last_flake.started
   )
 
-  prove run_count == reported_runs_up_to_last_flake(sightings)
+  prove run_count == recent_runs_up_to_last_flake(sightings)
   TrackRecord {
     flake_count: flakes.size,
     run_count,

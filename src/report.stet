@@ -129,10 +129,10 @@ fn flaky_section(ranking: Ranking, history: History, top: AtLeastOne) -> Text {
       text += test_entry(test_id, records[test_id], history)
     }
 
-    text += left_out(group.tests.size, top, "test", indent: "    ")
+    text += hidden_note(group.tests.size, top, "test", indent: "    ")
   }
 
-  text + left_out(ranking.groups.size, top, "group")
+  text + hidden_note(ranking.groups.size, top, "group")
 }
 
 fn group_heading(group: Group, is_recovered: Bool) -> Text {
@@ -171,7 +171,7 @@ fn breakage_section(history: History, top: AtLeastOne) -> Text {
 
   "BREAKAGES: failed on a revision and never passed there, the latest first\n"
     + unicode.format_table(rows, [:left, :right, :right])
-    + left_out(tests.size, top, "test")
+    + hidden_note(tests.size, top, "test")
 }
 
 fn machine_section(history: History, threshold: Threshold, top: AtLeastOne) -> Text {
@@ -191,10 +191,11 @@ fn machine_section(history: History, threshold: Threshold, top: AtLeastOne) -> T
 
   "RUNS SET ASIDE: failed {threshold.percent}% of their tests or more\n"
     + unicode.format_table(rows, [:left, :right, :right])
-    + left_out(machines.size, top, "machine")
+    + hidden_note(machines.size, top, "machine")
 }
 
-fn left_out(count: Int, top: AtLeastOne, noun: Str, indent: Str = "") -> Text {
+// Says how many of a list's entries `top` hides.
+fn hidden_note(count: Int, top: AtLeastOne, noun: Str, indent: Str = "") -> Text {
   if count <= top { return "" }
   "{indent}... and {counted(count - top, "more {noun}")} (see --top)\n"
 }

@@ -1,10 +1,10 @@
 // Finds each rerun, which is a later attempt or an extra try, and what caused it.
 import ./definitions {
-  DefinedRerun, extra_time_of, extra_tries_in, extra_tries_of, failed_in, failure_reported_in,
+  DefinedRerun, extra_time_of, extra_tries_in, extra_tries_of, failed_in, recent_failure_in,
   is_flaky_on, is_attempt_before, later_attempts_among, rerun_time, rerun_time_of, rerun_time_on,
   reruns_in, reruns_on, revision_shows, run_has, run_time, time_of,
 }
-import ./evidence { Evidence, add_reported_failures, add_tests }
+import ./evidence { Evidence, add_recent_failures, add_tests }
 import ./history { Attempt, History, Micros, Result, Revision, Run, TestId, attempt_before }
 
 pub type OtherCause =
@@ -12,7 +12,7 @@ pub type OtherCause =
   | machine   // A run that was set aside failed tests that otherwise only passed.
   // A run was set aside, and no other shows whether its machine or the code was at fault.
   | unclear
-  | unexplained  // There's no attempt before, or it has no failure that isn't left out.
+  | unexplained  // There's no attempt before, or it has no recent failure.
 
 pub type Cause = flaky(tests: List<TestId>) | other(OtherCause)
 
@@ -26,7 +26,7 @@ pub spec fn Rerun.describes(self, defined: DefinedRerun) -> Bool {
 pub spec fn Cause.explains(self, defined: DefinedRerun) -> Bool {
   match self {
     :flaky(tests) => defined.other_cause() is none and every test_id: TestId {
-      tests.has(test_id) == defined.follows_reported_failure_of(test_id)
+      tests.has(test_id) == defined.follows_recent_failure_of(test_id)
     }
     :other(cause) => defined.other_cause() == cause
   }
@@ -77,7 +77,7 @@ fn extra_tries_in_run(run: Run, evidence: Evidence) -> List<Rerun> {
   run.extra_tries.filter(extra => not extra.is_left_out).map(extra => {
     cause: Cause = if run.is_set_aside {
       :other(if is_at_fault { :machine } else { :unclear })
-    } else if evidence.is_reported_flake(extra) {
+    } else if evidence.is_recent_flake(extra) {
       :flaky([extra.test_id])
     } else {
       :other(:breakage)
@@ -128,18 +128,18 @@ fn cause_of_rerun(revision: Revision, at: Size, evidence: Evidence) -> Cause {
 fn duration_of(attempt: Attempt) -> Micros {
   claim result == attempt.runs.sum(run => run_time(run))
 
-  attempt.runs.sum(run => run.results.sum(found => reported_duration(found)))
+  attempt.runs.sum(run => run.results.sum(found => recent_duration(found)))
 }
 
-fn reported_duration(found: Result) -> Micros {
+fn recent_duration(found: Result) -> Micros {
   if found.is_left_out { 0 } else { found.duration }
 }
 
 fn cause_of_failure(attempt: Attempt, evidence: Evidence) -> Cause {
-  // The tests that are blamed are the ones that failed, in results that aren't left out.
+  // The tests that are blamed are the ones with a recent failure.
   claim if result is :flaky(tests) {
     not tests.is_empty()
-      and every test_id: TestId { tests.has(test_id) == failure_reported_in(attempt, test_id) }
+      and every test_id: TestId { tests.has(test_id) == recent_failure_in(attempt, test_id) }
   }
 
   // They aren't blamed for a build that would have been red without them, even by a failure that's
@@ -159,7 +159,7 @@ fn cause_of_failure(attempt: Attempt, evidence: Evidence) -> Cause {
   }
 
   claim (result == :other(:unexplained))
-    == every test_id: TestId { not failure_reported_in(attempt, test_id) }
+    == every test_id: TestId { not recent_failure_in(attempt, test_id) }
 
   // Of the other causes, a breakage comes first, and then a machine.
   claim (result == :other(:breakage))
@@ -176,14 +176,14 @@ fn cause_of_failure(attempt: Attempt, evidence: Evidence) -> Cause {
         and not evidence.failed.has(test_id)
     })
 
-  reported = reported_failures(attempt).keys()
-  if reported.is_empty() { return :other(:unexplained) }
+  recent = recent_failures(attempt).keys()
+  if recent.is_empty() { return :other(:unexplained) }
 
   failed = failed_tests(attempt).keys()
   if failed.any(test_id => evidence.verdict(test_id) == :broken) { return :other(:breakage) }
   if failed.any(test_id => evidence.verdict(test_id) == :passing) { return :other(:machine) }
   if failed.any(test_id => evidence.verdict(test_id) == :untested) { return :other(:unclear) }
-  :flaky(reported)
+  :flaky(recent)
 }
 
 fn failed_tests(attempt: Attempt) -> Set<TestId> {
@@ -194,10 +194,10 @@ fn failed_tests(attempt: Attempt) -> Set<TestId> {
   failed
 }
 
-fn reported_failures(attempt: Attempt) -> Set<TestId> {
-  claim every test_id: TestId { result.has(test_id) == failure_reported_in(attempt, test_id) }
+fn recent_failures(attempt: Attempt) -> Set<TestId> {
+  claim every test_id: TestId { result.has(test_id) == recent_failure_in(attempt, test_id) }
 
   var failed = Set<TestId>()
-  for run in attempt.runs { add_reported_failures(edit failed, run.results) }
+  for run in attempt.runs { add_recent_failures(edit failed, run.results) }
   failed
 }

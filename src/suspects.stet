@@ -23,7 +23,7 @@ fn later(a: Occasion, b: Occasion) -> Occasion {
   if b.started > a.started { b } else { a }
 }
 
-// The most recently broken comes first, since it may be broken still.
+// The test that failed last comes first, since it may be broken still.
 pub fn broken_tests(history: History) -> List<BrokenTest> {
   var by_test = Map<TestId, BrokenTest>()
   for at, revision in history.revisions {
@@ -39,7 +39,7 @@ pub fn broken_tests(history: History) -> List<BrokenTest> {
   by_test.values().sorted_by(broken => (Moment.epoch() - broken.last.started, broken.test_id))
 }
 
-// Returns when each test that never passed on this revision failed, apart from what's left out.
+// Returns the times of the recent failures of each test that never passed on this revision.
 fn breakage_times(revision: Revision) -> Map<TestId, List<Moment>> {
   evidence = Evidence.of(revision)
   var times = Map<TestId, List<Moment>>()

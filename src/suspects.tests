@@ -4,7 +4,7 @@ fn occasion(hour: Int, revision: Size) -> Occasion {
   Occasion { started: Moment.epoch() + 1h * hour, revision }
 }
 
-test "breakages leave out flakes and runs set aside, and the latest comes first" {
+test "flakes and runs set aside aren't breakages, and the latest comes first" {
   history = sketch(["s 1 m FFP", "s 2 m FPP", "r 1 m FPP", "t 1 m P-F", "u 1 bad FFFFF"])
   expect broken_tests(history) == [
     BrokenTest { test_id: 2, revision_count: 1, repeated_count: 0, last: occasion(3, 2) },

@@ -37,7 +37,7 @@ pub type Reader {
 
   // These are about the latest start tag. Its name is blank until the root's has been read.
   attributes: List<(Str, Text)> = [],
-  pub readonly name: Str = "",  // This leaves out any namespace's prefix.
+  pub readonly name: Str = "",  // This is without any namespace's prefix.
   pub readonly offset: Size = 0,
 }
 

@@ -30,8 +30,8 @@ test "--top limits every list, and no total" with scenarios {
         expect lines.count(line => line.starts_with(name)) == shown
       }
 
-      left_out = lines.count(line => line.starts_with("... and {22 - shown} more "))
-      expect left_out == if shown < 22 { 4 } else { 0 }
+      note_count = lines.count(line => line.starts_with("... and {22 - shown} more "))
+      expect note_count == if shown < 22 { 4 } else { 0 }
       expect output.contains("FLAKY TESTS: 43 in 22 groups")
       expect lines.any(line => line.words().list() == ["Total", "22", "43.0"])
     }
