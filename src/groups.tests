@@ -46,9 +46,9 @@ test "with no flaky tests there are no groups" { expect groups_in(["r 1 m PF"]) 
 fn plain_labels(patterns: [Pattern]) -> List<Int> {
   sets = patterns.map(pattern => Set.of(pattern))
   var labels: List<Int> = List.filled_by(sets.size, at => at)
-  for i, own in sets {
+  for i, attempts in sets {
     for j, other in sets[..i] {
-      if 2 * own.intersection(other).size > own.union(other).size {
+      if 2 * attempts.intersection(other).size > attempts.union(other).size {
         labels = labels.map(label => if label == labels[i] { labels[j] } else { label })
       }
     }

@@ -72,20 +72,22 @@ fn read_case(edit reader: Reader) -> Case {
   time: Text? = reader.attribute("time")
   depth = reader.depth()
   var outcome: Outcome = if is_marked_not_run(reader) { :skipped } else { :passed }
-  var own_times = List<Micros?>()
+  var extra_times = List<Micros?>()
   while reader.next_child(depth) {
     match reader.name {
       "failure" | "error" => outcome = :failed
       "skipped" => if outcome != :failed { outcome = :skipped }
       "flakyFailure" | "flakyError" | "rerunFailure" | "rerunError" => {
-        own_times.push(reader.attribute("time").map(own => values.grouped_duration(own, :failed)))
+        extra_times.push(
+          reader.attribute("time").map(text => values.grouped_duration(text, :failed))
+        )
       }
       else => {}
     }
   }
 
   duration = values.grouped_duration(time else "0", outcome)
-  Case { test_name, outcome, duration, extra_tries: own_times.map(own => own else duration) }
+  Case { test_name, outcome, duration, extra_tries: extra_times.map(extra => extra else duration) }
 }
 
 // Some runners, such as GoogleTest, give a disabled test no `skipped` child.

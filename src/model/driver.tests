@@ -57,9 +57,9 @@ pub fn read_both(in_csv: [Line], in_xml: [Line], since: Day? = none) -> History 
   var collector = Collector.new(since.map(day => midnight_on(day)))
   rows.read_into(edit collector, csv_of(in_csv))
   pattern = Layout.parse(`{revision}/{build}/{attempt}/{machine}`)
-  for folder, own in in_xml.group_by(line => folder_of(line.run)) {
-    extra_tries = own.filter(line => line.is_extra)
-    cases = own.filter(line => not line.is_extra).map(line => testcase_of(line, extra_tries))
+  for folder, in_run in in_xml.group_by(line => folder_of(line.run)) {
+    extra_tries = in_run.filter(line => line.is_extra)
+    cases = in_run.filter(line => not line.is_extra).map(line => testcase_of(line, extra_tries))
     text = "<testsuite>{cases.join("")}</testsuite>"
     junit.read_into(edit collector, text, pattern.place_of("{folder}/r.xml"))
   }

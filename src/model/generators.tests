@@ -161,9 +161,9 @@ pub fn with_extra_tries(lines: [Line], edit rng: random.Rng) -> List<Line> {
 pub fn renumbered(lines: [Line], edit rng: random.Rng) -> List<Line> {
   var gaps = Map<(Int, Int), List<Int>>(), spread = copy lines
   for edit line in spread {
-    edit own = gaps.get_or_insert((line.run.revision, line.run.build), [])
-    while own.size < line.run.attempt - 1 { own.push(rng.below(3) * rng.below(1000)) }
-    line.run.attempt += own[..line.run.attempt - 1].sum()
+    edit build_gaps = gaps.get_or_insert((line.run.revision, line.run.build), [])
+    while build_gaps.size < line.run.attempt - 1 { build_gaps.push(rng.below(3) * rng.below(1000)) }
+    line.run.attempt += build_gaps[..line.run.attempt - 1].sum()
   }
 
   spread

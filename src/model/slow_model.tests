@@ -86,8 +86,8 @@ fn flakes_of(lines: [Line]) -> List<Line> {
 }
 
 fn attempts_failed(flakes: [Line], name: Str) -> Set<(Int, Int, Int)> {
-  own = flakes.filter(line => line.test_name == name)
-  Set.of(own.map(line => (line.run.revision, line.run.build, line.run.attempt)))
+  of_test = flakes.filter(line => line.test_name == name)
+  Set.of(of_test.map(line => (line.run.revision, line.run.build, line.run.attempt)))
 }
 
 // Returns the name of a test's group, which is its members' names.
@@ -96,10 +96,10 @@ fn group_name(flakes: [Line], name: Str) -> Text {
   attempts = Map.of(names, other => (copy other, attempts_failed(flakes, other)))
   var members: List<Text> = [name]
   for _ in 0..4 {
-    for other, own in attempts {
+    for other, failed in attempts {
       is_close = members.any(member => {
         theirs = attempts[member]
-        2 * own.intersection(theirs).size > own.union(theirs).size
+        2 * failed.intersection(theirs).size > failed.union(theirs).size
       })
 
       if is_close { members.push_unique(other) }
@@ -120,9 +120,9 @@ fn is_at_fault(lines: [Line], run: Run) -> Bool {
 
 // Returns who pays for the time of one line of a later attempt.
 fn payers(lines: [Line], rerun: Run) -> List<Text> {
-  own = lines.filter(line => is_same_build(line.run, rerun))
-  number = number_before(rerun, own.map(line => line.run))
-  before = own.filter(line => line.run.attempt == number)
+  in_build = lines.filter(line => is_same_build(line.run, rerun))
+  number = number_before(rerun, in_build.map(line => line.run))
+  before = in_build.filter(line => line.run.attempt == number)
   failures = before.filter(is_own_failure)
   kinds = failures.map(line => (shows(lines, line, :passed), shows(lines, line, :failed)))
   recent = failures.filter(line => line.is_recent)
@@ -219,10 +219,10 @@ fn modeled_reruns(lines: [Line]) -> List<Text> {
 }
 
 // This goes by all of a test's kept lines, recent or not.
-fn modeled_passes_needed(own: [Line]) -> Int {
-  flakes = own.filter(line => line.outcome == :failed and shows(own, line, :passed))
+fn modeled_passes_needed(kept: [Line]) -> Int {
+  flakes = kept.filter(line => line.outcome == :failed and shows(kept, line, :passed))
   last_day = latest(flakes).day
-  run_count = own.count(line => line.outcome != :skipped and line.day <= last_day)
+  run_count = kept.count(line => line.outcome != :skipped and line.day <= last_day)
   var needed = 20
   while needed * flakes.size < 3 * run_count { needed += 1 }
   needed
@@ -230,18 +230,18 @@ fn modeled_passes_needed(own: [Line]) -> Int {
 
 // Returns whether a flaky test has recovered, and its lines in the report.
 fn modeled_test(lines: [Line], name: Str) -> (Bool, List<Text>) {
-  own = lines.filter(line => line.test_name == name and line.is_kept)
-  flakes = flakes_of(own)
-  recent = own.filter(line => line.is_recent)
+  kept = lines.filter(line => line.test_name == name and line.is_kept)
+  flakes = flakes_of(kept)
+  recent = kept.filter(line => line.is_recent)
   failures = recent.filter(line => line.outcome == :failed)
   last_flake = latest(flakes)
   run_count = recent.count(line => line.outcome != :skipped and line.day <= last_flake.day)
   since = recent.filter(line => failures.all(failure => failure.day < line.day))
-  passes = since.count(line => line.outcome == :passed and not shows(own, line, :failed))
+  passes = since.count(line => line.outcome == :passed and not shows(kept, line, :failed))
   skip_count = since.count(line => line.outcome == :skipped)
   skips = if skip_count > 0 { "; skips since: {skip_count}" } else { "" }
 
-  needed = modeled_passes_needed(own)
+  needed = modeled_passes_needed(kept)
   entry: List<Text> = [
     name,
     "flaked in {flakes.size} of {counted(run_count, "run")}, up to revision r{last_flake.run.revision}",
@@ -280,10 +280,10 @@ fn modeled_breakages(lines: [Line]) -> List<Text> {
     "Test Revisions Failed again Last failed On revision",
   ]
   by_test = failures.group_by(line => line.test_name).values()
-  for own in by_test.sorted_by(own => (-latest(own).day, own[0].test_name[..])) {
-    by_revision = own.group_by(line => line.run.revision).values()
+  for of_test in by_test.sorted_by(of_test => (-latest(of_test).day, of_test[0].test_name[..])) {
+    by_revision = of_test.group_by(line => line.run.revision).values()
     again = by_revision.count(same => same.size > 1)
-    last = latest(own)
+    last = latest(of_test)
     section.push(
       "{last.test_name} {by_revision.size} {again} {date(last.day)} r{last.run.revision}"
     )
@@ -298,18 +298,18 @@ fn modeled_machines(lines: [Line]) -> List<Text> {
   firsts = aside
     .group_by(line => (line.run.revision, line.run.build, line.run.attempt, line.run.machine))
     .values()
-    .filter_map(own => own.min_by(line => line.day))
+    .filter_map(in_run => in_run.min_by(line => line.day))
   if firsts.is_empty() { return ["No runs were set aside."] }
 
   var machines = List<(Int, Int, Text)>()
-  for machine, own in firsts.group_by(line => line.run.machine) {
-    at_fault = own.count(first => is_at_fault(lines, first.run))
-    last = latest(own)
+  for machine, on_machine in firsts.group_by(line => line.run.machine) {
+    at_fault = on_machine.count(first => is_at_fault(lines, first.run))
+    last = latest(on_machine)
     machines.push(
       (
         -at_fault,
-        -own.size,
-        "m{machine} {own.size} {at_fault} {date(last.day)} r{last.run.revision}",
+        -on_machine.size,
+        "m{machine} {on_machine.size} {at_fault} {date(last.day)} r{last.run.revision}",
       )
     )
   }
