@@ -6,7 +6,8 @@ import ./definitions {
   is_attempt_judged, is_flaky, is_judged, has_recent_failure, revision_shows_recent_failure,
   revision_shows, run_has,
 }
-import ./history { Attempt, History, Outcome, Result, Revision, Run, TestId, attempt_before }
+import ./failures { tests_failed_in, tests_failed_on }
+import ./history { Attempt, History, Revision, Run, TestId, attempt_before }
 import ./numbers { AtLeastOne, Percent }
 
 // How much a run has to fail before it's set aside: this share of its tests, and this many.
@@ -24,9 +25,13 @@ pub fn judge(edit revision: Revision, threshold: Threshold) {
       is_attempt_judged(revision.attempts[done], revision, threshold)
     }
 
-    failures = failures_before(revision, at)
+    failed_before = match attempt_before(revision, at) {
+      some(before) => tests_failed_in(before, :kept_runs, :own_outcomes, :whole_history)
+      none => Set<TestId>()
+    }
+
     spec unjudged = revision
-    judge_runs(edit revision.attempts[at].runs, failures, threshold)
+    judge_runs(edit revision.attempts[at].runs, failed_before, threshold)
     proof earlier_failures_stand(unjudged, revision, at)
   }
 }
@@ -62,44 +67,21 @@ spec fn is_same_attempt(attempt: Attempt, other: Attempt) -> Bool {
     and every at, run in attempt.runs { run.results == other.runs[at].results }
 }
 
-// Returns the tests whose own outcome was a failure in the attempt just before, outside the runs
-// set aside.
-fn failures_before(revision: Revision, at: Size) -> Set<TestId> {
-  require at < revision.attempts.size
-  claim every test_id: TestId {
-    result.has(test_id) == failed_just_before(revision.attempts[at], test_id, revision)
-  }
-
-  var failures = Set<TestId>()
-  before = attempt_before(revision, at) else return failures
-  for done, run in before.runs {
-    invariant every test_id: TestId {
-      failures.has(test_id) == any earlier in before.runs[..done] {
-        not earlier.is_set_aside and run_has(earlier, test_id, :failed)
-      }
-    }
-
-    if not run.is_set_aside { add_tests(edit failures, :failed, run.results) }
-  }
-
-  failures
-}
-
-fn judge_runs(edit runs: [Run], failures: Set<TestId>, threshold: Threshold) {
+fn judge_runs(edit runs: [Run], failed_before: Set<TestId>, threshold: Threshold) {
   claim every run in runs {
     run.is_set_aside
-      == (failed_nearly_everything(run, threshold) and not is_retry_of(failures, run))
+      == (failed_nearly_everything(run, threshold) and not is_retry_of(failed_before, run))
   }
 
   claim are_same_runs(runs, old runs)
 
   for edit run in runs {
-    run.is_set_aside = threshold.is_met_by(run) and not is_retry_of(failures, run)
+    run.is_set_aside = threshold.is_met_by(run) and not is_retry_of(failed_before, run)
   }
 }
 
-fn is_retry_of(failures: Set<TestId>, run: Run) -> Bool {
-  run.results.all(found => found.outcome == :skipped or failures.has(found.test_id))
+fn is_retry_of(failed_before: Set<TestId>, run: Run) -> Bool {
+  run.results.all(found => found.outcome == :skipped or failed_before.has(found.test_id))
 }
 
 // Whether these differ only in which runs are set aside.
@@ -148,7 +130,10 @@ pub fn Evidence.of(revision: Revision) -> Evidence {
     result.failed.has(test_id) == revision_shows(revision, test_id, :failed)
   }
 
-  Evidence { passed: tests_with(:passed, revision), failed: tests_with(:failed, revision) }
+  Evidence {
+    passed: tests_passed_on(revision),
+    failed: tests_failed_on(revision, :kept_runs, :with_extra_tries, :whole_history),
+  }
 }
 
 pub spec fn Evidence.is_of(self, revision: Revision) -> Bool {
@@ -164,12 +149,6 @@ pub spec fn Evidence.shows_both(self, test_id: TestId) -> Bool {
 
 pub fn Evidence.verdict(self, test_id: TestId) -> Verdict {
   verdict_for(@passed.has(test_id), @failed.has(test_id))
-}
-
-// A flake is a failure of a test that also passed on this revision. It's recent if the failure is,
-// even if the pass is left out.
-pub fn Evidence.is_recent_flake(self, found: Result) -> Bool {
-  found.outcome == :failed and not found.is_left_out and @verdict(found.test_id) == :flaky
 }
 
 // Whether a run that's set aside failed a test that otherwise only passed.
@@ -188,50 +167,31 @@ table verdict_for(has_passed: Bool, has_failed: Bool) -> Verdict {
   false | false => :untested
 }
 
-fn tests_with(outcome: Outcome, revision: Revision) -> Set<TestId> {
+// This goes by the kept runs, in the whole history. An extra try is never a pass.
+fn tests_passed_on(revision: Revision) -> Set<TestId> {
   claim every test_id: TestId {
-    result.has(test_id) == revision_shows(revision, test_id, outcome)
+    result.has(test_id) == revision_shows(revision, test_id, :passed)
   }
 
-  var tests = Set<TestId>()
-  for attempt in revision.attempts { add_attempt(edit tests, outcome, attempt) }
-  tests
+  var passed = Set<TestId>()
+  for attempt in revision.attempts { add_passes(edit passed, attempt) }
+  passed
 }
 
-fn add_attempt(edit tests: Set<TestId>, outcome: Outcome, attempt: Attempt) {
+fn add_passes(edit passed: Set<TestId>, attempt: Attempt) {
   claim every test_id: TestId {
-    tests.has(test_id) == ((old tests).has(test_id) or attempt_shows(attempt, test_id, outcome))
+    passed.has(test_id) == ((old passed).has(test_id) or attempt_shows(attempt, test_id, :passed))
   }
 
   for run in attempt.runs {
     if run.is_set_aside { continue }
-    add_tests(edit tests, outcome, run.results)
-    add_tests(edit tests, outcome, run.extra_tries)
+    for found in run.results {
+      if found.outcome == :passed { passed.add(found.test_id) }
+    }
   }
 }
 
-pub fn add_tests(edit tests: Set<TestId>, outcome: Outcome, results: [Result]) {
-  claim every test_id: TestId {
-    tests.has(test_id)
-      == ((old tests).has(test_id)
-        or any found in results { found.test_id == test_id and found.outcome == outcome })
-  }
-
-  for found in results {
-    if found.outcome == outcome { tests.add(found.test_id) }
-  }
-}
-
-pub fn add_recent_failures(edit tests: Set<TestId>, results: [Result]) {
-  claim every test_id: TestId {
-    tests.has(test_id) == ((old tests).has(test_id) or has_recent_failure(results, test_id))
-  }
-
-  for found in results {
-    if found.outcome == :failed and not found.is_left_out { tests.add(found.test_id) }
-  }
-}
-
+// Returns the tests that have a recent flake. The pass that shows it to be one may be left out.
 pub fn flaky_tests(history: History) -> Set<TestId> {
   claim every test_id: TestId { result.has(test_id) == is_flaky(history, test_id) }
 
@@ -241,25 +201,9 @@ pub fn flaky_tests(history: History) -> Set<TestId> {
       flaky.has(test_id) == any done in history.revisions[..at] { flaked_on(done, test_id) }
     }
 
-    flaky.add_all(recent_failures(revision).intersection(tests_with(:passed, revision)))
+    failed = tests_failed_on(revision, :kept_runs, :with_extra_tries, :recent)
+    flaky.add_all(failed.intersection(tests_passed_on(revision)))
   }
 
   flaky
-}
-
-fn recent_failures(revision: Revision) -> Set<TestId> {
-  claim every test_id: TestId {
-    result.has(test_id) == revision_shows_recent_failure(revision, test_id)
-  }
-
-  var tests = Set<TestId>()
-  for attempt in revision.attempts {
-    for run in attempt.runs {
-      if run.is_set_aside { continue }
-      add_recent_failures(edit tests, run.results)
-      add_recent_failures(edit tests, run.extra_tries)
-    }
-  }
-
-  tests
 }

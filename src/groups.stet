@@ -1,5 +1,6 @@
 // Groups the flaky tests that tend to fail together.
 import ./evidence { Evidence }
+import ./failures { for_each_failure }
 import ./history { History, TestId }
 
 // A position among all of the history's attempts.
@@ -57,14 +58,11 @@ fn failure_patterns(history: History) -> List<Pattern> {
   for revision in history.revisions {
     evidence = Evidence.of(revision)
     for attempt in revision.attempts {
-      for run in attempt.runs {
-        if run.is_set_aside { continue }
-        for found in run.failed_tries() {
-          if not evidence.is_recent_flake(found) { continue }
-          edit pattern = patterns[found.test_id]
-          if pattern.last() != attempt_id { pattern.push(attempt_id) }
-        }
-      }
+      for_each_failure(attempt, :kept_runs, :with_extra_tries, :recent, failure => {
+        if evidence.verdict(failure.test_id) != :flaky { return }
+        edit pattern = patterns[failure.test_id]
+        if pattern.last() != attempt_id { pattern.push(attempt_id) }
+      })
 
       attempt_id += 1
     }

@@ -21,6 +21,11 @@ pub data Result {
   started: Moment,
 }
 
+// Which results a figure goes by. Without --since, these are the same.
+pub type Period = recent | whole_history
+
+pub fn Period.covers(self, is_left_out: Bool) -> Bool { self == :whole_history or not is_left_out }
+
 // A further try at a test inside its run. It says nothing of what the run failed.
 pub type ExtraTry = Result where it.outcome == :failed
 
@@ -30,13 +35,6 @@ pub data Run {
   results: List<Result>,
   extra_tries: List<ExtraTry> = [],
   is_set_aside: Bool = false,
-}
-
-// Every time that a test failed in this run, whether as its own outcome or in an extra try.
-pub fn Run.failed_tries(self) -> List<Result> {
-  var failed = @results.filter(found => found.outcome == :failed)
-  failed.extend(@extra_tries)
-  failed
 }
 
 // One try at a build. It has several runs if the tests were spread over several machines.

@@ -4,7 +4,8 @@ import ./definitions {
   is_flaky_on, is_attempt_before, later_attempts_among, rerun_time, rerun_time_of, rerun_time_on,
   reruns_in, reruns_on, revision_shows, run_has, run_time, time_of,
 }
-import ./evidence { Evidence, add_recent_failures, add_tests }
+import ./evidence { Evidence }
+import ./failures { tests_failed_in }
 import ./history { Attempt, History, Micros, Result, Revision, Run, TestId, attempt_before }
 
 pub type OtherCause =
@@ -77,7 +78,7 @@ fn extra_tries_in_run(run: Run, evidence: Evidence) -> List<Rerun> {
   run.extra_tries.filter(extra => not extra.is_left_out).map(extra => {
     cause: Cause = if run.is_set_aside {
       :other(if is_at_fault { :machine } else { :unclear })
-    } else if evidence.is_recent_flake(extra) {
+    } else if evidence.verdict(extra.test_id) == :flaky {
       :flaky([extra.test_id])
     } else {
       :other(:breakage)
@@ -176,28 +177,12 @@ fn cause_of_failure(attempt: Attempt, evidence: Evidence) -> Cause {
         and not evidence.failed.has(test_id)
     })
 
-  recent = recent_failures(attempt).keys()
+  recent = tests_failed_in(attempt, :all_runs, :own_outcomes, :recent).keys()
   if recent.is_empty() { return :other(:unexplained) }
 
-  failed = failed_tests(attempt).keys()
+  failed = tests_failed_in(attempt, :all_runs, :own_outcomes, :whole_history).keys()
   if failed.any(test_id => evidence.verdict(test_id) == :broken) { return :other(:breakage) }
   if failed.any(test_id => evidence.verdict(test_id) == :passing) { return :other(:machine) }
   if failed.any(test_id => evidence.verdict(test_id) == :untested) { return :other(:unclear) }
   :flaky(recent)
-}
-
-fn failed_tests(attempt: Attempt) -> Set<TestId> {
-  claim every test_id: TestId { result.has(test_id) == failed_in(attempt, test_id) }
-
-  var failed = Set<TestId>()
-  for run in attempt.runs { add_tests(edit failed, :failed, run.results) }
-  failed
-}
-
-fn recent_failures(attempt: Attempt) -> Set<TestId> {
-  claim every test_id: TestId { result.has(test_id) == recent_failure_in(attempt, test_id) }
-
-  var failed = Set<TestId>()
-  for run in attempt.runs { add_recent_failures(edit failed, run.results) }
-  failed
 }

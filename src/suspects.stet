@@ -1,5 +1,6 @@
 // Tallies the failures that weren't flakes: real breakages by test, and runs set aside by machine.
 import ./evidence { Evidence }
+import ./failures { for_each_failure }
 import ./history { History, Revision, Run, TestId }
 
 // `revision` is a position in the history.
@@ -44,14 +45,10 @@ fn breakage_times(revision: Revision) -> Map<TestId, List<Moment>> {
   evidence = Evidence.of(revision)
   var times = Map<TestId, List<Moment>>()
   for attempt in revision.attempts {
-    for run in attempt.runs {
-      if run.is_set_aside { continue }
-      for found in run.failed_tries() {
-        if not found.is_left_out and evidence.verdict(found.test_id) == :broken {
-          times.get_or_insert(found.test_id, []).push(found.started)
-        }
-      }
-    }
+    for_each_failure(attempt, :kept_runs, :with_extra_tries, :recent, failure => {
+      if evidence.verdict(failure.test_id) != :broken { return }
+      times.get_or_insert(failure.test_id, []).push(failure.started)
+    })
   }
 
   times
