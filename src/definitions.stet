@@ -13,10 +13,10 @@ pub spec fn failed_nearly_everything(run: Run, threshold: Threshold) -> Bool {
   failures >= threshold.failures and 100 * failures >= threshold.percent * (failures + passes)
 }
 
-// Whether a test failed in the attempt just before this one, in a run that wasn't set aside.
+// Whether a test's own outcome was a failure in the attempt before, in a kept run.
 pub spec fn failed_just_before(attempt: Attempt, test_id: TestId, revision: Revision) -> Bool {
   any before in revision.attempts {
-    is_attempt_before(before, attempt, revision) and kept_run_failed(before, test_id)
+    is_attempt_before(before, attempt, revision) and own_failure_in_kept_run(before, test_id)
   }
 }
 
@@ -40,13 +40,29 @@ pub spec fn is_attempt_judged(attempt: Attempt, revision: Revision, threshold: T
   }
 }
 
-// This is about own outcomes only.
-pub spec fn run_has(run: Run, test_id: TestId, outcome: Outcome) -> Bool {
+pub spec fn has_own_outcome(run: Run, test_id: TestId, outcome: Outcome) -> Bool {
   any found in run.results { found.test_id == test_id and found.outcome == outcome }
 }
 
-pub spec fn kept_run_failed(attempt: Attempt, test_id: TestId) -> Bool {
-  any run in attempt.runs { not run.is_set_aside and run_has(run, test_id, :failed) }
+pub spec fn own_failure_in_kept_run(attempt: Attempt, test_id: TestId) -> Bool {
+  any run in attempt.runs {
+    not run.is_set_aside and has_own_outcome(run, test_id, :failed)
+  }
+}
+
+// This includes the runs that are set aside, since their failures made the build red too.
+pub spec fn own_failure_in_any_run(attempt: Attempt, test_id: TestId) -> Bool {
+  any run in attempt.runs { has_own_outcome(run, test_id, :failed) }
+}
+
+pub spec fn has_recent_failure(results: [Result], test_id: TestId) -> Bool {
+  any found in results {
+    found.test_id == test_id and found.outcome == :failed and not found.is_left_out
+  }
+}
+
+pub spec fn recent_own_failure_in_any_run(attempt: Attempt, test_id: TestId) -> Bool {
+  any run in attempt.runs { has_recent_failure(run.results, test_id) }
 }
 
 // Each extra try counts as one more run in which its test failed.
@@ -56,7 +72,7 @@ pub spec fn run_shows(run: Run, test_id: TestId, outcome: Outcome) -> Bool {
   any found in tries_in(run) { found.test_id == test_id and found.outcome == outcome }
 }
 
-// This, and all that follows from it, ignores the runs that are set aside.
+// What an attempt or a revision *shows* comes from its kept runs, with their extra tries.
 pub spec fn attempt_shows(attempt: Attempt, test_id: TestId, outcome: Outcome) -> Bool {
   any run in attempt.runs { not run.is_set_aside and run_shows(run, test_id, outcome) }
 }
@@ -67,12 +83,6 @@ pub spec fn revision_shows(revision: Revision, test_id: TestId, outcome: Outcome
 
 pub spec fn is_flaky_on(revision: Revision, test_id: TestId) -> Bool {
   revision_shows(revision, test_id, :passed) and revision_shows(revision, test_id, :failed)
-}
-
-pub spec fn has_recent_failure(results: [Result], test_id: TestId) -> Bool {
-  any found in results {
-    found.test_id == test_id and found.outcome == :failed and not found.is_left_out
-  }
 }
 
 pub spec fn revision_shows_recent_failure(revision: Revision, test_id: TestId) -> Bool {
@@ -91,19 +101,10 @@ pub spec fn is_flaky(history: History, test_id: TestId) -> Bool {
   any revision in history.revisions { flaked_on(revision, test_id) }
 }
 
-// This includes the runs that are set aside, since their failures made the build red too.
-pub spec fn failed_in(attempt: Attempt, test_id: TestId) -> Bool {
-  any run in attempt.runs { run_has(run, test_id, :failed) }
-}
-
-pub spec fn recent_failure_in(attempt: Attempt, test_id: TestId) -> Bool {
-  any run in attempt.runs { has_recent_failure(run.results, test_id) }
-}
-
 // Whether a test that this run failed only passed in the runs that were kept on its revision.
 pub spec fn is_at_fault_for(run: Run, revision: Revision) -> Bool {
   any test_id: TestId {
-    run_has(run, test_id, :failed)
+    has_own_outcome(run, test_id, :failed)
       and revision_shows(revision, test_id, :passed)
       and not revision_shows(revision, test_id, :failed)
   }
@@ -189,7 +190,7 @@ pub spec fn DefinedRerun.time(self) -> Int {
 pub spec fn DefinedRerun.follows_failure_of(self, test_id: TestId) -> Bool {
   match @kind {
     :later_attempt(attempt) => any before in @revision.attempts {
-      is_attempt_before(before, attempt, @revision) and failed_in(before, test_id)
+      is_attempt_before(before, attempt, @revision) and own_failure_in_any_run(before, test_id)
     }
     :extra_try(extra, _) => extra.test_id == test_id
   }
@@ -198,7 +199,8 @@ pub spec fn DefinedRerun.follows_failure_of(self, test_id: TestId) -> Bool {
 pub spec fn DefinedRerun.follows_recent_failure_of(self, test_id: TestId) -> Bool {
   match @kind {
     :later_attempt(attempt) => any before in @revision.attempts {
-      is_attempt_before(before, attempt, @revision) and recent_failure_in(before, test_id)
+      is_attempt_before(before, attempt, @revision)
+        and recent_own_failure_in_any_run(before, test_id)
     }
     :extra_try(extra, _) => extra.test_id == test_id
   }

@@ -4,7 +4,7 @@ part proofs/evidence
 import ./definitions {
   attempt_shows, failed_just_before, failed_nearly_everything, flaked_on, is_at_fault_for,
   is_attempt_judged, is_flaky, is_judged, has_recent_failure, revision_shows_recent_failure,
-  revision_shows, run_has,
+  revision_shows, has_own_outcome,
 }
 import ./failures { tests_failed_in, tests_failed_on }
 import ./history { Attempt, History, Revision, Run, TestId, attempt_before }

@@ -1,8 +1,9 @@
 // Finds each rerun, which is a later attempt or an extra try, and what caused it.
 import ./definitions {
-  DefinedRerun, extra_time_of, extra_tries_in, extra_tries_of, failed_in, recent_failure_in,
-  is_flaky_on, is_attempt_before, later_attempts_among, rerun_time, rerun_time_of, rerun_time_on,
-  reruns_in, reruns_on, revision_shows, run_has, run_time, time_of,
+  DefinedRerun, extra_time_of, extra_tries_in, extra_tries_of, own_failure_in_any_run,
+  recent_own_failure_in_any_run, is_flaky_on, is_attempt_before, later_attempts_among, rerun_time,
+  rerun_time_of, rerun_time_on, reruns_in, reruns_on, revision_shows, has_own_outcome, run_time,
+  time_of,
 }
 import ./evidence { Evidence }
 import ./failures { tests_failed_in }
@@ -139,15 +140,16 @@ fn recent_duration(found: Result) -> Micros {
 fn cause_of_failure(attempt: Attempt, evidence: Evidence) -> Cause {
   // The tests that are blamed are the ones with a recent failure.
   claim if result is :flaky(tests) {
-    not tests.is_empty()
-      and every test_id: TestId { tests.has(test_id) == recent_failure_in(attempt, test_id) }
+    not tests.is_empty() and every test_id: TestId {
+      tests.has(test_id) == recent_own_failure_in_any_run(attempt, test_id)
+    }
   }
 
   // They aren't blamed for a build that would have been red without them, even by a failure that's
   // left out.
   claim if result is :flaky(_) {
     every test_id: TestId {
-      if failed_in(attempt, test_id) {
+      if own_failure_in_any_run(attempt, test_id) {
         evidence.passed.has(test_id) and evidence.failed.has(test_id)
       }
     }
@@ -155,24 +157,24 @@ fn cause_of_failure(attempt: Attempt, evidence: Evidence) -> Cause {
 
   // But they are if every failure was a flake.
   claim result is :flaky(_) or result == :other(:unexplained) or any test_id: TestId {
-    failed_in(attempt, test_id)
+    own_failure_in_any_run(attempt, test_id)
       and not (evidence.passed.has(test_id) and evidence.failed.has(test_id))
   }
 
   claim (result == :other(:unexplained))
-    == every test_id: TestId { not recent_failure_in(attempt, test_id) }
+    == every test_id: TestId { not recent_own_failure_in_any_run(attempt, test_id) }
 
   // Of the other causes, a breakage comes first, and then a machine.
   claim (result == :other(:breakage))
     == (result != :other(:unexplained) and any test_id: TestId {
-      failed_in(attempt, test_id)
+      own_failure_in_any_run(attempt, test_id)
         and evidence.failed.has(test_id)
         and not evidence.passed.has(test_id)
     })
 
   claim (result == :other(:machine))
     == (result is not :other(:unexplained | :breakage) and any test_id: TestId {
-      failed_in(attempt, test_id)
+      own_failure_in_any_run(attempt, test_id)
         and evidence.passed.has(test_id)
         and not evidence.failed.has(test_id)
     })
