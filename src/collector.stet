@@ -1,9 +1,9 @@
 // Gathers results that arrive in any order, and arranges them as a History.
 import ./definitions { is_judged }
-import ./evidence { Threshold, judge }
 import ./history {
   Attempt, AttemptNumber, ExtraTry, History, Micros, Outcome, Result, Revision, Run, TestId,
 }
+import ./set_aside { Threshold, judge }
 
 // One result, with the names that say where it belongs.
 pub data Row {

@@ -2,10 +2,10 @@
 // they judge.
 part proofs/definitions
 
-import ./evidence { Threshold }
 import ./history { Attempt, History, Outcome, Result, Revision, Run, TestId }
 import ./recovery { Sighting }
 import ./reruns { OtherCause }
+import ./set_aside { Threshold }
 
 pub spec fn failed_nearly_everything(run: Run, threshold: Threshold) -> Bool {
   failures = run.results.count(found => found.outcome == :failed)

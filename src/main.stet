@@ -6,12 +6,12 @@ import io
 import system
 import time
 import ./collector { Collector }
-import ./evidence { Threshold }
 import ./junit
 import ./layout { Layout }
 import ./numbers { AtLeastOne, Percent }
 import ./report
 import ./rows
+import ./set_aside { Threshold }
 import ./values { BadLine, Invalid }
 import ./xml_files
 

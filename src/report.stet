@@ -5,13 +5,13 @@ import unicode
 import ./definitions {
   is_past_flaking, passed_since_on_other_code, recovery_follows_every_failure, sightings_of,
 }
-import ./evidence { Threshold }
 import ./history { History, Micros, TestId }
 import ./ledger { Cost }
 import ./numbers { AtLeastOne }
 import ./ranking { Group, Ranking }
 import ./recovery { TrackRecord }
 import ./reruns { OtherCause }
+import ./set_aside { Threshold }
 import ./suspects
 
 const micros_per_minute = 60_000_000

@@ -1,7 +1,7 @@
 // Builds a History from a short sketch, for the other tests.
 import ./collector { Collector, Row }
-import ./evidence { Threshold }
 import ./history { AttemptNumber, History, Micros, Outcome }
+import ./set_aside { Threshold }
 
 pub const usual = Threshold { percent: 90, failures: 5 }
 pub const minute = 60_000_000

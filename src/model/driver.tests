@@ -1,13 +1,13 @@
 // Writes the slow model's lines as CSV or XML, and runs the real program's code on them.
 import time
 import ../collector { Collector }
-import ../evidence { Threshold }
 import ../history { History }
 import ../junit
 import ../layout { Layout }
 import ../ranking { Ranking }
 import ../report
 import ../rows
+import ../set_aside { Threshold }
 import ./slow_model { Day, Line, Outcome, Run, date }
 
 // Three failures out of four set a run aside, and two out of two don't.

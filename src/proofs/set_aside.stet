@@ -1,5 +1,5 @@
 // Shows that judging an attempt can't unsettle the judgment of that one, or of those before it.
-part of evidence
+part of set_aside
 
 proof fn earlier_failures_stand(before: Revision, after: Revision, at: Size) {
   require at < before.attempts.size, has_same_results(after, before)
