@@ -26,6 +26,10 @@ pub fn judge(edit revision: Revision, threshold: Threshold) {
       none => Set<TestId>()
     }
 
+    prove every test_id: TestId {
+      failed_before.has(test_id) == failed_just_before(revision.attempts[at], test_id, revision)
+    }
+
     spec unjudged = revision
     judge_runs(edit revision.attempts[at].runs, failed_before, threshold)
     proof earlier_failures_stand(unjudged, revision, at)
