@@ -1,9 +1,9 @@
 // Finds each rerun, which is a later attempt or an extra try, and what caused it.
+part proofs/reruns
+
 import ./definitions {
-  DefinedRerun, extra_time_of, extra_tries_in, extra_tries_of, own_failure_in_any_run,
-  recent_own_failure_in_any_run, is_flaky_on, is_attempt_before, later_attempts_among, rerun_time,
-  rerun_time_of, rerun_time_on, reruns_in, reruns_on, revision_shows, has_own_outcome, run_time,
-  time_of,
+  DefinedRerun, extra_time_of, extra_tries_in, extra_tries_of, is_flaky_on, later_attempts_among,
+  rerun_time, rerun_time_of, rerun_time_on, reruns_in, reruns_on, run_time, time_of,
 }
 import ./evidence { Evidence }
 import ./failures { tests_failed_in }
@@ -102,7 +102,7 @@ fn later_attempts(revision: Revision, evidence: Evidence) -> List<Rerun> {
     if attempt.number == 1 or is_left_out(attempt) { continue }
     reruns.push(Rerun {
       duration: duration_of(attempt),
-      cause: cause_of_rerun(revision, at, evidence),
+      cause: cause_of_later_attempt(revision, at, evidence),
     })
   }
 
@@ -113,18 +113,34 @@ fn is_left_out(attempt: Attempt) -> Bool {
   attempt.runs.all(run => run.results.all(found => found.is_left_out))
 }
 
-fn cause_of_rerun(revision: Revision, at: Size, evidence: Evidence) -> Cause {
+// The first cause that applies is the one that pays.
+fn cause_of_later_attempt(revision: Revision, at: Size, evidence: Evidence) -> Cause {
   require at < revision.attempts.size
-  claim if evidence.is_of(revision) {
-    result.explains(DefinedRerun { revision, kind: :later_attempt(revision.attempts[at]) })
+  proved require evidence.is_of(revision)
+  spec defined = DefinedRerun { revision, kind: :later_attempt(revision.attempts[at]) }
+  claim result.explains(defined)
+
+  // Flaky tests aren't blamed for a build that would have been red without them, even by a failure
+  // that's left out.
+  claim if result is :flaky(tests) {
+    not tests.is_empty() and every test_id: TestId {
+      if defined.follows_failure_of(test_id) { is_flaky_on(revision, test_id) }
+    }
   }
 
   before = attempt_before(revision, at) else return :other(:unexplained)
-  cause = cause_of_failure(before, evidence)
+  recent = tests_failed_in(before, :all_runs, :own_outcomes, :recent).keys()
+  if recent.is_empty() { return :other(:unexplained) }
 
-  // Flaky tests can't show that a machine was at fault, but nor do they clear it.
-  has_run_set_aside = before.runs.any(run => run.is_set_aside)
-  if cause is :flaky(_) and has_run_set_aside { :other(:unclear) } else { cause }
+  failed = tests_failed_in(before, :all_runs, :own_outcomes, :whole_history).keys()
+  proof verdicts_agree(recent, failed, evidence, defined)
+  if failed.any(test_id => evidence.verdict(test_id) == :broken) { return :other(:breakage) }
+  if failed.any(test_id => evidence.verdict(test_id) == :passing) { return :other(:machine) }
+
+  // A run set aside may have failed only tests that are flaky or untested on this revision. Those
+  // can't show that its machine was at fault, but nor do they clear it.
+  if before.runs.any(run => run.is_set_aside) { return :other(:unclear) }
+  :flaky(recent)
 }
 
 fn duration_of(attempt: Attempt) -> Micros {
@@ -135,56 +151,4 @@ fn duration_of(attempt: Attempt) -> Micros {
 
 fn recent_duration(found: Result) -> Micros {
   if found.is_left_out { 0 } else { found.duration }
-}
-
-fn cause_of_failure(attempt: Attempt, evidence: Evidence) -> Cause {
-  // The tests that are blamed are the ones with a recent failure.
-  claim if result is :flaky(tests) {
-    not tests.is_empty() and every test_id: TestId {
-      tests.has(test_id) == recent_own_failure_in_any_run(attempt, test_id)
-    }
-  }
-
-  // They aren't blamed for a build that would have been red without them, even by a failure that's
-  // left out.
-  claim if result is :flaky(_) {
-    every test_id: TestId {
-      if own_failure_in_any_run(attempt, test_id) {
-        evidence.passed.has(test_id) and evidence.failed.has(test_id)
-      }
-    }
-  }
-
-  // But they are if every failure was a flake.
-  claim result is :flaky(_) or result == :other(:unexplained) or any test_id: TestId {
-    own_failure_in_any_run(attempt, test_id)
-      and not (evidence.passed.has(test_id) and evidence.failed.has(test_id))
-  }
-
-  claim (result == :other(:unexplained))
-    == every test_id: TestId { not recent_own_failure_in_any_run(attempt, test_id) }
-
-  // Of the other causes, a breakage comes first, and then a machine.
-  claim (result == :other(:breakage))
-    == (result != :other(:unexplained) and any test_id: TestId {
-      own_failure_in_any_run(attempt, test_id)
-        and evidence.failed.has(test_id)
-        and not evidence.passed.has(test_id)
-    })
-
-  claim (result == :other(:machine))
-    == (result is not :other(:unexplained | :breakage) and any test_id: TestId {
-      own_failure_in_any_run(attempt, test_id)
-        and evidence.passed.has(test_id)
-        and not evidence.failed.has(test_id)
-    })
-
-  recent = tests_failed_in(attempt, :all_runs, :own_outcomes, :recent).keys()
-  if recent.is_empty() { return :other(:unexplained) }
-
-  failed = tests_failed_in(attempt, :all_runs, :own_outcomes, :whole_history).keys()
-  if failed.any(test_id => evidence.verdict(test_id) == :broken) { return :other(:breakage) }
-  if failed.any(test_id => evidence.verdict(test_id) == :passing) { return :other(:machine) }
-  if failed.any(test_id => evidence.verdict(test_id) == :untested) { return :other(:unclear) }
-  :flaky(recent)
 }
