@@ -1,11 +1,11 @@
 // Follows each flaky test through time, to see whether it seems to have recovered.
 import ./definitions {
   is_in_streak, is_long_enough, is_past_flaking, is_recent_flake, kept_results, kept_results_in,
-  recent_runs_up_to_last_flake, sightings_among, sightings_before, sightings_of,
-  skips_since_failing, streak_of,
+  recent_runs_up_to_last_flake, runs_up_to_last_flake, sightings_among, sightings_before,
+  sightings_of, skips_since_failing, streak_of,
 }
 import ./evidence { Evidence }
-import ./history { Attempt, History, Outcome, Result, Run, TestId }
+import ./history { Attempt, History, Outcome, Period, Result, Run, TestId }
 import ./numbers { AtLeastOne }
 
 // However often a test used to flake, it needs this many passes in a row.
@@ -48,10 +48,14 @@ pub spec fn TrackRecord.sums_up(self, sightings: [Sighting]) -> Bool {
     and @skips_since == skips_since_failing(sightings)
     and is_last_failure(@last_failure, sightings)
     and any last in sightings {
-      is_recent_flake(last)
-        and last.revision == @last_flaky_revision
-        and every seen in sightings { not is_recent_flake(seen) or seen.started <= last.started }
+      is_last_recent_flake(last, sightings) and last.revision == @last_flaky_revision
     }
+}
+
+spec fn is_last_recent_flake(last: Sighting, sightings: [Sighting]) -> Bool {
+  sightings.has(last)
+    and is_recent_flake(last)
+    and every seen in sightings { not is_recent_flake(seen) or seen.started <= last.started }
 }
 
 spec fn is_last_failure(started: Moment, sightings: [Sighting]) -> Bool {
@@ -167,26 +171,13 @@ fn add_results(edit sightings: Sightings, results: [Result], at: Size, evidence:
 fn track_record(sightings: [Sighting]) -> TrackRecord {
   claim result.sums_up(sightings)
 
-  // Only passes count toward recovery, and only those that started after every failure.
-  claim result.passes_since
-    <= sightings.count(seen => seen.outcome == :passed and seen.started > result.last_failure)
-  claim every seen in sightings {
-    seen.outcome != :failed or seen.started <= result.last_failure
-  }
-
-  flakes = sightings.filter(seen => seen.is_flake and not seen.is_left_out)
-  last_flake = flakes.max_by(seen => seen.started) else panic("a flaky test has flaked")
+  recent = flaking_in(:recent, sightings)
   failures = sightings.filter(seen => seen.outcome == :failed)
   last_failure = (failures.max_by(seen => seen.started) else panic("a flake is a failure")).started
-  run_count = sightings.count(
-    seen => seen.outcome != :skipped and not seen.is_left_out and seen.started <= last_flake.started
-  )
-
-  prove run_count == recent_runs_up_to_last_flake(sightings)
   TrackRecord {
-    flake_count: flakes.size,
-    run_count,
-    last_flaky_revision: last_flake.revision,
+    flake_count: recent.flake_count,
+    run_count: recent.run_count,
+    last_flaky_revision: recent.last_flake.revision,
     last_failure,
     passes_since: streak_since(last_failure, sightings),
     passes_needed: passes_to_recover(sightings),
@@ -198,11 +189,31 @@ fn track_record(sightings: [Sighting]) -> TrackRecord {
 fn passes_to_recover(sightings: [Sighting]) -> PassesNeeded {
   claim every streak: Int { (streak >= result) == is_long_enough(streak, sightings) }
 
-  flakes = sightings.filter(seen => seen.is_flake)
+  whole = flaking_in(:whole_history, sightings)
+  max(min_passes, (quiet_factor * whole.run_count).ceil_div(whole.flake_count))
+}
+
+// How often a test flaked. `run_count` is its passes and failures, up to its last flake.
+data Flaking { flake_count: AtLeastOne, run_count: Int, last_flake: Sighting }
+
+fn flaking_in(period: Period, sightings: [Sighting]) -> Flaking {
+  claim match period {
+    :recent => result.flake_count == sightings.count(seen => is_recent_flake(seen))
+      and result.run_count == recent_runs_up_to_last_flake(sightings)
+      and is_last_recent_flake(result.last_flake, sightings)
+    :whole_history => result.flake_count == sightings.count(seen => seen.is_flake)
+      and result.run_count == runs_up_to_last_flake(sightings)
+  }
+
+  flakes = sightings.filter(seen => seen.is_flake and period.covers(seen.is_left_out))
   last_flake = flakes.max_by(seen => seen.started) else panic("a flaky test has flaked")
-  run_count =
-    sightings.count(seen => seen.outcome != :skipped and seen.started <= last_flake.started)
-  max(min_passes, (quiet_factor * run_count).ceil_div(flakes.size))
+  run_count = sightings.count(seen => {
+    seen.outcome != :skipped
+      and period.covers(seen.is_left_out)
+      and seen.started <= last_flake.started
+  })
+
+  Flaking { flake_count: flakes.size, run_count, last_flake }
 }
 
 // A pass on a revision where the test also failed doesn't show that anything was mended.

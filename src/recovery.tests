@@ -108,7 +108,6 @@ test "a skip is counted even on the revision where the test failed" {
   expect record_in(flake + ["r 3 m -"]).skips_since == 1
 }
 
-// The owner has decided that it may.
 test "a pass that shows a breakage to be a flake changes the rate, but not the streak" {
   past = runs(1, "y", "F") + runs(8, "z", "P") + ["r 1 m F", "r 2 m P"] + runs(25, "a", "P")
   before = record_in(past)
