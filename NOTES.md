@@ -6,12 +6,12 @@ None.
 ## Rules that must always hold
 1. A test is called flaky if, and only if, it both passed and failed on one revision, outside the
    runs set aside. An extra try is a failure, here and in rule 7. With `--since`, the failure has to
-   have started on or after DATE.
+   be recent.
 2. A run is set aside exactly when it meets both thresholds and isn't a retry of failures. Extra
    tries never change which runs are set aside, and nor does `--since`.
 3. Each rerun's time is charged once: no minute is counted twice, and none goes missing. Each extra
    try is a rerun, so the total is their time plus the later attempts' time. With `--since`,
-   that's the time of just those results and extra tries that started on or after DATE.
+   that's the time of just the recent results and extra tries.
 4. A skipped test counts as neither a pass nor a failure. A testcase that's marked as not run, and
    has no failure, gives the same report as one with a `skipped` child.
 5. Flaky tests aren't charged for a later attempt that a real breakage or a failing machine would
@@ -63,32 +63,25 @@ None.
 - JUnit in UTF-16 gives exit code 2, or 1 if it has no byte-order mark and its bytes pass for UTF-8,
   as CSV does.
 
-### Causes and groups
-- A later attempt's cause comes from its attempt before, even one that has only skips. If several
-  apply, a breakage comes first, then a machine, then an unclear run. If it has no attempt before,
-  it's unexplained.
-- If a run set aside failed only flaky tests, the next attempt is unclear, unless a breakage or
-  another machine explains it. So are the reruns of a revision that fails nearly everything on every
-  machine, since all its runs are set aside and no machine is at fault.
+### Groups
 - Two flaky tests are linked if they flaked together in more than half of the attempts in which
   either did, even if that's just once. An attempt counts once, however many extra tries it has. A
   chain of links makes a group, even if partial outages link most of a large suite by chance.
-- Groups share a rerun equally whatever their sizes. It's in each one's count of reruns, so those
-  counts can add up to more than the total.
+- A shared rerun is in each group's count of reruns, so those counts can add up to more than the
+  total.
 - Groups that tie are listed by name. A flaky test that caused no rerun is still listed.
 
 ### Recovery
 - A streak has only passes that started strictly after the test's last failure, even if that was a
   real breakage. Its skips since then count on any revision.
-- A streak may have ended long ago, so a test that has since been skipped or deleted can have
+- A streak's passes may be old, so a test that has since been skipped or deleted can have
   recovered.
 - A test's average of runs per flake is taken from the start of the results to its last flake. A
   real breakage counts there as a run but not as a flake, so a pass that shows a breakage to be a
   flake may lower the passes that recovery takes. Those are rounded up.
 
 ### Breakages and machines
-- A test that failed once and was never tried again on that revision counts as a breakage. A test
-  can be flaky on one revision and broken on another, and is then in both lists.
+- A test can be flaky on one revision and broken on another, and is then in both lists.
 - With the default thresholds, a dead machine goes unnoticed in a suite of under 5 tests.
 - A run that's set aside is dated by its earliest start, and a breakage by its latest failure. If
   several revisions tie for the latest, the first by name is shown.
@@ -96,7 +89,6 @@ None.
   Breakages that tie are listed by name.
 
 ### With `--since`
-- A run set aside that crosses DATE is listed, and dated by its earliest start since DATE.
-- A later attempt that crosses DATE is one rerun, with the time of its results since then. If flaky
-  tests alone caused it, only the groups whose failures were since DATE share it.
+- A run set aside that crosses DATE is listed, and dated by its earliest recent start.
+- A later attempt that crosses DATE is one rerun, with the time of its recent results.
 - A folder that has no results at all is refused with the date too.

@@ -1,10 +1,22 @@
 # flaky
 
-Reads a folder of test results, in CSV or JUnit XML, and ranks unreliable tests by the build minutes
-that their reruns wasted. It tells them apart from real breakages and failing machines, groups the
-tests that fail together, and notes which groups seem to have recovered.
+When tests fail at random, people rerun the build and stop trusting it. `flaky` tells you which
+tests to mend first. It reads a folder of test results, in CSV or JUnit XML, and ranks the
+unreliable tests by the build minutes that their reruns wasted. It tells them apart from real
+breakages and failing machines, and notes which seem to have recovered.
 
 ## Running it
+
+Put your results in a folder, with a row for each time that a test ran. The folder `example` has two
+months of rows like these, in which a test failed and then passed on the same code:
+
+```csv
+revision,machine,attempt,test,outcome,duration,started
+b6589fc,ci-1,1,login.expires,fail,50,2026-11-02T09:00:00Z
+b6589fc,ci-1,2,login.expires,pass,50,2026-11-02T09:20:00Z
+```
+
+Build the program, and give it the folder:
 
     stet build -o tmp/flaky
     tmp/flaky example
@@ -43,23 +55,91 @@ Machine  Runs  At fault  Last run    On revision
 ci-3        1         1  2026-12-06  0716d97
 ```
 
+## Reading the report
+
+Start at the top of FLAKY TESTS. Here the two checkout tests fail together and have wasted half an
+hour, so mend them first. `login.expires` seems to be mended already. `search.ranks` was really
+broken on one revision, and the machine `ci-3` once failed tests that passed elsewhere.
+
+A **revision** is one version of the code, and an **attempt** is one try at building it. A **run**
+is what one machine did in one attempt. A run that fails nearly everything says more about its
+machine than about its tests, so it's **set aside**. The other runs are **kept**, and tests are
+judged by those alone. A skipped test has neither passed nor failed.
+
+**RERUNS** says where the time went. A **rerun** is a **later attempt**, which is any after the
+first, or an **extra try**, which is a further, failed try at one test inside a run, and only comes
+from JUnit XML. Each rerun's time is charged once, to its cause.
+
+**FLAKY TESTS** lists the tests that both passed and failed on one revision. Each such failure is a
+**flake**. Tests that tend to flake together make a group, since they may need the same fix. "Flaked
+in 3 of 27 runs" counts a test's runs up to its last flake.
+
+"Passes since" is a test's **streak**: its passes since it last failed, on revisions where it never
+failed. Recovery takes a streak of at least 20, and at least three times the test's old average of
+runs per flake. A group "seems to have recovered" when each of its tests has such a streak.
+
+**BREAKAGES** lists the tests that were **broken** on a revision, which means that they failed there
+and never passed. "Failed again" counts the revisions on which a test failed more than once. On the
+others, it wasn't tried again in a kept run.
+
+**RUNS SET ASIDE** lists those runs' machines. A machine is **at fault** for a run if it failed a
+test that only passed in that revision's kept runs. Otherwise the code may be to blame.
+
+## What's proved, and what's only tested
+
+These are proved for any results and any thresholds, with or without `--since`:
+
+- Just the right runs are set aside, and deciding that changes no result.
+- The tests that are ranked are exactly the flaky ones. Each is in just one group, no group is
+  empty, and the groups are in order of the time charged to them.
+- Each rerun goes to the cause or the groups that "Who pays for a rerun" gives it, and groups share
+  it equally, to a microsecond. Each group's and each cause's count of reruns is exact.
+- The charges add up to exactly the time that the reruns took, and no group pays more than the time
+  of the reruns that mending it could have helped to save.
+- Every figure under a flaky test's name is exact.
+- A group is said to have recovered exactly when all its tests have, even those that `--top` hides.
+
+The proofs begin once the results have been read and arranged by revision, attempt and run, and end
+at the figures that are handed over for printing. They use the plain definitions in
+src/definitions.stet, and are about calls that return. Overflow, indexes and lookups are checked at
+run time where they aren't proved, and the runtime lets the program read its folder and nothing
+else.
+
+These are only tested:
+
+- The options and the files are read correctly, with their outcomes, names, times, repeats and
+  conflicts, and the right XML is ignored or refused.
+- The right tests share a group, and groups that tie are in the right order. A group's minutes, its
+  rank and its recovery are proved only for the tests that it was given.
+- The lists of breakages and machines are right.
+- `--since` leaves out just the results from before its date, and none of those counts in a test's
+  "passes since" or "skips since".
+- Two reports agree where NOTES.md says that they must: in CSV and XML, with later attempts
+  renumbered, and with and without `--since`.
+- The text is right, including the overview, the totals, the place of each figure, the rounding to
+  0.1 minutes and the lists that `--top` cuts short.
+
+The tests compare the report, apart from its overview and padding, with a slow model's on generated
+results. They also run the built program on a million results with planted faults, and on large
+JUnit files.
+
+## Options and exit codes
+
 | Option | Default | |
 |-|-|-|
 | `--layout PATTERN` | | Read JUnit XML too, from folders that fit PATTERN. |
-| `--since DATE` | | Report only on results that started on or after DATE, such as `2026-12-01`. |
+| `--since DATE` | | Report only on recent results. DATE is a day in the calendar, written as `2026-12-01`. |
 | `--top N` | 20 | Show at most N entries in each list. Totals still cover everything. |
-| `--aside-percent N` | 90 | Set a run aside if it fails at least N percent of its tests, not counting skips, |
-| `--aside-failures N` | 5 | and at least N of them, unless it's a retry of failures. |
+| `--aside-percent N` | 90 | Set a run aside only if it fails at least N percent of its tests, not counting skips. |
+| `--aside-failures N` | 5 | Set a run aside only if it fails at least N tests. |
 
-It exits with 0 after a report, 1 for bad results (naming the file) or none, 2 for a wrong option or
-a file that can't be read as UTF-8, and 3 if the output was lost. Ten million results, in either
-format, take about 6 seconds and 800 MB, plus the size of the largest file. Grouping can be slower,
-as "Limits" says.
+The program exits with 0 after a report, 1 for bad results (naming the file) or none to report on,
+2 for a wrong option or a file that can't be read as UTF-8, and 3 if the output was lost.
 
 ## Results in CSV
 
-Every `.csv` file in the folder and below it is read. Each has a header, and a row for each result.
-Files, rows and columns may come in any order, and other columns are ignored.
+Every `.csv` file in the folder and below it is read, and each needs a header. Files, rows and
+columns may come in any order, and other columns are ignored.
 
 | Column | |
 |-|-|
@@ -71,6 +151,10 @@ Files, rows and columns may come in any order, and other columns are ignored.
 | `duration` | The test's time, in seconds. |
 | `started` | When the test or its run started, as in `2026-11-02T09:00:00Z`. |
 | `build` | Optional. Tells apart jobs on one revision that are rerun separately. |
+
+Two results for one test in one run count once if they agree in everything, extra tries included.
+Otherwise they conflict, and are refused with the test's name. So tests in one run need different
+names.
 
 ## Results in JUnit XML
 
@@ -118,11 +202,7 @@ The pattern's parts match a file's first folders below the one that's read, and 
 deeper. A part is `*`, for any folder, or exact text with at most one placeholder. `{revision}` and
 `{attempt}` are required, `{build}`, `{machine}` and `{started}` are optional, and none may repeat.
 
-XML whose root isn't `testsuites` or `testsuite` is ignored, wherever it lies, and even if it's
-damaged after the root's opening tag, or is in UTF-16 of either byte order, with or without the
-mark. Any other malformed XML, a JUnit file that isn't UTF-8 or doesn't fit the pattern, and a
-missing or bad value are refused. Each `testcase`, in suites of any depth, is one result, whose
-values otherwise follow CSV's rules:
+Each `testcase`, in suites of any depth, is one result, whose values otherwise follow CSV's rules:
 
 | Value | |
 |-|-|
@@ -133,83 +213,81 @@ values otherwise follow CSV's rules:
 | Start | `{started}`, or else the nearest `timestamp`. Either is UTC if it has no zone. |
 | Extra tries | Each `flakyFailure`, `flakyError`, `rerunFailure` or `rerunError` child. |
 
-A testcase is **marked** as not run if its `status` is `notrun`, `disabled` or `skipped`, or its
+A testcase is marked as not run if its `status` is `notrun`, `disabled` or `skipped`, or its
 `result` is `suppressed` or `skipped`, in any letter case.
 
-Colour codes, and any other control characters but NUL, are accepted in text, CDATA and attribute
-values, raw or as numbered references.
+An extra try has the testcase's start, and also its duration if the try gives no `time`. The
+overview doesn't count it. Tries that are written as separate testcases are repeats or conflicts,
+and not extra tries.
 
-An **extra try** failed. It has the testcase's start, and its own `time`, or else the testcase's.
-The overview doesn't count it.
+XML whose root isn't `testsuites` or `testsuite` is ignored, wherever it lies, and even if it's
+damaged after the root's opening tag, or is in UTF-16 of either byte order, with or without the
+mark. Any other malformed XML, a JUnit file that isn't UTF-8 or doesn't fit the pattern, and a
+missing or bad value are refused. Colour codes, and any other control characters but NUL, are
+accepted in text, CDATA and attribute values, raw or as numbered references.
 
-**Tries that are written as separate testcases aren't seen as extra tries.** Two results for one
-test in one run, in either format, are an exact repeat if they agree in everything, extra tries
-included, and then count once. Otherwise they conflict, and are refused with the test's name. So
-tests in one run need different names.
+## The finer rules
 
-## Reading the report
+NOTES.md has the rules for ties, odd input and other rare cases.
 
-- A **run** is what one machine did in one attempt. A **rerun** is a later attempt (any after the
-  first) or an extra try. An attempt's minutes are the sum of its tests' durations, without their
-  extra tries.
-- An attempt's **attempt before** is the latest earlier one with any result on that revision, in
-  that build, whatever `--since` says.
-- Only own outcomes say what a run failed, for the thresholds, retries of failures, a machine's
-  fault and the next attempt's cause. Otherwise, outside the runs set aside, each extra try counts
-  as one more run in which its test failed.
-- A run is a **retry of failures** if every test that it passed or failed had failed in the attempt
-  before, in a run that wasn't set aside. It's never set aside, whatever the options. So a machine
-  that dies during such a retry can't be told from tests that fail again: the failures count against
-  the tests, and the machine isn't listed.
-- A test is **flaky** if it both passed and failed on one revision, outside the runs set aside.
-- A later attempt is charged to flaky tests only if every test that failed in the attempt before it
-  is flaky on that revision, and no run there was set aside. If they're in several groups, those
-  share its minutes.
-- An extra try in a kept run is charged to its test's group if the test is flaky on that revision,
-  and otherwise to real breakages. In a run set aside, it's charged to failing machines if the
-  machine is at fault for that run, and is otherwise unclear.
-- **Passes since** is a test's streak: its passes since it last failed, on revisions where it never
-  failed, all outside the runs set aside.
-- A group **seems to have recovered** once each of its tests has a streak of at least 20, and at
-  least three times its old average of runs per flake.
-- Under breakages, **Failed again** counts the revisions on which the test failed more than once,
-  outside the runs set aside. On the others, it wasn't tried again, or its retries were set aside.
-- A machine is **at fault** for a run set aside if a test that it failed only passed, with no
-  extra try, in the runs that were kept on that revision. Otherwise the code may be to blame.
+### Which runs are set aside
 
-## Recent results
+An attempt's **attempt before** is the latest earlier one with any result, even a skip, on that
+revision and in that build. A run is a **retry of failures** if every test that it passed or failed
+had failed in a kept run of the attempt before. Those tests may well fail again on a healthy
+machine, so such a run is always kept. Any other is set aside if it meets both `--aside` thresholds.
 
-`--since 2026-12-01` leaves out the results that started before that day's midnight in UTC, with
-their extra tries. The reruns, the groups, "flaked in N of M runs", the breakages and the runs set
-aside then cover only the time since, and a test that flaked only earlier isn't listed. A test's
-streak, and the passes that its recovery takes, come from the whole history, and so don't change.
+Only **own outcomes**, and not extra tries, say what a run failed, for the thresholds, retries of
+failures, a machine's fault and the next attempt's cause. In judging a test, each extra try in a
+kept run counts as one more run in which it failed. So a test that needed one doesn't show that a
+machine was at fault.
 
-Every file is still read and checked, and the overview still counts all that was read. It ends with
-a line such as "Left out 42 results from before 2026-12-01." If no result started on or after DATE,
-the exit code is 1. A DATE in another form, or one that isn't in the calendar, gives 2.
+### Who pays for a rerun
 
-A revision may have results on both sides of DATE. The earlier ones still help to judge the later
-ones:
+A later attempt takes the sum of its tests' durations, without their extra tries. It's charged to
+the first of these that applies:
 
-- A run is set aside, and its machine is at fault, just as without `--since`.
-- A failure since DATE is a flake, and not a breakage, if the test passed on that revision earlier.
-- Flaky tests don't pay for a later attempt that an earlier breakage or machine would have caused
-  anyway. If nothing failed since DATE in the attempt before, it goes to "No failure on record".
-- A pass doesn't count toward a streak if the test failed on that revision earlier.
+1. "No failure on record" pays if there's no attempt before, or nothing failed in it.
+2. "Real breakages" pay if a test that failed there is broken on that revision.
+3. "Failing machines" pay if a machine is at fault for a run there.
+4. "Machine or code, unclear" pays if any other run there was set aside.
+5. Otherwise only flaky tests failed there, and their groups share the time equally.
 
-NOTES.md has the finer rules.
+An extra try in a kept run is charged to its test's group if the test is flaky on that revision, and
+otherwise to real breakages. In a run set aside, it's charged to failing machines if the machine is
+at fault for that run, and is otherwise unclear.
+
+### Recent results
+
+With `--since DATE`, the results that started before that day's midnight in UTC are **left out**,
+with their extra tries, and the others are **recent**. Every file is still read and checked. The
+overview still counts all that was read, and ends with a line such as "Left out 42 results from
+before 2026-12-01."
+
+The reruns, the groups, "flaked in N of M runs", the breakages and the runs set aside cover only
+recent results, so a test is listed as flaky only if it has a recent flake. A later attempt goes to
+"No failure on record" if its attempt before has no recent failure, and only groups that have one
+there can pay for it.
+
+What's left out still counts in judging the rest. It helps to decide which attempt came before,
+which runs are set aside, which machines are at fault, whether a test is flaky or broken on a
+revision, and whether a breakage or a machine would have caused a rerun anyway. A test's streak, and
+the passes that its recovery takes, also go by the whole history.
 
 ## Limits
 
-- **Jobs that are rerun singly need a build,** from the `build` column or `{build}`. Without one, a
+- Jobs that are rerun singly need a build, from the `build` column or `{build}`. Without one, a
   job's rerun takes its cause from the attempt before it, which may be another job's rerun.
-- **An attempt whose results were lost is passed over.** The next one takes its cause from the last
-  on record, and may count as a retry of that one's failures.
+- An attempt whose results were lost is passed over. The next one takes its cause from the last on
+  record, and may count as a retry of that one's failures.
 - Flaky tests that fail together, and have a machine to themselves, are set aside if there are five
   or more, and the machines are blamed. A higher `--aside-failures` keeps those runs.
-- A machine that dies partway through a run, or during a retry of failures, makes tests look flaky.
-  So does a test that fails on just one platform, unless the platform is in its name. A revision
-  that fails everything on every machine shows no breakages.
+- A machine that dies partway through a run, or during a retry of failures, can go unlisted. Its
+  failures then count against the tests, which can look flaky.
+- A test that fails on just one platform looks flaky, unless the platform is in its name.
+- A revision that fails everything on every machine shows no breakages, and its reruns are unclear.
+- A class whose setup fails once is listed as a breakage even if the rerun is green, since no
+  testcase passes under that name.
 - A suite's own `error`, outside any testcase, isn't seen, so a flaky test can pay for a build that
   was red anyway.
 - A suite's name is no part of a test's. Testcases with one name and no `classname` are one test.
@@ -218,81 +296,12 @@ NOTES.md has the finer rules.
 - One bad file, however old, stops the report. That includes XML that's empty, is in UTF-32 or has a
   DOCTYPE's entity in its root's tag, and hidden files such as `._2026-11.csv` and `.#2026-11.csv`.
 - A CSV file that's cut inside its last cell can pass unnoticed.
+- The syntax inside an XML declaration or a DOCTYPE isn't checked, and nor are namespaces, or which
+  characters beyond ASCII a name has.
 - A linked folder isn't read, and only counts as one ignored file.
+- Ten million results, in either format, take about 6 seconds and 800 MB, plus the size of the
+  largest file.
 - Grouping slows with the square of the tests if thousands flake in one attempt, and otherwise
   seldom together. One outage is enough. With 200,000 tests, one run that failed 80% of them took a
   report from 9 seconds to 25, and a contrived history of 400,000 tests took 4 minutes. 25,000
   tests, with a random 30% failing in each of 100 attempts, take about 10 seconds.
-
-## What's proved, and what's tested
-
-The rules below are proved for any results and any thresholds. The proofs begin once the results
-have been read and arranged by revision, attempt and run, and end at the figures that are handed
-over for printing. The claims use the plain definitions in src/definitions.stet.
-
-**Runs set aside**
-
-- A run is set aside exactly when it meets both thresholds and isn't a retry of failures. Skips and
-  extra tries make no difference to that, and deciding it changes no result.
-
-**Flaky tests and recovery.** These rules ignore the runs set aside, and count an extra try as a
-failure.
-
-- A test is ranked exactly when it both passed and failed on one revision. A skip is neither.
-- Each flaky test is in just one group, no group is empty, and the groups are in order of the time
-  charged to them, most first.
-- A test's streak counts just the passes that started after its last failure, on revisions where it
-  never failed.
-- A group "seems to have recovered" exactly when each of its tests, even one that `--top` hides, has
-  a streak of at least 20, and at least three times its old average of runs per flake.
-- The other figures under a test's name are exact: its flakes, its runs up to its last flake, that
-  flake's revision, its last failure, its skips since then, and the passes that recovery takes.
-
-**Rerun time**
-
-- The time charged to the groups and the other causes adds up to exactly the time of the later
-  attempts and the extra tries.
-- Flaky tests pay for a later attempt exactly when its attempt before had failures, all of them were
-  of tests that are flaky on that revision, and no run there was set aside. Extra tries don't count
-  as failures here. Those tests' groups share the time equally, to a microsecond.
-- A group pays for an extra try exactly when the test is in that group and flaky on that revision,
-  and the run isn't set aside.
-- No group pays more than its reruns took.
-- Every other rerun goes to the cause that "Reading the report" and NOTES.md give it. Each group's
-  and each cause's count of reruns is exact.
-
-**With `--since`,** those rules are proved with these changes, whichever results are left out:
-
-- A result or extra try that's left out adds no time, and isn't counted in "flaked in N of M runs".
-  So a test is ranked only if it has a flake that isn't left out.
-- A test's streak, and the passes that its recovery takes, go by all its results, left out or not.
-- A rerun that's wholly left out is neither counted nor charged.
-- A group pays only for a later attempt that follows a failure of its own that isn't left out.
-- What's left out still counts in deciding which runs are set aside, whether a test passed or failed
-  on a revision, and whether flaky tests alone made a build red.
-
-The proofs stop there. These are only tested:
-
-- Reading the options and the files, and putting each result and extra try in its place. That
-  includes telling a skip from a pass, reading marks, names and times, and finding repeats and
-  conflicts.
-- That `--since` leaves out just the results from before DATE, that none of those counts in a
-  test's "passes since" or "skips since", and that a DATE at or before the earliest result changes
-  nothing below the overview. That a test's streak, and the passes that its recovery takes, come out
-  the same in two reports, with and without `--since`.
-- Which XML is ignored, and which is refused as malformed. What's inside an XML declaration or a
-  DOCTYPE isn't checked, and nor are namespaces, or which characters beyond ASCII a name has.
-- That results without extra tries give the same report in CSV, XML or both.
-- That renumbering a build's later attempts, in the same order, doesn't change the report.
-- Which tests share a group, and the order of groups that tie. A group's minutes, its rank and its
-  recovery are proved only for the tests that it was given.
-- The lists of breakages and machines.
-- The rest of the report's text: the overview, that the proved figures are printed in the right
-  places, the totals, rounding to 0.1 minutes, and cutting the lists short for `--top`.
-
-The tests compare the report, apart from its overview and padding, with a slow model's on generated
-results, with and without extra tries and `--since`. They also run the built program on a million
-results with planted faults, and on large JUnit files.
-
-The claims are about calls that return. Overflow, indexes and lookups are checked at run time where
-they aren't proved. The runtime lets the program read its folder and nothing else.

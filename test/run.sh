@@ -17,6 +17,9 @@ expect_exit() {
 # Prints README.md's blocks in this language.
 blocks() { sed -n '/^```'"$1"'$/,/^```$/p' "$project/README.md" | grep -v '^```'; }
 
+blocks csv > rows
+grep -Fx -f rows "$project/example/2026-11.csv" | diff rows -
+
 expect_exit 0 "$project/example"
 mv out reports.txt
 mkdir -p reports/4f1c2aa/try-1/ci-1
