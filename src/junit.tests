@@ -83,7 +83,7 @@ test "a duration is the time, or 0 without one" {
   expect result_of("<testcase name='a' time=''><skipped/></testcase>").duration == 0
 }
 
-test "an extra try is a failure with the testcase's start, and its time if it gives none" {
+test "an extra try is a failure with the testcase's start, and by default the testcase's time" {
   tag = each("flakyFailure", "flakyError", "rerunFailure", "rerunError")
   children = "<{tag}><system-out/></{tag}><{tag} time='2' timestamp='2026-11-02T09:00:00'/>"
   run = runs_in(suite(["<testcase name='a' time='3'>{children}</testcase>"]))[0]
